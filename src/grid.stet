@@ -1,0 +1,42 @@
+// A crosstable that holds a set of outcomes for each game.
+import ./outcome { Outcomes, any_outcome }
+import ./tournament { Game, PlayerCount, Tournament, all_games, max_players }
+
+// Each game is stored once, above the diagonal, so its two sides can't disagree.
+pub type Grid { pub readonly size: PlayerCount, cells: [[Outcomes; max_players]; max_players] }
+
+// A grid in which nothing has been ruled out.
+pub fn Grid.blank(size: PlayerCount) -> Grid {
+  Grid { size, cells: [[any_outcome; max_players]; max_players] }
+}
+
+pub fn Grid.at(self, game: Game) -> Outcomes {
+  if game.player < game.opponent {
+    @cells[game.player][game.opponent]
+  } else {
+    @cells[game.opponent][game.player].opposite()
+  }
+}
+
+pub fn Grid.set(edit self, game: Game, outcomes: Outcomes) {
+  claim @size == old @size
+  claim @at(game) == outcomes and @at(game.reversed()) == outcomes.opposite()
+  claim every other: Game {
+    other == game or other == game.reversed() or @at(other) == (old self).at(other)
+  }
+
+  if game.player < game.opponent {
+    @cells[game.player][game.opponent] = outcomes
+  } else {
+    @cells[game.opponent][game.player] = outcomes.opposite()
+  }
+}
+
+pub fn Grid.is_settled(self, game: Game) -> Bool { @at(game).single() is not none }
+
+pub fn Grid.is_complete(self) -> Bool { all_games(@size).all(game => @is_settled(game)) }
+
+// Whether the grid has ruled out none of the tournament's results.
+pub spec fn Grid.allows(self, played: Tournament) -> Bool {
+  played.size == @size and every game: Game { @at(game).has(played.at(game)) }
+}
