@@ -1,0 +1,54 @@
+// What a clue can say about a tournament, and what that means.
+import ./outcome { Outcome, Outcomes }
+import ./tournament { Game, Player, Tournament, all_games, players }
+
+// The two ends of the standings. A place that's shared is nobody's.
+pub type Place = first | last
+
+// Points are in halves.
+pub type Clue =
+  | total(Player, halves: Int)
+  | game(Game, Outcomes)                     // "I didn't lose to Aram."
+  | tally(Player, Outcome, count: Int)       // "I won exactly two games."
+  | draws(count: Int)                        // "Just one game was drawn."
+  | margin(Player, Player, halves: Int)      // "I finished a point ahead of Ani", or "level".
+  | ahead(Player, Player)                    // "I finished ahead of Ani."
+  | placed(Player, Place)                    // "I won the tournament."
+  | place_tally(Place, Outcome, count: Int)  // "The winner never drew."
+  | place_game(Player, Place, Outcome)       // "I beat the winner."
+
+// The place that the clue speaks of without saying whose it is.
+pub fn Clue.unnamed_place(self) -> Place? {
+  if self is :place_tally(place, _, _) | :place_game(_, place, _) { place } else { none }
+}
+
+pub fn has_place(played: Tournament, player: Player, place: Place) -> Bool {
+  player < played.size
+    and players(played.size).all(
+      other => other == player or match place {
+        :first => played.score(player) > played.score(other)
+        :last => played.score(player) < played.score(other)
+      }
+    )
+}
+
+pub fn holder(played: Tournament, place: Place) -> Player? {
+  players(played.size).first_where(player => has_place(played, player, place))
+}
+
+pub fn Clue.is_true_of(self, played: Tournament) -> Bool {
+  match self {
+    :total(player, halves) => played.score(player) == halves
+    :game(game, possible) => possible.has(played.at(game))
+    :tally(player, ending, count) => played.tally(player, ending) == count
+    :draws(count) => played.sum(all_games(played.size), :games(:draw)) == count
+    :margin(leader, trailer, halves) => played.score(leader) == played.score(trailer) + halves
+    :ahead(leader, trailer) => played.score(leader) > played.score(trailer)
+    :placed(player, place) => has_place(played, player, place)
+    :place_tally(place, ending, count) =>
+      holder(played, place) is some(player) and played.tally(player, ending) == count
+    :place_game(player, place, ending) => holder(played, place) is some(opponent)
+      and Game.between(player, opponent) is some(game)
+      and played.at(game) == ending
+  }
+}
