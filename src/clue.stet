@@ -37,12 +37,14 @@ pub fn holder(played: Tournament, place: Place) -> Player? {
 }
 
 pub fn Clue.is_true_of(self, played: Tournament) -> Bool {
+  claim never panics
+
   match self {
     :total(player, halves) => played.score(player) == halves
     :game(game, possible) => possible.has(played.at(game))
     :tally(player, ending, count) => played.tally(player, ending) == count
     :draws(count) => played.sum(all_games(played.size), :games(:draw)) == count
-    :margin(leader, trailer, halves) => played.score(leader) == played.score(trailer) + halves
+    :margin(leader, trailer, halves) => played.score(leader) - played.score(trailer) == halves
     :ahead(leader, trailer) => played.score(leader) > played.score(trailer)
     :placed(player, place) => has_place(played, player, place)
     :place_tally(place, ending, count) =>
