@@ -33,7 +33,18 @@ pub fn games_of(player: Player, size: PlayerCount) -> List<Game> {
 
 // Lists each game once, from the side of the player who is higher in the table.
 pub fn all_games(size: PlayerCount) -> List<Game> {
-  players(size).flat_map(player => games_of(player, size).filter(game => game.opponent > player))
+  var games = List<Game>()
+  for player in 0..size {
+    invariant games.size <= max_players * player
+
+    for opponent in player + 1..size {
+      invariant games.size <= max_players * player + opponent
+
+      games.push(Game { player, opponent })
+    }
+  }
+
+  games
 }
 
 // Something that can be added up over games.
