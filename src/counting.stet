@@ -1,8 +1,9 @@
 // The arithmetic behind every deduction: some games have to add up to a target, which rules out
 // some of their outcomes.
+import ./clue { Clue }
 import ./grid { Grid }
 import ./outcome { Outcome, Outcomes }
-import ./tournament { Game, Measure, Tournament }
+import ./tournament { Game, Measure, PlayerCount, Tournament, all_games, games_of }
 
 pub type Side = at_least | at_most
 
@@ -19,6 +20,26 @@ pub data Quota { games: List<Game>, measure: Measure, amount: Int, side: Side? =
 pub spec fn Quota.is_true_of(self, played: Tournament) -> Bool {
   sum = played.sum(@games, @measure)
   (@side == :at_most or sum >= @amount) and (@side == :at_least or sum <= @amount)
+}
+
+// Returns none if the clue isn't a sum over known games.
+pub fn quota_in(fact: Clue, size: PlayerCount) -> Quota? {
+  claim every played: Tournament {
+    if played.size == size and fact.is_true_of(played) and result is some(quota) {
+      quota.is_true_of(played)
+    }
+  }
+
+  match fact {
+    :total(player, amount) => Quota { games: games_of(player, size), measure: :points, amount }
+    :tally(player, ending, amount) => Quota {
+      games: games_of(player, size),
+      measure: :games(ending),
+      amount,
+    }
+    :draws(amount) => Quota { games: all_games(size), measure: :games(:draw), amount }
+    else => none
+  }
 }
 
 // Says that a game had one of these outcomes.

@@ -40,3 +40,8 @@ pub fn Grid.is_complete(self) -> Bool { all_games(@size).all(game => @is_settled
 pub spec fn Grid.allows(self, played: Tournament) -> Bool {
   played.size == @size and every game: Game { @at(game).has(played.at(game)) }
 }
+
+// Whether the grid has ruled out only what `narrower` has too.
+pub spec fn Grid.includes(self, narrower: Grid) -> Bool {
+  every game: Game { @at(game).has_all(narrower.at(game)) }
+}

@@ -1,11 +1,11 @@
 // Works out who won or came last, by ruling out everyone else.
 import ./clue { Clue, Place, has_place }
 import ./comparing { Bound, leads, own_bound }
-import ./counting { Quota, Side }
+import ./counting { Side }
 import ./grid { Grid }
 import ./outcome { Outcomes }
 import ./premise { Premise, all_hold }
-import ./tournament { Game, Player, PlayerCount, Tournament, games_of, players }
+import ./tournament { Game, Player, PlayerCount, Tournament, players }
 
 // Why a place can't be a certain player's.
 pub type Alibi =
@@ -45,15 +45,9 @@ fn may_be_true(fact: Clue, known: Grid) -> Bool {
     if known.allows(played) and fact.is_true_of(played) { result }
   }
 
-  match fact {
-    :tally(player, ending, count) => Quota {
-      games: games_of(player, known.size),
-      measure: :games(ending),
-      amount: count,
-    }.is_in_reach(known)
-    :game(game, possible) => not known.at(game).intersection(possible).is_empty()
-    else => true
-  }
+  if fact is :game(game, possible) { return not known.at(game).intersection(possible).is_empty() }
+  quota = counting.quota_in(fact, known.size) else return true
+  quota.is_in_reach(known)
 }
 
 fn misfit(known: Grid, premises: [Premise], player: Player, place: Place) -> Alibi? {

@@ -1,0 +1,194 @@
+// The program's deduction steps. They see only the clues and a grid of what's known, and never the
+// tournament itself.
+import ./comparing { Bound }
+import ./counting { Finding, Quota, Side, all_true }
+import ./grid { Grid }
+import ./naming { Naming }
+import ./pooling { Pool }
+import ./premise { Premise, all_hold }
+import ./tournament { Player, Tournament, all_games, games_of }
+
+// The kinds of reasoning, from the easiest to the hardest.
+pub table Technique | title: Str {
+  reading           | "reading a remark"
+  counting          | "counting"
+  half_points       | "half points"
+  comparing         | "comparing scores"
+  naming            | "who came first or last"
+  pooling           | "adding scores together"
+}
+
+pub fn Technique.and_easier(self) -> List<Technique> {
+  Technique.all.filter(other => Int(other) <= Int(self))
+}
+
+pub type Reason =
+  | stated(Premise)
+  | counted(Premise, Quota)
+  | half_point(Player, halves: Int)
+  | compared(Bound)
+  | pooled(Pool)
+
+// One deduction: what's been found, and why.
+pub data Step { reason: Reason, findings: List<Finding> }
+
+pub spec fn all_sound(found: [Step], played: Tournament) -> Bool {
+  every step in found { all_true(step.findings, played) }
+}
+
+fn reading_step(known: Grid, given: Premise) -> Step? {
+  claim every played: Tournament {
+    if known.allows(played) and given.fact.is_true_of(played) and result is some(step) {
+      all_true(step.findings, played)
+    }
+  }
+
+  findings: List<Finding> = if given.fact is :game(game, possible) {
+    [try counting.narrowed(known, game, possible)]
+  } else {
+    // It takes no counting to use "I never drew".
+    quota = try counting.quota_in(given.fact, known.size)
+    if quota.amount != 0 or quota.measure is :points { return none }
+    quota.findings(known)
+  }
+
+  Step { reason: :stated(given), findings }
+}
+
+fn counting_step(known: Grid, given: Premise) -> Step? {
+  claim every played: Tournament {
+    if known.allows(played) and given.fact.is_true_of(played) and result is some(step) {
+      all_true(step.findings, played)
+    }
+  }
+
+  quota = try counting.quota_in(given.fact, known.size)
+  Step { findings: quota.findings(known), reason: :counted(given, quota) }
+}
+
+fn half_point_step(known: Grid, given: Premise) -> Step? {
+  claim every played: Tournament {
+    if known.allows(played) and given.fact.is_true_of(played) and result is some(step) {
+      all_true(step.findings, played)
+    }
+  }
+
+  :total(player, halves) = given.fact else return none
+  finding = try counting.half_point_finding(known, games_of(player, known.size), halves)
+  Step { reason: :half_point(player, halves), findings: [finding] }
+}
+
+fn comparing_steps(known: Grid, premises: [Premise], side: Side) -> List<Step> {
+  claim every played: Tournament {
+    if known.allows(played) and all_hold(premises, played) { all_sound(result, played) }
+  }
+
+  carried = comparing.bounds(known, premises, side).filter(bound => not bound.earlier.is_empty())
+  carried.map(bound => Step {
+    reason: :compared(bound),
+    findings: bound.quota(known.size).findings(known),
+  })
+}
+
+fn pooling_steps(known: Grid, premises: [Premise], side: Side) -> List<Step> {
+  claim every played: Tournament {
+    if known.allows(played) and all_hold(premises, played) { all_sound(result, played) }
+  }
+
+  pools = pooling.pools(comparing.bounds(known, premises, side), side, known.size)
+  pools.map(pool => Step { reason: :pooled(pool), findings: pool.quota.findings(known) })
+}
+
+fn with_names(known: Grid, premises: [Premise]) -> List<Premise> {
+  claim every played: Tournament {
+    if known.allows(played) and all_hold(premises, played) { all_hold(result, played) }
+  }
+
+  naming.with_names(premises, naming.namings(known, premises))
+}
+
+// Every step of this kind that adds to what's known. Naming is a means to the easier kinds, so its
+// steps include theirs. Ask for it only when they've run out.
+pub fn steps(known: Grid, premises: [Premise], technique: Technique) -> List<Step> {
+  claim every played: Tournament {
+    if known.allows(played) and all_hold(premises, played) { all_sound(result, played) }
+  }
+
+  var found = match technique {
+    :reading => premises.filter_map(given => reading_step(known, given))
+    :counting => premises.filter_map(given => counting_step(known, given))
+    :half_points => premises.filter_map(given => half_point_step(known, given))
+    :comparing =>
+      comparing_steps(known, premises, :at_least) + comparing_steps(known, premises, :at_most)
+    :naming => {
+      named = with_names(known, premises)
+      steps(known, named, :reading)
+        + steps(known, named, :counting)
+        + steps(known, named, :comparing)
+    }
+    :pooling => {
+      named = with_names(known, premises)
+      pooling_steps(known, named, :at_least) + pooling_steps(known, named, :at_most)
+    }
+  }
+
+  found.retain(step => not step.findings.is_empty())
+  found
+}
+
+// Rules out what the steps do, but leaves any outcome that `kept` has.
+fn apply(edit known: Grid, found: [Step], kept: Grid?) {
+  claim known.size == old known.size
+  claim every played: Tournament {
+    if (old known).allows(played) and all_sound(found, played) { known.allows(played) }
+  }
+
+  claim if kept is some(floor) and (old known).includes(floor) { known.includes(floor) }
+
+  for step in found {
+    for finding in step.findings {
+      left = if kept is some(floor) {
+        finding.left.union(floor.at(finding.game))
+      } else {
+        finding.left
+      }
+
+      known.set(finding.game, known.at(finding.game).intersection(left))
+    }
+  }
+}
+
+// How far the steps got, and the hardest kind that they needed.
+pub data Progress { known: Grid, hardest: Technique }
+
+// Takes steps until there are none left, and turns to a harder kind only when the easier ones are
+// stuck. With `kept`, it doesn't get ahead of that grid: it rules out only what that has ruled out.
+pub fn deduce(
+  start: Grid,
+  premises: [Premise],
+  allowed: Technique,
+  kept: Grid? = none,
+) -> Progress {
+  claim result.known.size == start.size
+  claim every played: Tournament {
+    if start.allows(played) and all_hold(premises, played) { result.known.allows(played) }
+  }
+
+  claim if kept is some(floor) and start.includes(floor) { result.known.includes(floor) }
+
+  techniques = allowed.and_easier()
+  var known = start, hardest = Technique.reading, next = 0
+  while next < techniques.size and not known.is_complete() {
+    technique = techniques[next]
+    before = known
+    apply(edit known, steps(before, premises, technique), kept)
+    if known == before {
+      next += 1
+    } else {
+      if Int(technique) > Int(hardest) { hardest = technique }
+      next = 0
+    }
+  }
+
+  Progress { known, hardest }
+}
