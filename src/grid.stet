@@ -34,11 +34,25 @@ pub fn Grid.set(edit self, game: Game, outcomes: Outcomes) {
 
 pub fn Grid.is_settled(self, game: Game) -> Bool { @at(game).single() is not none }
 
-pub fn Grid.is_complete(self) -> Bool { all_games(@size).all(game => @is_settled(game)) }
+pub fn Grid.is_complete(self) -> Bool {
+  claim if result {
+    every game: Game {
+      if game.player < @size and game.opponent < @size { @is_settled(game) }
+    }
+  }
+
+  all_games(@size).all(game => @is_settled(game))
+}
 
 // Whether the grid has ruled out none of the tournament's results.
 pub spec fn Grid.allows(self, played: Tournament) -> Bool {
   played.size == @size and every game: Game { @at(game).has(played.at(game)) }
+}
+
+pub fn Grid.agrees_with(self, played: Tournament) -> Bool {
+  claim result == @allows(played)
+
+  played.size == @size and all_games(max_players).all(game => @at(game).has(played.at(game)))
 }
 
 // Whether the grid has ruled out only what `narrower` has too.

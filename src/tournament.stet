@@ -33,12 +33,27 @@ pub fn games_of(player: Player, size: PlayerCount) -> List<Game> {
 
 // Lists each game once, from the side of the player who is higher in the table.
 pub fn all_games(size: PlayerCount) -> List<Game> {
+  claim every game: Game {
+    if game.player < size and game.opponent < size {
+      result.has(game) or result.has(game.reversed())
+    }
+  }
+
   var games = List<Game>()
   for player in 0..size {
     invariant games.size <= max_players * player
+    invariant every game: Game {
+      if game.player < player and game.player < game.opponent < size { games.has(game) }
+    }
 
     for opponent in player + 1..size {
       invariant games.size <= max_players * player + opponent
+      invariant every game: Game {
+        if (game.player, game.opponent) < (player, opponent)
+            and game.player < game.opponent < size {
+          games.has(game)
+        }
+      }
 
       games.push(Game { player, opponent })
     }
