@@ -5,10 +5,12 @@ import ./tournament { Game, PlayerCount, Tournament, all_games, max_players }
 // Each game is stored once, above the diagonal, so its two sides can't disagree.
 pub type Grid { pub readonly size: PlayerCount, cells: [[Outcomes; max_players]; max_players] }
 
-// A grid in which nothing has been ruled out.
-pub fn Grid.blank(size: PlayerCount) -> Grid {
-  Grid { size, cells: [[any_outcome; max_players]; max_players] }
+pub fn Grid.filled(size: PlayerCount, outcomes: Outcomes) -> Grid {
+  Grid { size, cells: [[outcomes; max_players]; max_players] }
 }
+
+// A grid in which nothing has been ruled out.
+pub fn Grid.blank(size: PlayerCount) -> Grid { Grid.filled(size, any_outcome) }
 
 pub fn Grid.at(self, game: Game) -> Outcomes {
   if game.player < game.opponent {
@@ -42,6 +44,13 @@ pub fn Grid.is_complete(self) -> Bool {
   }
 
   all_games(@size).all(game => @is_settled(game))
+}
+
+// Returns none while a game is open.
+pub fn Grid.to_tournament(self) -> Tournament? {
+  var played = Tournament.all_drawn(@size)
+  for game in all_games(@size) { played.set(game, try @at(game).single()) }
+  played
 }
 
 // Whether the grid has ruled out none of the tournament's results.
