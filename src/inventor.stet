@@ -98,6 +98,7 @@ fn attempt(level: Grade, edit rng: Rng) -> Puzzle? {
   }
 
   totals = rng.sample(players(level.size), level.totals)
+    .sorted()
     .map(player => Clue.total(player, played.score(player)))
   remarks = choose_remarks(played, edit rng)
   var best = try Puzzle.of(played, legible, remarks + totals, level.technique)

@@ -108,3 +108,12 @@ pub fn remark(said: Clue, children: [Child]) -> Remark? {
 
   Remark { speaker: children[speaker].title, words }
 }
+
+// How to point the pupil to a clue. Remarks come first in a puzzle, so they're numbered from 1.
+pub fn clue_name(clues: [Clue], source: Size, children: [Child]) -> Text {
+  if clues[source] is :total(player, _) {
+    "{children[player].title}'s total"
+  } else {
+    "remark {source + 1}"
+  }
+}
