@@ -2,8 +2,9 @@
 import ./clue { Clue }
 import ./deduction { Technique, deduce }
 import ./grid { Grid }
+import ./outcome { any_outcome }
 import ./premise
-import ./tournament { Game, Tournament }
+import ./tournament { Game, Tournament, all_games, max_players }
 
 // `legible` has the results that weren't smudged, and `hardest` is the hardest kind of reasoning
 // that's needed. The answer is kept only for proofs, so no hint can look at it.
@@ -13,6 +14,9 @@ pub type Puzzle {
   pub readonly hardest: Technique,
   answer: ProofOnly<Tournament>,
 }
+  // A result is either legible or wholly smudged, since that's all that the sheet can show.
+  claim every game: Game { is_all_or_nothing(@legible, game) }
+
   // There's an answer.
   claim is_answer(@answer, @legible, @clues)
 
@@ -20,6 +24,10 @@ pub type Puzzle {
   claim every played: Tournament {
     if is_answer(played, @legible, @clues) { has_same_results(played, @answer) }
   }
+
+fn is_all_or_nothing(legible: Grid, game: Game) -> Bool {
+  legible.is_settled(game) or legible.at(game) == any_outcome
+}
 
 pub spec fn is_answer(played: Tournament, legible: Grid, clues: [Clue]) -> Bool {
   legible.allows(played) and every said in clues { said.is_true_of(played) }
@@ -34,6 +42,7 @@ spec fn has_same_results(a: Tournament, b: Tournament) -> Bool {
 // Returns none unless steps up to `allowed` restore the whole tournament.
 pub fn Puzzle.of(played: Tournament, legible: Grid, clues: [Clue], allowed: Technique) -> Puzzle? {
   require legible.agrees_with(played), clues.all(said => said.is_true_of(played))
+  require all_games(max_players).all(game => is_all_or_nothing(legible, game))
 
   progress = deduce(legible, premise.from_clues(clues), allowed)
   if not progress.known.is_complete() { return none }

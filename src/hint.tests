@@ -1,0 +1,73 @@
+import random { Rng }
+import ./grade { Grade }
+import ./inventor
+import ./outcome { Outcome }
+import ./samples { game, grid_of, outcomes, tournament_of }
+
+// The first player's total gives two results, and only then does the second's give the third.
+fn chain() -> Puzzle {
+  Puzzle.of(tournament_of("w w / w"), grid_of("? ? / ?"), [:total(1, 2), :total(0, 4)], :counting)
+    else panic("counting finishes it")
+}
+
+fn hint_after(entries: [(Game, Entry)]) -> Hint {
+  var paper = Sheet.new(chain().legible)
+  for (written, entry) in entries { paper.write(written, entry) }
+  next(chain(), paper) else panic("the sheet isn't finished")
+}
+
+fn won(player: Int, opponent: Int) -> Finding {
+  Finding { game: game(player, opponent), left: outcomes("w") }
+}
+
+test "a hint builds on what the pupil has worked out" {
+  expect hint_after([]).findings == [won(0, 1), won(0, 2)]
+  expect hint_after([(game(0, 1), :ink(:win)), (game(0, 2), :ink(:win))]).findings == [won(1, 2)]
+}
+
+test "a guess isn't relied on, even if it's right" {
+  expect hint_after([(game(1, 2), :ink(each(Outcome.all)))]).basis == chain().legible
+}
+
+test "a correction comes before other steps of its kind" {
+  expect hint_after([(game(0, 1), :ink(:win))]).findings == [won(1, 2)]
+  expect hint_after([(game(0, 1), :ink(:win)), (game(0, 2), :ink(:draw))]).findings == [won(0, 2)]
+}
+
+test "a lone pencil mark is inked once it's proved" {
+  expect hint_after([(game(0, 1), :pencil(outcomes("w")))]).argument is :one_mark_left
+  expect hint_after([(game(1, 2), :pencil(outcomes("w")))]).argument is :step(_, _)
+}
+
+fn scribble(edit paper: Sheet, edit rng: Rng) {
+  for written in all_games(paper.legible.size) {
+    ending = Outcome.all[rng.below(3)]
+    paper.write(written, match rng.below(4) {
+      0 => :blank
+      1 => :ink(ending)
+      2 => :pencil(outcome.Outcomes.only(ending))
+      else => :pencil(outcome.Outcomes.except(ending))
+    })
+  }
+}
+
+test "following the hints finishes any puzzle, from a clean sheet or a scribbled one" {
+  var rng = random.new(each(0..12))
+  problem = inventor.invent(each(Grade.all), edit rng)
+  games = all_games(problem.legible.size)
+  for attempt in 0..10 {
+    var paper = Sheet.new(problem.legible), count = 0
+    if attempt > 0 { scribble(edit paper, edit rng) }
+    while next(problem, paper) is some(found) {
+      for finding in found.findings { paper.write(finding.game, entry_for(finding)) }
+
+      // Each hint rules out at least one of some game's two wrong outcomes.
+      count += 1
+      expect count <= 2 * games.size
+    }
+
+    expect games.all(written => paper.at(written) is :ink(_))
+    expect paper.possible().to_tournament() is some(played)
+      and problem.clues.all(said => said.is_true_of(played))
+  }
+}
