@@ -6,7 +6,7 @@ import ./grid { Grid }
 import ./naming { Naming }
 import ./pooling { Pool }
 import ./premise { Premise, all_hold }
-import ./tournament { Player, Tournament, all_games, games_of }
+import ./tournament { Tournament, all_games, games_of }
 
 // The kinds of reasoning, from the easiest to the hardest.
 pub table Technique | title: Str {
@@ -25,7 +25,7 @@ pub fn Technique.and_easier(self) -> List<Technique> {
 pub type Reason =
   | stated(Premise)
   | counted(Premise, Quota)
-  | half_point(Player, halves: Int)
+  | half_point(Premise)
   | compared(Bound)
   | pooled(Pool)
 
@@ -75,7 +75,7 @@ fn half_point_step(known: Grid, given: Premise) -> Step? {
 
   :total(player, halves) = given.fact else return none
   finding = try counting.half_point_finding(known, games_of(player, known.size), halves)
-  Step { reason: :half_point(player, halves), findings: [finding] }
+  Step { reason: :half_point(given), findings: [finding] }
 }
 
 fn comparing_steps(known: Grid, premises: [Premise], side: Side) -> List<Step> {

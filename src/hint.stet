@@ -32,7 +32,7 @@ pub fn contradicts(paper: Sheet, finding: Finding) -> Bool {
 // Lower is better: a step that corrects a mistake, then a short one, then one that settles games.
 fn rank(step: Step, paper: Sheet) -> (Bool, Int, Int) {
   length = match step.reason {
-    :stated(_) | :counted(_, _) | :half_point(_, _) => 1
+    :stated(_) | :counted(_, _) | :half_point(_) => 1
     :compared(bound) => bound.links().size
     :pooled(pool) => pool.members.sum(bound => bound.links().size)
   }

@@ -1,6 +1,6 @@
 // Works out who won or came last, by ruling out everyone else.
 import ./clue { Clue, Place, has_place }
-import ./comparing { Bound, leads, own_bound }
+import ./comparing { Bound, Lead, leads, own_bound }
 import ./counting { Side }
 import ./grid { Grid }
 import ./outcome { Outcomes }
@@ -10,7 +10,7 @@ import ./tournament { Game, Player, PlayerCount, Tournament, players }
 // Why a place can't be a certain player's.
 pub type Alibi =
   | misfit(Premise)                      // A remark about that place doesn't fit their row.
-  | remark(Premise)                      // A remark puts someone level with them, or beyond them.
+  | remark(Lead)                         // A remark puts someone level with them, or beyond them.
   | outscored(own: Bound, rival: Bound)  // The scores do.
 
 // Whose a place is, with everyone else's alibi. `source` is the first clue that speaks of it.
@@ -80,7 +80,7 @@ fn outranked(size: PlayerCount, premises: [Premise], player: Player, place: Plac
     }
 
     is_rival = rival != player and rival < size
-    if own == player and is_rival and lead.halves >= 0 { return :remark(lead.given) }
+    if own == player and is_rival and lead.halves >= 0 { return :remark(lead) }
   }
 
   none

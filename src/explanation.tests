@@ -1,0 +1,70 @@
+import ./deduction { Technique }
+import ./samples { grid_of }
+
+// Explains the first step of this kind, with the conclusion last.
+fn told(rows: Str, clues: [Clue], technique: Technique) -> List<Text> {
+  basis = grid_of(rows)
+  step = deduction.steps(basis, premise.from_clues(clues), technique)[0]
+  found = Hint { basis, argument: :step(technique, step.reason), findings: step.findings }
+  words = explain(found, clues, [:ani, :davit, :elen, :hayk])
+  words.paragraphs + [words.conclusion]
+}
+
+test "reading" {
+  expect told("? dl / ?", [:tally(0, :draw, 0)], :reading)
+    == ["By remark 1, Ani had no draws.", "Ani didn't draw with Davit, and lost to Elen."]
+}
+
+test "counting, which recalls only the pencil marks that it needs" {
+  expect told("w dl wd / ? ? / ?", [:total(0, 5)], :counting) == [
+    "Ani's total is 2½.",
+    "Ani's row shows 1 point, so her games with Elen and Hayk must add exactly 1½ points."
+      + " You know that Ani didn't beat Elen.",
+    "Ani drew with Elen, and beat Hayk.",
+  ]
+}
+
+test "counting the whole sheet" {
+  expect told("d w / ?", [:draws(1)], :counting) == [
+    "By remark 1, the tournament had 1 draw.",
+    "Counting each game once, the sheet shows 1 draw, so the 1 open game can't add any.",
+    "Davit didn't draw with Elen.",
+  ]
+}
+
+test "half points" {
+  expect told("wl wl ? / ? ? / ?", [:total(0, 3)], :half_points) == [
+    "Ani's total is 1½.",
+    "The ½ takes an odd number of draws, and her row shows no draws. You know that Ani didn't draw"
+      + " with Davit or Elen. Only one more game could be a draw.",
+    "Ani drew with Hayk.",
+  ]
+}
+
+test "comparing" {
+  expect told("w d / ?", [:margin(0, 2, 0)], :comparing) == [
+    "By her row, Ani scored at least 1½ points. So by remark 1, Elen scored at least 1½ points.",
+    "Elen's row shows half a point, so her game with Davit must add at least 1 point.",
+    "Elen beat Davit.",
+  ]
+}
+
+test "naming" {
+  clues: List<Clue> = [:ahead(2, 0), :place_game(2, :first, :win), :total(1, 2), :total(2, 3)]
+  expect told("? ? ? / ? ? / ?", clues, :naming) == [
+    "Who came first?\nNot Ani: behind Elen.\nNot Davit: has 1, and Elen has 1½.\n"
+      + "Not Elen: made remark 2.\nSo it was Hayk.",
+    "By remark 2, Elen beat Hayk.",
+    "Elen beat Hayk.",
+  ]
+}
+
+test "pooling" {
+  expect told("? ? ? / ? ? / ?", [:margin(0, 1, 0), :total(0, 5)], :pooling) == [
+    "Ani's total is 2½. So by remark 1, Davit scored at least 2½ points.",
+    "Together, Ani and Davit scored at least 5 points."
+      + " Playing each other gave them 1 point, whatever the results.",
+    "Against the rest, their rows show 0 points, so the 4 open games must add at least 4 points.",
+    "Ani beat Elen and Hayk; Davit beat Elen and Hayk.",
+  ]
+}
