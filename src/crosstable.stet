@@ -3,16 +3,13 @@ import extra/term_ui as ui
 import extra/tui { Frame, Run, Style }
 import ./outcome { Outcomes }
 import ./round { Round, Verdict }
+import ./styles { faint, hinted, inked, plain, right, strong, wrong }
 import ./tournament { Game, Player, PlayerCount, games_of, players }
 import ./wording
 
 const name_width = 7
 const cell_step = 4
 const total_width = 6
-
-pub const faint = Style { dim: true }
-pub const wrong = Style { color: :red, bold: true }
-pub const right = Style { color: :green, bold: true }
 
 const smudge = Run { text: "░░░", style: faint }
 
@@ -49,12 +46,28 @@ fn cell(current: Round, game: Game) -> Run {
     :pencil(marks) => Run { text: marks_text(marks) }
     :ink(ending) => Run {
       text: " {wording.score(ending.halves)} ",
-      style: if is_legible { Style { bold: true } } else { Style { color: :cyan } },
+      style: if is_legible { strong } else { inked },
     }
   }
 
+  if current.open_hint is some(open) and open.found.findings.any(finding => finding.game == game) {
+    run.style = hinted
+  }
+
+  run.style.underline = current.is_set_aside(game)
   if game == current.cursor { run.style = Style { ..run.style, reverse: true, dim: false } }
   run
+}
+
+// How to pick out a clue that the open hint uses, or that a full sheet breaks.
+pub fn highlight(current: Round, verdict: Verdict, source: Size) -> Style? {
+  if current.open_hint is some(open) {
+    if open.words.sources.has(source) { hinted } else { none }
+  } else if verdict is :breaks(broken) and broken.has(source) {
+    wrong
+  } else {
+    none
+  }
 }
 
 fn total(current: Round, verdict: Verdict, player: Player) -> Run {
@@ -64,10 +77,9 @@ fn total(current: Round, verdict: Verdict, player: Player) -> Run {
 
   for source, said in current.problem.clues {
     if said is :total(owner, halves) and owner == player {
-      is_broken = verdict is :breaks(broken) and broken.has(source)
       return Run {
         text: wording.score(halves),
-        style: if is_broken { wrong } else { Style { bold: true } },
+        style: highlight(current, verdict, source) else strong,
       }
     }
   }
@@ -79,7 +91,7 @@ fn draw(edit frame: Frame, current: Round) {
   size = current.level.size
   verdict = current.verdict()
   draw_lines(edit frame, size)
-  frame.put(column_of(size), 0, "Total", Style {})
+  frame.put(column_of(size), 0, "Total", plain)
   for player in players(size) {
     name = current.children[player].title
     frame.put(column_of(player), 0, name.first_bytes(3), Style {
@@ -94,8 +106,8 @@ fn draw(edit frame: Frame, current: Round) {
   }
 
   (column, row) = (column_of(current.cursor.opponent), row_of(current.cursor.player))
-  frame.put(column - 1, row, "[", Style { bold: true })
-  frame.put(column + cell_step - 1, row, "]", Style { bold: true })
+  frame.put(column - 1, row, "[", strong)
+  frame.put(column + cell_step - 1, row, "]", strong)
 }
 
 pub fn show(current: Round) {

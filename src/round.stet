@@ -1,6 +1,8 @@
 // One puzzle in play: the sheet, the cursor, and what the pupil can do with them.
 import random
+import ./explanation { Explanation }
 import ./grade { Grade }
+import ./hint { Hint }
 import ./inventor
 import ./outcome { Outcome }
 import ./puzzle { Puzzle }
@@ -18,6 +20,9 @@ pub type Verdict =
 // What a game's cell held before it was changed.
 data Change { game: Game, before: Entry }
 
+// Until there's a page, the pupil has only been told where to look.
+pub data OpenHint { found: Hint, words: Explanation, page: Size? = none }
+
 pub type Round {
   pub readonly level: Grade,
   pub readonly number: PuzzleNumber,
@@ -26,8 +31,16 @@ pub type Round {
   pub readonly paper: Sheet,
   pub readonly cursor: Game,
   pub uses_pencil: Bool = false,
+  pub readonly open_hint: OpenHint? = none,
+  pub readonly hints_used: Size = 0,
   history: List<List<Change>> = [],
 }
+  // A hint is never left open after something that it rests on has been taken off the sheet.
+  claim if @open_hint is some(open) {
+    every game: Game {
+      open.found.basis.at(game).has_all(@paper.at(game).possible())
+    }
+  }
 
 // A grade and a number always give the same puzzle, so that a class can share one.
 pub fn Round.new(level: Grade, number: PuzzleNumber) -> Round {
@@ -70,6 +83,7 @@ pub fn Round.verdict(self) -> Verdict {
 
 // Writes the entries as one move, which one undo takes back.
 fn Round.write(edit self, entries: [(Game, Entry)]) {
+  @open_hint = none
   var changes = List<Change>()
   for (game, entry) in entries {
     before = @paper.at(game)
@@ -89,8 +103,44 @@ pub fn Round.erase(edit self) { @write([(@cursor, :blank)]) }
 
 pub fn Round.undo(edit self) {
   changes = @history.pop() else return
+  @open_hint = none
   for change in reverse changes {
     @paper.write(change.game, change.before)
     @cursor = change.game
   }
+}
+
+// Opens a hint, or says more about the one that's open.
+pub fn Round.ask_for_hint(edit self) {
+  if edit @open_hint is some(open) {
+    open.page = if open.page is some(page) { page + 1 } else { 0 }
+    return
+  }
+
+  found = hint.next(@problem, @paper) else return
+  @cursor = found.findings[0].game
+  @hints_used += 1
+  @open_hint = OpenHint { words: explanation.explain(found, @problem.clues, @children), found }
+}
+
+pub fn Round.close_hint(edit self) { @open_hint = none }
+
+// Writes in what the hint found, once it's been explained.
+pub fn Round.follow_hint(edit self) {
+  open = @open_hint else return
+  if open.page is none { return @ask_for_hint() }
+  @write(open.found.findings.map(finding => (finding.game, hint.entry_for(finding))))
+}
+
+// Whether the sheet says more about this game than the open hint takes as known.
+pub fn Round.is_set_aside(self, game: Game) -> Bool {
+  @open_hint is some(open) and open.found.basis.at(game) != @paper.at(game).possible()
+}
+
+pub fn Round.clue_names(self, sources: [Size]) -> Text {
+  wording.series(sources.map(source => wording.clue_name(@problem.clues, source, @children)))
+}
+
+pub fn Round.game_name(self, game: Game) -> Text {
+  "{@children[game.player].title} against {@children[game.opponent].title}"
 }

@@ -1,23 +1,26 @@
 // The screen of a puzzle in play, and what each key does there.
 import extra/term_ui as ui
 import extra/tui { Key, Run, Style }
-import ./crosstable { faint, right, wrong }
+import ./crosstable
+import ./hint_panel
 import ./round { Round }
+import ./styles { faint, plain, right, strong, wrong }
+import ./tournament { Tournament, players }
 import ./wording
 
 fn heading(current: Round) {
   ui.row(() => {
-    ui.label("The Smudged Tournament Sheet", style: Style { bold: true }, width: :fill)
+    ui.label("The Smudged Tournament Sheet", style: strong, width: :fill)
     ui.label("{current.level.title} puzzle {current.number}")
   })
 }
 
 fn remarks(current: Round) {
-  broken = if current.verdict() is :breaks(clues) { clues } else { List<Size>() }
+  verdict = current.verdict()
   ui.label("What the children said", style: faint)
   for source, said in current.problem.clues {
     heard = wording.remark(said, current.children) else continue
-    style = if broken.has(source) { wrong } else { Style {} }
+    style = crosstable.highlight(current, verdict, source) else plain
     ui.styled_text([
       Run {
         text: "{source + 1}. {heard.speaker}:".pad_end(12),
@@ -31,7 +34,7 @@ fn remarks(current: Round) {
 fn prompt(current: Round) {
   player = current.children[current.cursor.player].title
   opponent = current.children[current.cursor.opponent].title
-  ui.text("How did {player} do against {opponent}?", style: Style { bold: true })
+  ui.text("How did {player} do against {opponent}?", style: strong)
   if current.paper.legible.is_settled(current.cursor) {
     ui.text("This result wasn't smudged, so it can't be changed.")
   } else if current.uses_pencil {
@@ -43,21 +46,36 @@ fn prompt(current: Round) {
   ui.text("{current.games_left().with_noun("game", "games")} to go", style: faint)
 }
 
+fn congratulations(current: Round, played: Tournament) {
+  ui.text("Apres! Well done!", style: right)
+  hints = if current.hints_used == 0 {
+    "no hints"
+  } else {
+    current.hints_used.with_noun("hint", "hints")
+  }
+
+  ui.text("The sheet is restored, with {hints}.")
+  everyone = players(played.size)
+  leaders =
+    everyone.filter(player => everyone.all(other => played.score(other) <= played.score(player)))
+  names = wording.series(leaders.map(player => "{current.children[player].title}"))
+  ui.text("Now the prize can go to {names}.")
+}
+
 fn side_panel(title: Str, children: fn()) {
   ui.panel(title, width: :fill, gap: 1, padding: (1, 0), children)
 }
 
 fn status(current: Round) {
+  if current.open_hint is some(open) { return hint_panel.show(current, open) }
   match current.verdict() {
     :unfinished =>
       side_panel(if current.uses_pencil { "Pencil" } else { "Pen" }, () => prompt(current))
     :breaks(broken) => side_panel("Not yet", () => {
-      names =
-        broken.map(source => wording.clue_name(current.problem.clues, source, current.children))
-      ui.text("The sheet is full, but it doesn't fit {wording.series(names)}.", style: wrong)
+      ui.text("The sheet is full, but it doesn't fit {current.clue_names(broken)}.", style: wrong)
+      ui.text("Look for the slip, or press h for a hint.")
     })
-    :solved(_) =>
-      side_panel("Solved", () => ui.text("Apres! Well done! The sheet is restored.", style: right))
+    :solved(played) => side_panel("Solved", () => congratulations(current, played))
   }
 }
 
@@ -84,6 +102,9 @@ fn handle_keys(edit current: Round) {
   if is_typed("p ") { current.uses_pencil = not current.uses_pencil }
   if is_typed("x") or ui.is_pressed(:backspace) or ui.is_pressed(:delete) { current.erase() }
   if is_typed("u") { current.undo() }
+  if is_typed("h") { current.ask_for_hint() }
+  if ui.is_pressed(:enter) { current.follow_hint() }
+  if ui.is_pressed(:escape) { current.close_hint() }
   if is_typed("q") { ui.quit() }
 }
 
@@ -97,7 +118,7 @@ pub fn show(edit current: Round) {
 
     remarks(current)
     other_tool = if current.uses_pencil { "pen" } else { "pencil" }
-    ui.label("arrows move  p {other_tool}  x rub out  u undo  q quit", style: faint)
+    ui.label("arrows move  p {other_tool}  x rub out  u undo  h hint  q quit", style: faint)
   })
 
   handle_keys(edit current)
