@@ -203,14 +203,18 @@ fn Narrator.alibi(self, player: Player, alibi: Alibi) -> Text {
     }
     :misfit(given) if given.fact is :place_game(speaker, _, _) and speaker == player =>
       "made {@cite(given)}"
-    :misfit(given) => "{@children[player].possessive} row doesn't fit {@cite(given)}"
+    :misfit(given) => "the results so far don't fit {@cite(given)}"
     :outscored(own, rival) =>
       "has {@own_score(own)}, and {@name(rival.last.player)} has {@own_score(rival)}"
   }
 }
 
 fn Narrator.naming(self, found: Naming) -> Text {
-  lines = found.alibis.map(((player, alibi)) => "Not {@name(player)}: {@alibi(player, alibi)}.\n")
+  by_words = found.alibis.group_by(((player, alibi)) => @alibi(player, alibi))
+  lines = by_words.map((words, alike) => {
+    "Not {series(alike.map(((player, _)) => @name(player)), "or")}: {words}.\n"
+  })
+
   "Who came {found.place.name}?\n{lines.join("")}So it was {@name(found.player)}."
 }
 

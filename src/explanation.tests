@@ -68,3 +68,9 @@ test "pooling" {
     "Ani beat Elen and Hayk; Davit beat Elen and Hayk.",
   ]
 }
+
+test "children with the same alibi share a line" {
+  expect told("d d ? / ? ? / ?", [:place_tally(:first, :draw, 0)], :naming)[0]
+    == "Who came first?\nNot Ani, Davit or Elen: the results so far don't fit remark 1.\n"
+      + "So it was Hayk."
+}
