@@ -6,14 +6,15 @@ import io
 import screen_io { ScreenIo }
 import terminal
 import extra/term_ui as ui
+import ./app { App }
 import ./grade { Grade }
-import ./round { PuzzleNumber, Round }
+import ./round { PuzzleNumber }
 import ./view
 
 // Restore a chess tournament's smudged results from a few totals and the children's remarks.
 data Options {
-  level: Grade = :pawn,      // how hard the puzzle is
-  number: PuzzleNumber = 1,  // which puzzle of that grade
+  level: Grade?,          // skip the menu, and start a puzzle of this grade
+  number: PuzzleNumber?,  // which puzzle, so that a class can share one
 }
 
 Options is cli.Cli { level as "-g --grade", number as "-n --number" }
@@ -22,7 +23,7 @@ Options is cli.Cli { level as "-g --grade", number as "-n --number" }
 const time_to_stop = 5s
 
 // Takes over the terminal, runs the view until it ends, and then puts the terminal back.
-fn run_on_screen(edit app: Round) -> ui.Ending {
+fn run_on_screen(edit app: App) -> ui.Ending {
   (ending, received) = terminal.full_screen(time_to_stop, screen => with ScreenIo = screen.io() {
     ui.run(edit app, (edit draft, edit provider) => with ui.View = edit provider {
       view.show(edit draft)
@@ -36,7 +37,12 @@ fn run_on_screen(edit app: Round) -> ui.Ending {
 
 fn main() -> u8 {
   options = cli.read<Options>("smudged") catch e { return cli.report(e) }
-  var app = Round.new(options.level, options.number)
+  var app = App { number: options.number }
+  if options.level is some(level) {
+    app.level = level
+    app.start()
+  }
+
   ending = run_on_screen(edit app) catch e {
     return io.report(1, "smudged: can't use the terminal: {e}")
   }

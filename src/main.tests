@@ -2,6 +2,7 @@
 import sockets { FakeSignals }
 import system { FakeEnv, FakeLog, FakeStdin, FakeStdout }
 import unix { FakeTerminal }
+import extra/tui
 
 with Env = FakeEnv.new(),
   Log = FakeLog.new(),
@@ -17,6 +18,24 @@ test "q quits, and the terminal is put back" {
   Stdin.after(2s, "q")
   expect main() == 0 and Terminal.mode is :normal
   expect Stdout.out.contains("Smudged")
+}
+
+test "a grade and a number go straight to that puzzle" {
+  run_as_written()
+  Env.arguments = ["--grade", "rook", "--number", "12"]
+  Stdin.after(1s, "q")
+  expect main() == 0
+
+  // This replays the output up to where the program leaves its screen.
+  var screen = tui.Pane.new(80, 24, 0)
+  _ = screen.push(Stdout.out.cut_bytes("\x1b[?1049l").0)
+  expect screen.frame(0).text().contains("Rook puzzle 12")
+}
+
+test "a wrong grade or number is refused" {
+  Env.arguments = [each("--grade=king", "--number=0")]
+  Stdin.after(1s, "q")
+  expect main() == 2
 }
 
 test "Ctrl-C isn't a success" {

@@ -144,3 +144,5 @@ pub fn Round.clue_names(self, sources: [Size]) -> Text {
 pub fn Round.game_name(self, game: Game) -> Text {
   "{@children[game.player].title} against {@children[game.opponent].title}"
 }
+
+pub fn Round.is_under_way(self) -> Bool { not @history.is_empty() and @verdict() is not :solved(_) }

@@ -1,125 +1,121 @@
-// The screen of a puzzle in play, and what each key does there.
+// Chooses which screen to show, and draws those around a puzzle: the menu and the rules.
 import extra/term_ui as ui
-import extra/tui { Key, Run, Style }
-import ./crosstable
-import ./hint_panel
-import ./round { Round }
-import ./styles { faint, plain, right, strong, wrong }
-import ./tournament { Tournament, players }
-import ./wording
+import ./app { App }
+import ./grade { Grade }
+import ./keys { is_typed }
+import ./round_view
+import ./styles { faint, strong }
 
-fn heading(current: Round) {
-  ui.row(() => {
-    ui.label("The Smudged Tournament Sheet", style: strong, width: :fill)
-    ui.label("{current.level.title} puzzle {current.number}")
-  })
+// The largest puzzle needs this much. With less, a clue could be cut off.
+const min_columns = 80
+const min_rows = 23
+
+const story = """
+  Somebody spilled apricot juice on the chess club's results! A few figures
+  can still be read, and the children remember a little. Can you restore the
+  sheet? You never need to guess.
+  """
+
+const rules = """
+  Everyone played everyone else once. A win is 1 point, a draw ½, a loss 0.
+  Read along a row to see how that child did. Smudges look like this: ░░░
+
+  Every total and remark is true. "Level" and "ahead" are about total points.
+  If a remark speaks of "the winner" or "the one who came last", then nobody
+  shared that place. There is one answer, and you can reason it out.
+
+  arrows           move
+  w  d  l          won, drew, lost (or 1, = or 5, 0)
+  p or Space       change between pen and pencil
+  x or Backspace   rub out
+  u                undo
+  h                hint: where to look. Press again to hear why.
+  n                new puzzle
+
+  Use the pencil for what's still possible: wd· means "won or drew".
+  Whatever you write, the opponent's square gets the opposite.
+  """
+
+table summary(level: Grade) -> Str {
+  :pawn   => "count a row's points, wins, draws and losses"
+  :knight => "use half points to find the draws"
+  :bishop => "compare one child's score with another's"
+  :rook   => "work out who came first or last"
+  :queen  => "add two or three children's scores together"
 }
 
-fn remarks(current: Round) {
-  verdict = current.verdict()
-  ui.label("What the children said", style: faint)
-  for source, said in current.problem.clues {
-    heard = wording.remark(said, current.children) else continue
-    style = crosstable.highlight(current, verdict, source) else plain
-    ui.styled_text([
-      Run {
-        text: "{source + 1}. {heard.speaker}:".pad_end(12),
-        style: Style { ..style, bold: true },
+fn menu(edit state: App) {
+  ui.panel("The Smudged Tournament Sheet", height: :fill, gap: 1, padding: (1, 1), () => {
+    ui.text(story)
+    ui.label("Each grade needs a new kind of reasoning:", style: strong)
+    chosen = ui.list(
+      "grades",
+      Grade.all.size,
+      Int(state.level),
+      height: :fixed(Grade.all.size),
+      row => {
+        level = Grade.all[row]
+        pointer = if level == state.level { ">" } else { " " }
+        ui.label("{pointer} {level.title.pad_end(7)} {level.size} players   {summary(level)}")
       },
-      Run { text: heard.words, style },
-    ])
-  }
-}
-
-fn prompt(current: Round) {
-  player = current.children[current.cursor.player].title
-  opponent = current.children[current.cursor.opponent].title
-  ui.text("How did {player} do against {opponent}?", style: strong)
-  if current.paper.legible.is_settled(current.cursor) {
-    ui.text("This result wasn't smudged, so it can't be changed.")
-  } else if current.uses_pencil {
-    ui.text("Mark what's still possible:\nw  may have won\nd  may have drawn\nl  may have lost")
-  } else {
-    ui.text("Write the result:\nw  won   1\nd  drew  ½\nl  lost  0")
-  }
-
-  ui.text("{current.games_left().with_noun("game", "games")} to go", style: faint)
-}
-
-fn congratulations(current: Round, played: Tournament) {
-  ui.text("Apres! Well done!", style: right)
-  hints = if current.hints_used == 0 {
-    "no hints"
-  } else {
-    current.hints_used.with_noun("hint", "hints")
-  }
-
-  ui.text("The sheet is restored, with {hints}.")
-  everyone = players(played.size)
-  leaders =
-    everyone.filter(player => everyone.all(other => played.score(other) <= played.score(player)))
-  names = wording.series(leaders.map(player => "{current.children[player].title}"))
-  ui.text("Now the prize can go to {names}.")
-}
-
-fn side_panel(title: Str, children: fn()) {
-  ui.panel(title, width: :fill, gap: 1, padding: (1, 0), children)
-}
-
-fn status(current: Round) {
-  if current.open_hint is some(open) { return hint_panel.show(current, open) }
-  match current.verdict() {
-    :unfinished =>
-      side_panel(if current.uses_pencil { "Pencil" } else { "Pen" }, () => prompt(current))
-    :breaks(broken) => side_panel("Not yet", () => {
-      ui.text("The sheet is full, but it doesn't fit {current.clue_names(broken)}.", style: wrong)
-      ui.text("Look for the slip, or press h for a hint.")
-    })
-    :solved(played) => side_panel("Solved", () => congratulations(current, played))
-  }
-}
-
-// Letters work in either case, so that Caps Lock does no harm.
-fn is_typed(chars: Str) -> Bool {
-  var was_typed = false
-  for char in (chars + chars.upper_ascii()).chars {
-    if ui.is_pressed(:char(char)) { was_typed = true }
-  }
-
-  was_typed
-}
-
-const arrows: [(Key, Int, Int); 4] = [(:up, -1, 0), (:down, 1, 0), (:left, 0, -1), (:right, 0, 1)]
-
-fn handle_keys(edit current: Round) {
-  for (key, down, across) in arrows {
-    if ui.is_pressed(key) { current.move_cursor(down, across) }
-  }
-
-  if is_typed("w1") { current.enter(:win) }
-  if is_typed("d=5") { current.enter(:draw) }
-  if is_typed("l0") { current.enter(:loss) }
-  if is_typed("p ") { current.uses_pencil = not current.uses_pencil }
-  if is_typed("x") or ui.is_pressed(:backspace) or ui.is_pressed(:delete) { current.erase() }
-  if is_typed("u") { current.undo() }
-  if is_typed("h") { current.ask_for_hint() }
-  if ui.is_pressed(:enter) { current.follow_hint() }
-  if ui.is_pressed(:escape) { current.close_hint() }
-  if is_typed("q") { ui.quit() }
-}
-
-pub fn show(edit current: Round) {
-  ui.column(height: :fill, padding: (1, 0), () => {
-    heading(current)
-    ui.row(height: :fill, () => {
-      crosstable.show(current)
-      status(current)
-    })
-
-    remarks(current)
-    other_tool = if current.uses_pencil { "pen" } else { "pencil" }
-    ui.label("arrows move  p {other_tool}  x rub out  u undo  h hint  q quit", style: faint)
+    )
+    state.level = Grade.all[chosen]
+    number = if state.number is some(typed) { "{typed}_" } else { "any" }
+    ui.label("Puzzle number: {number}", style: strong)
+    ui.label("Type a number to get the same puzzle as the rest of the class.")
   })
 
-  handle_keys(edit current)
+  back = if state.current is none { "" } else { "Esc back to your puzzle  " }
+  ui.label(" ↑↓ grade  Enter start  {back}? rules  q quit", style: faint)
+  for digit in 0..=9 {
+    if is_typed("{digit}") { state.type_digit(digit) }
+  }
+
+  if ui.is_pressed(:backspace) { state.delete_digit() }
+  if ui.is_pressed(:enter) { state.start() }
+  if ui.is_pressed(:escape) { state.is_choosing = false }
+}
+
+fn rules_page(edit state: App) {
+  ui.panel("How to play", height: :fill, padding: (1, 1), () => ui.text(rules))
+  ui.label(" Esc back", style: faint)
+  if ui.is_pressed(:escape) or ui.is_pressed(:enter) { state.is_reading_rules = false }
+}
+
+// On a keyboard, q is next to w.
+fn quit_dialog(edit state: App) {
+  ui.dialog("quit", "Quit, and lose your work on this puzzle?", () => {
+    ui.label(" y quit   n keep playing")
+    if is_typed("y") { ui.quit() }
+    if is_typed("n") or ui.is_pressed(:escape) { state.is_confirming_quit = false }
+  })
+}
+
+fn screen(edit state: App) {
+  if state.is_reading_rules {
+    rules_page(edit state)
+  } else if not state.is_choosing and edit state.current is some(current) {
+    round_view.show(edit current)
+    if is_typed("n") { state.is_choosing = true }
+  } else {
+    menu(edit state)
+  }
+
+  if is_typed("?") { state.is_reading_rules = not state.is_reading_rules }
+}
+
+pub fn show(edit state: App) {
+  ui.with_size((columns, rows) => {
+    if columns >= min_columns and rows >= min_rows {
+      screen(edit state)
+    } else {
+      ui.text("Please make the window at least {min_columns} by {min_rows}, or press q to quit.")
+    }
+  })
+
+  if is_typed("q") {
+    if state.has_work_to_lose() { state.is_confirming_quit = true } else { ui.quit() }
+  }
+
+  if state.is_confirming_quit { quit_dialog(edit state) }
 }

@@ -1,90 +1,81 @@
-// A Session runs the view with no terminal.
-import ./grade { Grade }
+import random
+import ./tournament { all_games }
+import ./wording
 
 const down_key = "\x1b[B"
-const right_key = "\x1b[C"
+const escape_key = "\x1b"
 
-fn press(edit session: ui.Session, edit current: Round, keys: Str) -> Text {
-  session.send_keys(keys, uses_alt: false)
-  session.render((edit provider) => with ui.View = edit provider { show(edit current) }).text()
+// The program, on the smallest screen that it accepts.
+data Desk { state: App = App {}, session: ui.Session = ui.Session.new((min_columns, min_rows)) }
+
+fn Desk.press(edit self, typed: Str) -> Text {
+  @session.send_keys(typed, uses_alt: false)
+  @session.render((edit provider) => with ui.View = edit provider { show(edit @state) }).text()
 }
 
-// Returns the text on the smallest screen after these keys are typed.
-fn screen_after(keys: Str) -> Text {
-  var current = Round.new(:pawn, 1), session = ui.Session.new((80, 23))
-  press(edit session, edit current, keys)
+fn screen_after(typed: Str) -> Text {
+  var desk = Desk {}
+  desk.press(typed)
 }
 
-test "the screen shows the sheet and the remarks" {
-  screen = screen_after("")
-  expect screen.contains("Davit  │ × [░░░]░░░│░░░│ 1 ")
-  expect screen.contains("Narek  │░░░│ 1 │ × │░░░│ ░░░")
-  expect screen.contains("3. Ruben:   I didn't lose to Davit.")
+test "the menu starts the grade and the number that were chosen" {
+  expect screen_after("{down_key}{down_key}0429\x7f\r").contains("Bishop puzzle 42\n")
+  expect screen_after("9".repeat(30) + "\r").contains("Pawn puzzle {"9".repeat(18)}\n")
 }
 
-test "a result appears with its opposite" {
-  (keys, own, other) = each(("wW1", "1", "0"), ("dD=5", "½", "½"), ("lL0", "0", "1"))
-  for key in keys.chars {
-    screen = screen_after("{key}")
-    expect screen.contains("Davit  │ × [ {own} ]") and screen.contains("Mariam │ {other} │ × │")
-  }
+test "with no number, it picks one" { expect screen_after("\r").contains("Pawn puzzle") }
+
+test "a visit to the menu or the rules keeps the pupil's work" {
+  expect screen_after("1\rw" + each("n", "?") + escape_key) == screen_after("1\rw")
 }
 
-test "so do pencil marks" {
-  screen = screen_after("pwd")
-  expect screen.contains("Davit  │ × [wd·]") and screen.contains("Mariam │·dl│ × │")
+test "the rules fit on the screen" { expect screen_after("?").contains("gets the opposite.") }
+
+test "q asks first if there's work to lose" {
+  (typed, quits) =
+    each(("q", true), ("1\rq", true), ("1\rwq", false), ("1\rwqy", true), ("1\rwqny", false))
+  var desk = Desk {}
+  _ = desk.press(typed)
+  expect desk.session.has_quit() == quits
+  expect screen_after("1\rwqln") == screen_after("1\rw")
 }
 
-test "rubbing out and undoing clear both cells" {
-  expect screen_after(each("wx", "w\x7f", "w\x1b[3~", "wu", "pwwp")) == screen_after("")
+test "a small window says so, and loses nothing" {
+  var desk = Desk {}
+  before = desk.press("1\rwhh")
+  desk.session.resize(each((79, 23), (80, 22), (20, 3)))
+  expect desk.press("").contains("Please make the")
+  desk.session.resize((80, 23))
+  expect desk.press("") == before
 }
 
-test "a legible result can't be typed over" {
-  expect screen_after(down_key).contains("This result wasn't smudged")
-  expect screen_after(down_key + each("l", "x", "pdp")) == screen_after(down_key)
+// Reads a cell of the table off the screen.
+fn drawn_cell(drawn: Str, player: Int, opponent: Int) -> List<Char> {
+  drawn.lines()[3 + 2 * player].char_list()[9 + 4 * opponent..12 + 4 * opponent]
 }
 
-// Fills in all but the game between Davit and Mariam, and comes back to that.
-const all_but_one = "{right_key}w{right_key}l{down_key}l{down_key}w{down_key}{right_key}"
-
-test "a full sheet is solved, or says which clues it breaks" {
-  expect screen_after(all_but_one + "l").contains("The sheet is restored")
-  expect screen_after(all_but_one + "l").contains("Narek  │ 0 │ 1 │ × │ 1 │ 2 ")
-  expect screen_after(all_but_one + "w").contains("4, Davit's total and Mariam's total.")
+table mirrored(char: Char) -> Char {
+  '1'  => '0'
+  '0'  => '1'
+  'w'  => 'l'
+  'l'  => 'w'
+  else => char
 }
 
-test "a hint says where to look, then why, and then can be written in" {
-  expect screen_after("h").contains("Look at remark 2.") and not screen_after("h").contains("→")
-  expect screen_after("hh").contains("→ Davit didn't draw with Mariam")
-  expect screen_after("hh\r").contains("Davit  │ × [w·l]w·l│w·l│")
-  expect screen_after("hh\x1b") == screen_after("")
-}
-
-test "a hint closes when the sheet changes" {
-  expect screen_after("hh\rhh").contains("→ Ruben beat Davit.")
-  expect not screen_after("hh\rhh" + each("u", "x", "l")).contains("Hint")
-}
-
-test "a hint points out an entry that it contradicts" {
-  expect screen_after("dhh").contains("You wrote something else for Davit")
-  expect screen_after("whh").contains("→ Mariam beat Davit.")
-  expect not screen_after("lhh").contains("You wrote something else")
-}
-
-test "one undo takes back a whole hint" { expect screen_after("hh\ru") == screen_after("") }
-
-test "the hints solve a puzzle, and every word of each can be read on a small screen" {
-  var current = Round.new(each(Grade.all), each(1..=6)), session = ui.Session.new((80, 23))
-  while current.verdict() is :unfinished {
-    var seen = ""
-    for _ in 0..6 { seen.add(press(edit session, edit current, "h")) }
-    words = current.open_hint?.words else panic("an unfinished sheet has a hint")
-    for word in (words.paragraphs + [words.conclusion]).join(" ").words() {
-      expect seen.contains(word)
+test "whatever is typed, the screen shows every remark and opposite results for opponents" {
+  var desk = Desk {}, rng = random.new(each(0..4))
+  _ = desk.press("{down_key.repeat(each(0..5))}{1 + rng.below(999)}\r")
+  choices: List<Str> = ["w", "d", "l", "p", "x", "u", "h", "\r", escape_key, down_key, "\x1b[C"]
+  for _ in 0..150 {
+    drawn = desk.press(choices[rng.below(choices.size)])
+    current = desk.state.current else panic("a puzzle was started")
+    for heard in current.problem.clues.filter_map(said => wording.remark(said, current.children)) {
+      expect drawn.contains(heard.words)
     }
 
-    _ = press(edit session, edit current, "\r")
+    for game in all_games(current.level.size) {
+      own = drawn_cell(drawn, game.player, game.opponent)
+      expect drawn_cell(drawn, game.opponent, game.player) == own.reversed().map(mirrored)
+    }
   }
-
-  expect press(edit session, edit current, "h").contains("Well done!")
 }

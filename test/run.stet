@@ -1,6 +1,4 @@
 // Types into the built program, PROGRAM, on a terminal of its own, and checks what it draws.
-//
-// Keep this to starting, a key or two and quitting. Test whole screens with a ui.Session.
 import exec
 import net
 import settings
@@ -25,13 +23,22 @@ fn main() {
     input_permit: exec.any_input(),
   }
 
-  // To pass arguments, write "{program} ARG" in place of `program`.
   :started(child) = exec.start(program, options) else panic("it didn't start")
   terminal = Exec.stream(child, :input) else panic("it has no terminal")
   var screen = tui.Pane.new(80, 24, 0)
-  wait_for(terminal, edit screen, "5 games to go")
+  wait_for(terminal, edit screen, "Puzzle number")
+
+  // This chooses the largest table and the largest number.
+  terminal.add("{"\x1b[B".repeat(4)}{Int.max_value()}\r".bytes)
+  wait_for(terminal, edit screen, "12 games to go")
   terminal.add("w".bytes)
-  wait_for(terminal, edit screen, "4 games to go")
+  wait_for(terminal, edit screen, "11 games to go")
+
+  // Each game takes two hints at most.
+  terminal.add("hh\r".repeat(24).bytes)
+  wait_for(terminal, edit screen, "Well done!")
+  terminal.add("n7\r".bytes)
+  wait_for(terminal, edit screen, "Queen puzzle 7")
   terminal.add("q".bytes)
 
   // Read to the end, since it can't end while the terminal's buffer is full.

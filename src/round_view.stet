@@ -1,0 +1,119 @@
+// The screen of a puzzle in play, and what each key does there.
+import extra/term_ui as ui
+import extra/tui { Key, Run, Style }
+import ./crosstable
+import ./hint_panel
+import ./keys { is_typed }
+import ./round { Round }
+import ./styles { faint, plain, right, strong, wrong }
+import ./tournament { Tournament, players }
+import ./wording
+
+fn heading(current: Round) {
+  ui.row(() => {
+    ui.label("The Smudged Tournament Sheet", style: strong, width: :fill)
+    ui.label("{current.level.title} puzzle {current.number}")
+  })
+}
+
+fn remarks(current: Round) {
+  verdict = current.verdict()
+  ui.label("What the children said", style: faint)
+  for source, said in current.problem.clues {
+    heard = wording.remark(said, current.children) else continue
+    style = crosstable.highlight(current, verdict, source) else plain
+    ui.styled_text([
+      Run {
+        text: "{source + 1}. {heard.speaker}:".pad_end(12),
+        style: Style { ..style, bold: true },
+      },
+      Run { text: heard.words, style },
+    ])
+  }
+}
+
+fn prompt(current: Round) {
+  player = current.children[current.cursor.player].title
+  opponent = current.children[current.cursor.opponent].title
+  ui.text("How did {player} do against {opponent}?", style: strong)
+  if current.paper.legible.is_settled(current.cursor) {
+    ui.text("This result wasn't smudged, so it can't be changed.")
+  } else if current.uses_pencil {
+    ui.text("Mark what's still possible:\nw  may have won\nd  may have drawn\nl  may have lost")
+  } else {
+    ui.text("Write the result:\nw  won   1\nd  drew  ½\nl  lost  0")
+  }
+
+  ui.text("{current.games_left().with_noun("game", "games")} to go", style: faint)
+}
+
+fn congratulations(current: Round, played: Tournament) {
+  ui.text("Apres! Well done!", style: right)
+  hints = if current.hints_used == 0 {
+    "no hints"
+  } else {
+    current.hints_used.with_noun("hint", "hints")
+  }
+
+  ui.text("The sheet is restored, with {hints}.")
+  everyone = players(played.size)
+  leaders =
+    everyone.filter(player => everyone.all(other => played.score(other) <= played.score(player)))
+  names = wording.series(leaders.map(player => "{current.children[player].title}"))
+  ui.text("Now the prize can go to {names}.")
+  ui.text("Press n for another puzzle.", style: faint)
+}
+
+fn side_panel(title: Str, children: fn()) {
+  ui.panel(title, width: :fill, gap: 1, padding: (1, 0), children)
+}
+
+fn status(current: Round) {
+  if current.open_hint is some(open) { return hint_panel.show(current, open) }
+  match current.verdict() {
+    :unfinished =>
+      side_panel(if current.uses_pencil { "Pencil" } else { "Pen" }, () => prompt(current))
+    :breaks(broken) => side_panel("Not yet", () => {
+      ui.text("The sheet is full, but it doesn't fit {current.clue_names(broken)}.", style: wrong)
+      ui.text("Look for the slip, or press h for a hint.")
+    })
+    :solved(played) => side_panel("Solved", () => congratulations(current, played))
+  }
+}
+
+const arrows: [(Key, Int, Int); 4] = [(:up, -1, 0), (:down, 1, 0), (:left, 0, -1), (:right, 0, 1)]
+
+fn handle_keys(edit current: Round) {
+  for (key, down, across) in arrows {
+    if ui.is_pressed(key) { current.move_cursor(down, across) }
+  }
+
+  if is_typed("w1") { current.enter(:win) }
+  if is_typed("d=5") { current.enter(:draw) }
+  if is_typed("l0") { current.enter(:loss) }
+  if is_typed("p ") { current.uses_pencil = not current.uses_pencil }
+  if is_typed("x") or ui.is_pressed(:backspace) or ui.is_pressed(:delete) { current.erase() }
+  if is_typed("u") { current.undo() }
+  if is_typed("h") { current.ask_for_hint() }
+  if ui.is_pressed(:enter) { current.follow_hint() }
+  if ui.is_pressed(:escape) { current.close_hint() }
+}
+
+pub fn show(edit current: Round) {
+  ui.column(height: :fill, padding: (1, 0), () => {
+    heading(current)
+    ui.row(height: :fill, () => {
+      crosstable.show(current)
+      status(current)
+    })
+
+    remarks(current)
+    other_tool = if current.uses_pencil { "pen" } else { "pencil" }
+    ui.label(
+      "arrows move  p {other_tool}  x rub out  u undo  h hint  n new  ? rules  q quit",
+      style: faint,
+    )
+  })
+
+  handle_keys(edit current)
+}

@@ -1,0 +1,90 @@
+// A Session runs the view with no terminal.
+import ./grade { Grade }
+
+const down_key = "\x1b[B"
+const right_key = "\x1b[C"
+
+fn press(edit session: ui.Session, edit current: Round, keys: Str) -> Text {
+  session.send_keys(keys, uses_alt: false)
+  session.render((edit provider) => with ui.View = edit provider { show(edit current) }).text()
+}
+
+// Returns the text on the smallest screen after these keys are typed.
+fn screen_after(keys: Str) -> Text {
+  var current = Round.new(:pawn, 1), session = ui.Session.new((80, 23))
+  press(edit session, edit current, keys)
+}
+
+test "the screen shows the sheet and the remarks" {
+  screen = screen_after("")
+  expect screen.contains("Davit  │ × [░░░]░░░│░░░│ 1 ")
+  expect screen.contains("Narek  │░░░│ 1 │ × │░░░│ ░░░")
+  expect screen.contains("3. Ruben:   I didn't lose to Davit.")
+}
+
+test "a result appears with its opposite" {
+  (keys, own, other) = each(("wW1", "1", "0"), ("dD=5", "½", "½"), ("lL0", "0", "1"))
+  for key in keys.chars {
+    screen = screen_after("{key}")
+    expect screen.contains("Davit  │ × [ {own} ]") and screen.contains("Mariam │ {other} │ × │")
+  }
+}
+
+test "so do pencil marks" {
+  screen = screen_after("pwd")
+  expect screen.contains("Davit  │ × [wd·]") and screen.contains("Mariam │·dl│ × │")
+}
+
+test "rubbing out and undoing clear both cells" {
+  expect screen_after(each("wx", "w\x7f", "w\x1b[3~", "wu", "pwwp")) == screen_after("")
+}
+
+test "a legible result can't be typed over" {
+  expect screen_after(down_key).contains("This result wasn't smudged")
+  expect screen_after(down_key + each("l", "x", "pdp")) == screen_after(down_key)
+}
+
+// Fills in all but the game between Davit and Mariam, and comes back to that.
+const all_but_one = "{right_key}w{right_key}l{down_key}l{down_key}w{down_key}{right_key}"
+
+test "a full sheet is solved, or says which clues it breaks" {
+  expect screen_after(all_but_one + "l").contains("The sheet is restored")
+  expect screen_after(all_but_one + "l").contains("Narek  │ 0 │ 1 │ × │ 1 │ 2 ")
+  expect screen_after(all_but_one + "w").contains("4, Davit's total and Mariam's total.")
+}
+
+test "a hint says where to look, then why, and then can be written in" {
+  expect screen_after("h").contains("Look at remark 2.") and not screen_after("h").contains("→")
+  expect screen_after("hh").contains("→ Davit didn't draw with Mariam")
+  expect screen_after("hh\r").contains("Davit  │ × [w·l]w·l│w·l│")
+  expect screen_after("hh\x1b") == screen_after("")
+}
+
+test "a hint closes when the sheet changes" {
+  expect screen_after("hh\rhh").contains("→ Ruben beat Davit.")
+  expect not screen_after("hh\rhh" + each("u", "x", "l")).contains("Hint")
+}
+
+test "a hint points out an entry that it contradicts" {
+  expect screen_after("dhh").contains("You wrote something else for Davit")
+  expect screen_after("whh").contains("→ Mariam beat Davit.")
+  expect not screen_after("lhh").contains("You wrote something else")
+}
+
+test "one undo takes back a whole hint" { expect screen_after("hh\ru") == screen_after("") }
+
+test "the hints solve a puzzle, and every word of each can be read on a small screen" {
+  var current = Round.new(each(Grade.all), each(1..=6)), session = ui.Session.new((80, 23))
+  while current.verdict() is :unfinished {
+    var seen = ""
+    for _ in 0..6 { seen.add(press(edit session, edit current, "h")) }
+    words = current.open_hint?.words else panic("an unfinished sheet has a hint")
+    for word in (words.paragraphs + [words.conclusion]).join(" ").words() {
+      expect seen.contains(word)
+    }
+
+    _ = press(edit session, edit current, "\r")
+  }
+
+  expect press(edit session, edit current, "h").contains("Well done!")
+}
