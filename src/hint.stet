@@ -50,6 +50,18 @@ pub fn next(problem: Puzzle, paper: Sheet) -> Hint? {
     every game: Game { found.basis.at(game).has_all(paper.at(game).possible()) }
   }
 
+  // It's one deduction step from there, or else repeats what's there.
+  claim if result is some(found) {
+    match found.argument {
+      :step(technique, reason) => deduction.steps(
+        found.basis,
+        premise.from_clues(problem.clues),
+        technique,
+      ).has(Step { reason, findings: found.findings })
+      :one_mark_left => found.findings.all(finding => finding.left == found.basis.at(finding.game))
+    }
+  }
+
   // What it rests on is true, whatever mistakes the sheet has, and so is what it tells the pupil.
   claim every played: Tournament {
     if is_answer(played, problem.legible, problem.clues) and result is some(found) {
