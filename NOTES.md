@@ -12,3 +12,15 @@
 5. A hint never relies on a result that I couldn't know yet: only on the clues, and on what is both on my sheet and already deducible.
 6. A puzzle's grade is honest: it needs that grade's kind of reasoning, and none harder.
 7. I can't change a result that was legible from the start.
+
+## Other rules
+- A win is 1 point, a draw ½ and a loss 0. There are no tie-breaks, so "level" and "ahead" are about points alone.
+- A remark about "the winner" or "the one who came last" also means that nobody shared that place.
+- A remark that isn't about its speaker is made by "Someone", so that a name doesn't suggest who didn't win.
+- A puzzle has two to six remarks, and its grade's steps need every one. A total or a legible result may be spare.
+- No step tries a result to see what follows from it, since that would be guessing.
+- A hint uses the easiest kind of reasoning that's available. Within that kind, it prefers one that corrects a mistake.
+- A hint may only narrow a game down, and then it's written in as pencil marks. It reads a pupil's marks as "nothing else is possible".
+- A mistake isn't pointed out until a hint contradicts it, or the sheet is full. Then the clues that it breaks are named.
+- A puzzle is solved only when every result is in pen.
+- Nothing is saved. `q` asks first if a puzzle has been started and isn't solved.

@@ -9,7 +9,7 @@ import ./tournament { PlayerCount, Tournament, all_games, games_of, players }
 
 // Fewer make a dull story, and more don't fit on the screen.
 const min_remarks = 2
-pub const max_remarks = 6
+const max_remarks = 6
 
 // How many remarks a puzzle starts with, before those that it can do without are dropped.
 const remarks_tried = 14
