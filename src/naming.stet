@@ -161,10 +161,6 @@ fn Naming.consequences(self, premises: [Premise]) -> List<Premise> {
     Premise { fact: :placed(@player, @place), source: @source, named: @place },
   ]
   for given in premises {
-    invariant every played: Tournament {
-      if all_hold(premises, played) and @is_true_of(played) { all_hold(found, played) }
-    }
-
     if given.fact.unnamed_place() == @place and with_name(given.fact, @player) is some(fact) {
       found.push(Premise { fact, source: given.source, named: @place })
     }

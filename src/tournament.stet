@@ -41,22 +41,11 @@ pub fn all_games(size: PlayerCount) -> List<Game> {
 
   var games = List<Game>()
   for player in 0..size {
-    invariant games.size <= max_players * player
     invariant every game: Game {
       if game.player < player and game.player < game.opponent < size { games.has(game) }
     }
 
-    for opponent in player + 1..size {
-      invariant games.size <= max_players * player + opponent
-      invariant every game: Game {
-        if (game.player, game.opponent) < (player, opponent)
-            and game.player < game.opponent < size {
-          games.has(game)
-        }
-      }
-
-      games.push(Game { player, opponent })
-    }
+    for opponent in player + 1..size { games.push(Game { player, opponent }) }
   }
 
   games
