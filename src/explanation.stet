@@ -88,6 +88,12 @@ fn Narrator.marks_needed(self, quota: Quota) -> List<Game> {
   needed
 }
 
+// The games whose pencil marks turn a remark such as "I didn't lose" into "I won".
+fn Narrator.marks_read_with(self, fact: Clue) -> List<Game> {
+  if counting.quota_in(fact, @known.size) is some(quota) { return @marks_needed(quota) }
+  if fact is :game(game, possible) and not @known.at(game).has_all(possible) { [game] } else { [] }
+}
+
 // Takes the settled games away from a quota, and says what's left for the open ones. `lead` begins
 // the sentence, and `describe` names those games.
 fn Narrator.remainder(self, lead: Str, quota: Quota, describe: fn([Game]) -> Text) -> Text {
@@ -173,7 +179,7 @@ fn Narrator.pool(self, pool: Pool) -> List<Text> {
 
 fn Narrator.reason(self, reason: Reason) -> List<Text> {
   match reason {
-    :stated(given) => [@statement(given)]
+    :stated(given) => [@statement(given) + @marks(@marks_read_with(given.fact))]
     :counted(given, quota) if given.fact is :draws(_) => [
       @statement(given),
       @remainder("Counting each game once, the sheet shows", quota, open_games),

@@ -1,5 +1,5 @@
 import ./deduction { Technique }
-import ./samples { grid_of }
+import ./samples { game, grid_of, outcomes }
 
 // Explains the first step of this kind, with the conclusion last.
 fn told(rows: Str, clues: [Clue], technique: Technique) -> List<Text> {
@@ -11,8 +11,17 @@ fn told(rows: Str, clues: [Clue], technique: Technique) -> List<Text> {
 }
 
 test "reading" {
-  expect told("? dl / ?", [:tally(0, :draw, 0)], :reading)
-    == ["By remark 1, Ani had no draws.", "Ani didn't draw with Davit, and lost to Elen."]
+  expect told("? dl / ?", [:tally(0, :draw, 0)], :reading) == [
+    "By remark 1, Ani had no draws. You know that Ani didn't beat Elen.",
+    "Ani didn't draw with Davit, and lost to Elen.",
+  ]
+}
+
+test "reading about one game recalls the pencil mark that settles it" {
+  expect told("wl ? / ?", [:game(game(1, 0), outcomes("wd"))], :reading) == [
+    "By remark 1, Davit didn't lose to Ani. You know that Davit didn't draw with Ani.",
+    "Davit beat Ani.",
+  ]
 }
 
 test "counting, which recalls only the pencil marks that it needs" {
