@@ -1,6 +1,6 @@
 // What a clue can say about a tournament, and what that means.
 import ./outcome { Outcome, Outcomes }
-import ./tournament { Game, Player, Tournament, all_games, players }
+import ./tournament { Game, Player, PlayerCount, Tournament, all_games, games_of, players }
 
 // The two ends of the standings. A place that's shared is nobody's.
 pub type Place = first | last
@@ -20,6 +20,17 @@ pub type Clue =
 // The place that the clue speaks of without saying whose it is.
 pub fn Clue.unnamed_place(self) -> Place? {
   if self is :place_tally(place, _, _) | :place_game(_, place, _) { place } else { none }
+}
+
+// Whether everyone that the clue names is in a tournament of this size.
+pub fn Clue.is_among(self, size: PlayerCount) -> Bool {
+  match self {
+    :total(player, _) | :tally(player, _, _) | :placed(player, _) | :place_game(player, _, _) =>
+      player < size
+    :game(game, _) => game.is_among(size)
+    :margin(leader, trailer, _) | :ahead(leader, trailer) => leader < size and trailer < size
+    :draws(_) | :place_tally(_, _, _) => true
+  }
 }
 
 pub fn has_place(played: Tournament, player: Player, place: Place) -> Bool {
@@ -52,5 +63,34 @@ pub fn Clue.is_true_of(self, played: Tournament) -> Bool {
     :place_game(player, place, ending) => holder(played, place) is some(opponent)
       and Game.between(player, opponent) is some(game)
       and played.at(game) == ending
+  }
+}
+
+// A tournament has unused rows if it's small, and a clue doesn't depend on those.
+pub proof fn depends_only_on_results(said: Clue, a: Tournament, b: Tournament) {
+  require said.is_among(a.size), a.has_same_results(b)
+  claim said.is_true_of(a) == said.is_true_of(b)
+
+  prove every player in 0..a.size { a.score(player) == b.score(player) } by {
+    tournament.same_sums(a, b, games_of(player, a.size), :points)
+  }
+
+  tournament.same_sums(a, b, all_games(a.size), :games(:draw))
+  prove every player in 0..a.size {
+    every ending: Outcome { a.tally(player, ending) == b.tally(player, ending) }
+  } by {
+    tournament.same_sums(a, b, games_of(player, a.size), :games(ending))
+  }
+
+  prove every player in 0..a.size {
+    every place: Place { has_place(a, player, place) == has_place(b, player, place) }
+  }
+
+  prove every place: Place { holder(a, place) == holder(b, place) }
+  if said is :place_game(player, place, _)
+      and holder(a, place) is some(opponent)
+      and Game.between(player, opponent) is some(game) {
+    prove holder(b, place) == opponent and game.is_among(a.size)
+    prove a.at(game) == b.at(game)
   }
 }

@@ -37,10 +37,8 @@ pub fn Grid.set(edit self, game: Game, outcomes: Outcomes) {
 pub fn Grid.is_settled(self, game: Game) -> Bool { @at(game).single() is not none }
 
 pub fn Grid.is_complete(self) -> Bool {
-  claim if result {
-    every game: Game {
-      if game.player < @size and game.opponent < @size { @is_settled(game) }
-    }
+  claim result == every game: Game {
+    if game.is_among(@size) { @is_settled(game) }
   }
 
   all_games(@size).all(game => @is_settled(game))
@@ -48,8 +46,21 @@ pub fn Grid.is_complete(self) -> Bool {
 
 // Returns none while a game is open.
 pub fn Grid.to_tournament(self) -> Tournament? {
+  claim (result is not none) == @is_complete()
+  claim if result is some(played) {
+    played.size == @size and every game: Game {
+      if game.is_among(@size) { @at(game) == Outcomes.only(played.at(game)) }
+    }
+  }
+
   var played = Tournament.all_drawn(@size)
-  for game in all_games(@size) { played.set(game, try @at(game).single()) }
+  games = all_games(@size)
+  for index, game in games {
+    invariant every done in games[..index] { @at(done) == Outcomes.only(played.at(done)) }
+
+    played.set(game, try @at(game).single())
+  }
+
   played
 }
 

@@ -89,7 +89,9 @@ fn choose_remarks(played: Tournament, edit rng: Rng) -> List<Clue> {
 
 // Returns none if this tournament doesn't make a puzzle of this grade.
 fn attempt(level: Grade, edit rng: Rng) -> Puzzle? {
-  claim if result is some(made) { made.hardest == level.technique }
+  claim if result is some(made) {
+    made.hardest == level.technique and made.legible.size == level.size
+  }
 
   played = play(level.size, edit rng)
   var legible = Grid.blank(level.size)
@@ -113,7 +115,7 @@ fn attempt(level: Grade, edit rng: Rng) -> Puzzle? {
 
 // The remarks come first among the clues, and the totals after them.
 pub fn invent(level: Grade, edit rng: Rng) -> Puzzle {
-  claim result.hardest == level.technique
+  claim result.hardest == level.technique and result.legible.size == level.size
 
   loop {
     if attempt(level, edit rng) is some(made) { return made }

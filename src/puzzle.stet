@@ -17,31 +17,29 @@ pub type Puzzle {
   // A result is either legible or wholly smudged, since that's all that the sheet can show.
   claim every game: Game { is_all_or_nothing(@legible, game) }
 
+  // The clues speak only of those who played.
+  claim every said in @clues { said.is_among(@legible.size) }
+
   // There's an answer.
   claim is_answer(@answer, @legible, @clues)
 
   // There's no other.
   claim every played: Tournament {
-    if is_answer(played, @legible, @clues) { has_same_results(played, @answer) }
+    if is_answer(played, @legible, @clues) { played.has_same_results(@answer) }
   }
 
 fn is_all_or_nothing(legible: Grid, game: Game) -> Bool {
-  legible.is_settled(game) or legible.at(game) == any_outcome
+  (legible.is_settled(game) and game.is_among(legible.size)) or legible.at(game) == any_outcome
 }
 
 pub spec fn is_answer(played: Tournament, legible: Grid, clues: [Clue]) -> Bool {
   legible.allows(played) and every said in clues { said.is_true_of(played) }
 }
 
-spec fn has_same_results(a: Tournament, b: Tournament) -> Bool {
-  every game: Game {
-    if game.player < a.size and game.opponent < a.size { a.at(game) == b.at(game) }
-  }
-}
-
 // Returns none unless steps up to `allowed` restore the whole tournament.
 pub fn Puzzle.of(played: Tournament, legible: Grid, clues: [Clue], allowed: Technique) -> Puzzle? {
   require legible.agrees_with(played), clues.all(said => said.is_true_of(played))
+  require clues.all(said => said.is_among(legible.size))
   require all_games(max_players).all(game => is_all_or_nothing(legible, game))
 
   progress = deduce(legible, premise.from_clues(clues), allowed)

@@ -5,10 +5,11 @@ import ./grade { Grade }
 import ./hint { Hint }
 import ./inventor
 import ./outcome { Outcome }
-import ./puzzle { Puzzle }
+import ./puzzle { Puzzle, is_answer }
 import ./sheet { Entry, Sheet }
 import ./tournament { Game, Tournament, all_games }
 import ./wording { Child }
+import ./clue
 
 pub type PuzzleNumber = Int where it >= 1, "must be 1 or more"
 
@@ -35,6 +36,9 @@ pub type Round {
   pub readonly hints_used: Size = 0,
   history: List<List<Change>> = [],
 }
+  // The sheet is the puzzle's own, so the puzzle's legible results stay on it.
+  claim @paper.legible == @problem.legible and @problem.legible.size == @level.size
+
   // A hint is never left open after something that it rests on has been taken off the sheet.
   claim if @open_hint is some(open) {
     every game: Game {
@@ -66,15 +70,54 @@ pub fn Round.move_cursor(edit self, down: Int, right: Int) {
 }
 
 pub fn Round.games_left(self) -> Int {
+  claim (result == 0) == @paper.is_full()
+
   all_games(@level.size).count(game => @paper.at(game) is not :ink(_))
 }
 
 // The sheet is judged by the clues, as the pupil could judge it.
 pub fn Round.verdict(self) -> Verdict {
+  claim (result is :unfinished) == not @paper.is_full()
+
+  // The answer is accepted, and nothing else is.
+  claim every played: Tournament {
+    if is_answer(played, @problem.legible, @problem.clues) {
+      (result is :solved(_)) == @paper.shows(played)
+    }
+  }
+
+  claim if result is :solved(played) { @paper.shows(played) }
+
+  // A wrong sheet is told every clue that it breaks, and no other.
+  claim if result is :breaks(broken) {
+    not broken.is_empty() and every played: Tournament {
+      if @paper.shows(played) {
+        every source, said in @problem.clues { broken.has(source) == not said.is_true_of(played) }
+      }
+    }
+  }
+
   if @games_left() > 0 { return :unfinished }
   played = @paper.possible().to_tournament() else panic("every game is in ink")
+  prove @paper.is_full()
+  prove @paper.shows(played)
+  prove every other: Tournament {
+    if @paper.shows(other) {
+      every said in @problem.clues { said.is_true_of(other) == said.is_true_of(played) }
+    }
+  } by {
+    prove every said in @problem.clues { said.is_true_of(other) == said.is_true_of(played) } by {
+      clue.depends_only_on_results(said, other, played)
+    }
+  }
+
   var broken = List<Size>()
   for source, said in @problem.clues {
+    invariant every earlier in broken { earlier < source }
+    invariant every earlier in 0..source {
+      broken.has(earlier) == not @problem.clues[earlier].is_true_of(played)
+    }
+
     if not said.is_true_of(played) { broken.push(source) }
   }
 

@@ -1,7 +1,7 @@
 // The sheet that the pupil writes on, in pen and in pencil.
 import ./grid { Grid }
 import ./outcome { Outcome, Outcomes, any_outcome }
-import ./tournament { Game, all_games, max_players }
+import ./tournament { Game, Tournament, all_games, max_players }
 
 // Pencil marks are the outcomes that the pupil thinks are still possible.
 pub type Entry = blank | pencil(Outcomes) | ink(Outcome)
@@ -45,6 +45,20 @@ pub fn Sheet.at(self, game: Game) -> Entry {
   if @ink.at(game).single() is some(ending) { :ink(ending) } else { Entry.marked(@pencil.at(game)) }
 }
 
+// Whether every result is in ink, right or wrong.
+pub spec fn Sheet.is_full(self) -> Bool {
+  every game: Game {
+    if game.is_among(@legible.size) { @at(game) is :ink(_) }
+  }
+}
+
+// Whether the sheet has all of this tournament's results, in ink.
+pub spec fn Sheet.shows(self, played: Tournament) -> Bool {
+  played.size == @legible.size and every game: Game {
+    if game.is_among(played.size) { @at(game) == :ink(played.at(game)) }
+  }
+}
+
 // On any sheet, the opponent's cell shows the other side of the same entry.
 pub proof fn opponents_agree(paper: Sheet, game: Game) {
   claim match (paper.at(game), paper.at(game.reversed())) {
@@ -71,6 +85,7 @@ pub fn Sheet.write(edit self, game: Game, entry: Entry) {
 
 // What the sheet leaves possible, whether or not it's right.
 pub fn Sheet.possible(self) -> Grid {
+  claim result.size == @legible.size
   claim every game: Game { result.at(game) == @at(game).possible() }
 
   var found = Grid.blank(@legible.size)

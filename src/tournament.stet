@@ -19,6 +19,9 @@ pub fn Game.between(player: Player, opponent: Player) -> Game? {
 
 pub fn Game.reversed(self) -> Game { Game { player: @opponent, opponent: @player } }
 
+// Whether the game is part of a tournament of this size.
+pub fn Game.is_among(self, size: PlayerCount) -> Bool { @player < size and @opponent < size }
+
 const seats: [Player; max_players] = [0, 1, 2, 3, 4, 5]
 
 pub fn players(size: PlayerCount) -> [Player] {
@@ -28,15 +31,18 @@ pub fn players(size: PlayerCount) -> [Player] {
 }
 
 pub fn games_of(player: Player, size: PlayerCount) -> List<Game> {
+  claim every game: Game {
+    result.has(game) == (game.player == player and game.opponent < size)
+  }
+
   players(size).filter_map(opponent => Game.between(player, opponent))
 }
 
 // Lists each game once, from the side of the player who is higher in the table.
 pub fn all_games(size: PlayerCount) -> List<Game> {
+  claim every game in result { game.player < game.opponent < size }
   claim every game: Game {
-    if game.player < size and game.opponent < size {
-      result.has(game) or result.has(game.reversed())
-    }
+    if game.is_among(size) { result.has(game) or result.has(game.reversed()) }
   }
 
   var games = List<Game>()
@@ -91,8 +97,23 @@ pub fn Tournament.set(edit self, game: Game, outcome: Outcome) {
   }
 }
 
+pub spec fn Tournament.has_same_results(self, other: Tournament) -> Bool {
+  other.size == @size and every game: Game {
+    if game.is_among(@size) { @at(game) == other.at(game) }
+  }
+}
+
 pub fn Tournament.sum(self, games: [Game], measure: Measure) -> Int {
   games.sum(game => measure.value(@at(game)))
+}
+
+pub proof fn same_sums(a: Tournament, b: Tournament, games: [Game], measure: Measure) {
+  require a.has_same_results(b), every game in games { game.is_among(a.size) }
+  claim a.sum(games, measure) == b.sum(games, measure)
+
+  prove every game in games { a.at(game) == b.at(game) }
+
+  if not games.is_empty() { same_sums(a, b, games[..games.size - 1], measure) }
 }
 
 // A player's points, in halves.
