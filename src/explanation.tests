@@ -1,12 +1,22 @@
+import random { Rng }
 import ./deduction { Technique }
+import ./grade { Grade }
+import ./inventor
+import ./pupils { scribble }
+import ./puzzle { Puzzle }
+import ./reader
+import ./sheet { Sheet }
 import ./samples { game, grid_of, outcomes }
+
+fn first_hint(rows: Str, clues: [Clue], technique: Technique) -> Hint {
+  basis = grid_of(rows)
+  step = deduction.steps(basis, premise.from_clues(clues), technique)[0]
+  Hint { basis, argument: :step(technique, step.reason), findings: step.findings }
+}
 
 // Explains the first step of this kind, with the conclusion last.
 fn told(rows: Str, clues: [Clue], technique: Technique) -> List<Text> {
-  basis = grid_of(rows)
-  step = deduction.steps(basis, premise.from_clues(clues), technique)[0]
-  found = Hint { basis, argument: :step(technique, step.reason), findings: step.findings }
-  words = explain(found, clues, [:ani, :davit, :elen, :hayk])
+  words = explain(first_hint(rows, clues, technique), clues, [:ani, :davit, :elen, :hayk])
   words.paragraphs + [words.conclusion]
 }
 
@@ -82,4 +92,81 @@ test "children with the same alibi share a line" {
   expect told("d d ? / ? ? / ?", [:place_tally(:first, :draw, 0)], :naming)[0]
     == "Who came first?\nNot Ani, Davit or Elen: the results so far don't fit remark 1.\n"
       + "So it was Hayk."
+}
+
+// The hint, and every other that could have been given in its place.
+fn alternatives(problem: Puzzle, found: Hint) -> List<Hint> {
+  :step(technique, _) = found.argument else return [found]
+  deduction.steps(found.basis, premise.from_clues(problem.clues), technique)
+    .map(step => Hint { ..found, argument: :step(technique, step.reason), findings: step.findings })
+}
+
+// The hints that are met on some random ways through the puzzle.
+fn hints_met(problem: Puzzle, edit rng: Rng) -> List<Hint> {
+  var met = List<Hint>()
+  for attempt in 0..4 {
+    var paper = Sheet.new(problem.legible)
+    if attempt > 1 { scribble(edit paper, edit rng) }
+    while hint.next(problem, paper) is some(found) {
+      choices = alternatives(problem, found)
+      for finding in choices[rng.below(choices.size)].findings {
+        paper.write(finding.game, hint.entry_for(finding))
+      }
+
+      for choice in choices { met.push_unique(choice) }
+    }
+  }
+
+  met
+}
+
+test "a doubting reader accepts every explanation of an invented puzzle" {
+  set_time_limit(120s)
+  var rng = random.new(each(0..30))
+  level = each(Grade.all)
+  problem = inventor.invent(level, edit rng)
+  children = wording.choose_children(level.size, edit rng)
+  for found in hints_met(problem, edit rng) {
+    words = explain(found, problem.clues, children)
+    expect reader.objection(found, words, problem.clues, children) == none
+  }
+}
+
+// A reader who accepted anything would pass the test above.
+test "the reader objects to a slip" {
+  (right, wrong) = each(
+    ("total is 2½", "total is 3"),
+    ("So by remark 1", "So by remark 2"),
+    ("Davit scored at least", "Davit scored at most"),
+    ("at least 5 points", "at least 5½ points"),
+    ("gave them 1 point", "gave them 2 points"),
+    ("rows show 1 point", "rows show 0 points"),
+    ("3 open games", "4 open games"),
+    ("add at least 3 points", "add at least 2½ points"),
+    ("Davit beat Elen", "Davit drew with Elen"),
+    ("Ani's total is 2½. ", ""),
+  )
+
+  clues: List<Clue> = [:margin(0, 1, 0), :total(0, 5)]
+  children: List<Child> = [:ani, :davit, :elen, :hayk]
+  found = first_hint("? w ? / ? ? / ?", clues, :pooling)
+  words = explain(found, clues, children)
+  expect reader.objection(found, words, clues, children) == none
+  slipped = Explanation {
+    ..words,
+    paragraphs: words.paragraphs.map(paragraph => paragraph.replace(right, wrong)),
+    conclusion: words.conclusion.replace(right, wrong),
+  }
+
+  expect reader.objection(found, slipped, clues, children) != none
+}
+
+test "the reader objects if a clue that's picked out is missing" {
+  clues: List<Clue> = [:ahead(2, 0), :place_game(2, :first, :win), :total(1, 2), :total(2, 3)]
+  children: List<Child> = [:ani, :davit, :elen, :hayk]
+  found = first_hint("? ? ? / ? ? / ?", clues, :naming)
+  var words = explain(found, clues, children)
+  expect reader.objection(found, words, clues, children) == none
+  _ = words.sources.remove(each(0..4))
+  expect reader.objection(found, words, clues, children) != none
 }

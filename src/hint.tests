@@ -1,7 +1,8 @@
-import random { Rng }
+import random
 import ./grade { Grade }
 import ./inventor
 import ./outcome { Outcome }
+import ./pupils { scribble }
 import ./samples { game, grid_of, outcomes, tournament_of }
 
 // The first player's total gives two results, and only then does the second's give the third.
@@ -37,18 +38,6 @@ test "a correction comes before other steps of its kind" {
 test "a lone pencil mark is inked once it's proved" {
   expect hint_after([(game(0, 1), :pencil(outcomes("w")))]).argument is :one_mark_left
   expect hint_after([(game(1, 2), :pencil(outcomes("w")))]).argument is :step(_, _)
-}
-
-fn scribble(edit paper: Sheet, edit rng: Rng) {
-  for written in all_games(paper.legible.size) {
-    ending = Outcome.all[rng.below(3)]
-    paper.write(written, match rng.below(4) {
-      0 => :blank
-      1 => :ink(ending)
-      2 => :pencil(outcome.Outcomes.only(ending))
-      else => :pencil(outcome.Outcomes.except(ending))
-    })
-  }
 }
 
 test "following the hints finishes any puzzle, from a clean sheet or a scribbled one" {
