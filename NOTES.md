@@ -20,6 +20,7 @@
 - A puzzle has two to six remarks, and its grade's steps need every one. A total or a legible result may be spare.
 - No step tries a result to see what follows from it, since that would be guessing.
 - A hint uses the easiest kind of reasoning that's available. Within that kind, it prefers one that corrects a mistake.
+- An explanation recalls each pencil mark that it relies on, as in "You know that Ani didn't lose to Davit". It takes results in ink as read.
 - A hint may only narrow a game down, and then it's written in as pencil marks. It reads a pupil's marks as "nothing else is possible".
 - A mistake isn't pointed out until a hint contradicts it, or the sheet is full. Then the clues that it breaks are named.
 - A puzzle is solved only when every result is in pen.

@@ -27,7 +27,7 @@ pub fn gaps(text: Str, template: Str) -> List<Text> {
 
 pub fn sentences(paragraph: Str) -> List<Text> {
   paragraph
-    .replace("?\n", ". ")
+    .replace("?", ".")
     .replace("\n", " ")
     .trim_suffix(".")
     .split_text(". ")

@@ -70,27 +70,49 @@ fn Narrator.marks(self, games: [Game]) -> Text {
   " You know that {@results(games.map(game => Finding { game, left: @known.at(game) }))}."
 }
 
-// The games whose pencil marks are needed to reach the quota's findings.
-fn Narrator.marks_needed(self, quota: Quota) -> List<Game> {
-  findings = quota.findings(@known)
+// Those of the games whose pencil marks an argument needs. `is_enough` says whether it still works
+// on a grid with fewer marks.
+fn Narrator.marks_needed(self, games: [Game], is_enough: fn(Grid) -> Bool) -> List<Game> {
   var fewer = @known, needed = List<Game>()
-  for game in quota.games.filter(game => @is_marked(game)) {
+  for game in games.filter(game => @is_marked(game)) {
     var without = fewer
     without.set(game, any_outcome)
-    still_found = quota.findings(without)
-    if findings.all(finding => still_found.has(finding)) {
-      fewer = without
-    } else {
-      needed.push(game)
-    }
+    if is_enough(without) { fewer = without } else { needed.push(game) }
   }
 
   needed
 }
 
+fn Narrator.marks_for_quota(self, quota: Quota) -> List<Game> {
+  findings = quota.findings(@known)
+  @marks_needed(quota.games, fewer => {
+    still_found = quota.findings(fewer)
+    findings.all(finding => still_found.has(finding))
+  })
+}
+
+// A limit needs marks only if it's read from the player's row.
+fn Narrator.marks_for_limit(self, link: Link, side: Side) -> List<Game> {
+  if link.given is not none { return [] }
+  row = games_of(link.player, @known.size)
+  @marks_needed(row, fewer => counting.limit(fewer, row, :points, side) == link.halves)
+}
+
+fn Narrator.marks_for_alibi(self, player: Player, alibi: Alibi) -> List<Game> {
+  match alibi {
+    :remark(_) => []
+    :misfit(given) => @marks_needed(
+      games_of(player, @known.size),
+      fewer => not naming.may_fit(fewer, given.fact, player),
+    )
+    :outscored(own, rival) =>
+      @marks_for_limit(own.last, own.side) + @marks_for_limit(rival.last, rival.side)
+  }
+}
+
 // The games whose pencil marks turn a remark such as "I didn't lose" into "I won".
 fn Narrator.marks_read_with(self, fact: Clue) -> List<Game> {
-  if counting.quota_in(fact, @known.size) is some(quota) { return @marks_needed(quota) }
+  if counting.quota_in(fact, @known.size) is some(quota) { return @marks_for_quota(quota) }
   if fact is :game(game, possible) and not @known.at(game).has_all(possible) { [game] } else { [] }
 }
 
@@ -107,7 +129,7 @@ fn Narrator.remainder(self, lead: Str, quota: Quota, describe: fn([Game]) -> Tex
   }
 
   demand = if rest == 0 { "can't add any" } else { "must add {qualifier(quota.side)} {needed}" }
-  "{lead} {shown}, so {describe(open)} {demand}.{@marks(@marks_needed(quota))}"
+  "{lead} {shown}, so {describe(open)} {demand}.{@marks(@marks_for_quota(quota))}"
 }
 
 fn open_games(games: [Game]) -> Text { "the {games.size.with_noun("open game", "open games")}" }
@@ -134,7 +156,11 @@ fn Narrator.statement(self, given: Premise) -> Text {
 
 fn Narrator.link(self, link: Link, side: Side) -> Text {
   limit = "{@name(link.player)} scored {qualifier(side)} {points(link.halves)}"
-  given = link.given else return "By {@children[link.player].possessive} row, {limit}."
+  given = link.given else {
+    marks = @marks(@marks_for_limit(link, side))
+    return "{marks} By {@children[link.player].possessive} row, {limit}.".trim_start()
+  }
+
   match given.fact {
     :total(_, _) => @statement(given)
     :placed(player, place) => "Since {@name(player)} came {place.name}, {limit}."
@@ -221,7 +247,12 @@ fn Narrator.naming(self, found: Naming) -> Text {
     "Not {series(alike.map(((player, _)) => @name(player)), "or")}: {words}.\n"
   })
 
-  "Who came {found.place.name}?\n{lines.join("")}So it was {@name(found.player)}."
+  var marked = List<Game>()
+  for game in found.alibis.flat_map(((player, alibi)) => @marks_for_alibi(player, alibi)) {
+    if not marked.has(game.reversed()) { marked.push_unique(game) }
+  }
+
+  "Who came {found.place.name}?{@marks(marked)}\n{lines.join("")}So it was {@name(found.player)}."
 }
 
 fn premises_of_bounds(bounds: [Bound]) -> List<Premise> {

@@ -68,6 +68,19 @@ test "comparing" {
   ]
 }
 
+test "a limit that's read from a row recalls the pencil marks that it needs" {
+  expect told("wd dl ? / ? ? / ?", [:margin(1, 0, 4)], :comparing)[0]
+    == "You know that Ani didn't lose to Davit. By her row, Ani scored at least half a point."
+      + " So by remark 1, Davit scored at least 2½ points."
+}
+
+test "so does an alibi" {
+  clues: List<Clue> = [:place_tally(:first, :win, 3)]
+  expect told("wl dl ? / l dl / dl", clues, :naming)[0]
+    == "Who came first? You know that Ani didn't beat Elen; Elen didn't beat Hayk.\n"
+      + "Not Ani, Davit or Elen: the results so far don't fit remark 1.\nSo it was Hayk."
+}
+
 test "naming" {
   clues: List<Clue> = [:ahead(2, 0), :place_game(2, :first, :win), :total(1, 2), :total(2, 3)]
   expect told("? ? ? / ? ? / ?", clues, :naming) == [

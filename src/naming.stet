@@ -50,6 +50,11 @@ fn may_be_true(fact: Clue, known: Grid) -> Bool {
   quota.is_in_reach(known)
 }
 
+// Returns false if the grid shows that a remark about a place isn't about this player.
+pub fn may_fit(known: Grid, fact: Clue, player: Player) -> Bool {
+  with_name(fact, player) is some(named) and may_be_true(named, known)
+}
+
 fn misfit(known: Grid, premises: [Premise], player: Player, place: Place) -> Alibi? {
   claim every played: Tournament {
     if known.allows(played) and all_hold(premises, played) and has_place(played, player, place) {
@@ -59,8 +64,7 @@ fn misfit(known: Grid, premises: [Premise], player: Player, place: Place) -> Ali
 
   for given in premises {
     if given.fact.unnamed_place() != place { continue }
-    fits = with_name(given.fact, player) is some(named) and may_be_true(named, known)
-    if not fits { return :misfit(given) }
+    if not may_fit(known, given.fact, player) { return :misfit(given) }
   }
 
   none

@@ -104,7 +104,7 @@ fn Reader.learn_score(edit self, player: Player, range: Range) {
 
 fn Reader.check_row(self, player: Player, range: Range) {
   insist(
-    totals(@basis, @row(player), none).all(total => range.has(total)),
+    totals(@known, @row(player), none).all(total => range.has(total)),
     "the row doesn't say so",
   )
 }
@@ -236,8 +236,8 @@ fn Reader.check_alibi(edit self, sources: [Size], player: Player, alibi: Str) {
     insist(said.unnamed_place() == @asked, "that's about something else")
     insist(
       match with_holder(said, player) {
-        some(:game(game, possible)) => @basis.at(game).intersection(possible).is_empty()
-        some(:tally(_, counted, count)) => not totals(@basis, @row(player), counted).has(count)
+        some(:game(game, possible)) => @known.at(game).intersection(possible).is_empty()
+        some(:tally(_, counted, count)) => not totals(@known, @row(player), counted).has(count)
         else => false
       },
       "they do fit",
