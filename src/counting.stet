@@ -24,6 +24,7 @@ pub spec fn Quota.is_true_of(self, played: Tournament) -> Bool {
 
 // Returns none if the clue isn't a sum over known games.
 pub fn quota_in(fact: Clue, size: PlayerCount) -> Quota? {
+  claim never panics
   claim every played: Tournament {
     if played.size == size and fact.is_true_of(played) and result is some(quota) {
       quota.is_true_of(played)
@@ -47,6 +48,15 @@ pub data Finding { game: Game, left: Outcomes }
 
 pub spec fn all_true(findings: [Finding], played: Tournament) -> Bool {
   every finding in findings { finding.left.has(played.at(finding.game)) }
+}
+
+// Whether the finding says all that the grid does about its game, and more.
+pub spec fn Finding.narrows(self, known: Grid) -> Bool {
+  known.at(@game).has_all(@left) and @left != known.at(@game)
+}
+
+pub spec fn rule_out(findings: [Finding], game: Game, ending: Outcome) -> Bool {
+  any finding in findings { finding.game == game and not finding.left.has(ending) }
 }
 
 // Returns none if the grid already says as much.
@@ -79,6 +89,41 @@ pub fn limit(known: Grid, games: [Game], measure: Measure, side: Side) -> Int {
   games.sum(game => game_limit(known.at(game), measure, side))
 }
 
+// The same, if one of the games ended this way.
+pub spec fn limit_given(
+  known: Grid,
+  games: [Game],
+  measure: Measure,
+  side: Side,
+  game: Game,
+  ending: Outcome,
+) -> Int {
+  limit(known, games, measure, side)
+    - game_limit(known.at(game), measure, side)
+    + measure.value(ending)
+}
+
+// Whether the games couldn't add up to at least `amount`, or at most, if this one ended this way.
+pub spec fn would_miss(
+  known: Grid,
+  games: [Game],
+  measure: Measure,
+  side: Side,
+  amount: Int,
+  game: Game,
+  ending: Outcome,
+) -> Bool {
+  games.has(game) and match side {
+    :at_least => limit_given(known, games, measure, :at_most, game, ending) < amount
+    :at_most => limit_given(known, games, measure, :at_least, game, ending) > amount
+  }
+}
+
+pub spec fn Quota.excludes(self, known: Grid, game: Game, ending: Outcome) -> Bool {
+  (@side != :at_most and would_miss(known, @games, @measure, :at_least, @amount, game, ending))
+    or (@side != :at_least and would_miss(known, @games, @measure, :at_most, @amount, game, ending))
+}
+
 // Whether some sum from `least` to `most` would meet the quota.
 fn Quota.is_within(self, least: Int, most: Int) -> Bool {
   (@side == :at_most or most >= @amount) and (@side == :at_least or least <= @amount)
@@ -95,6 +140,7 @@ pub fn Quota.is_in_reach(self, known: Grid) -> Bool {
 // The limit of the games' sum, if the one at `index` ended this way.
 fn Quota.limit_if(self, known: Grid, index: Size, ending: Outcome, side: Side) -> Int {
   require index < @games.size
+  claim result == limit_given(known, @games, @measure, side, @games[index], ending)
   claim every played: Tournament {
     if known.allows(played) and played.at(@games[index]) == ending {
       side.admits(result, played.sum(@games, @measure))
@@ -108,6 +154,7 @@ fn Quota.limit_if(self, known: Grid, index: Size, ending: Outcome, side: Side) -
 
 fn Quota.permits(self, known: Grid, index: Size, ending: Outcome) -> Bool {
   require index < @games.size
+  claim result == not @excludes(known, @games[index], ending)
   claim every played: Tournament {
     if known.allows(played) and @is_true_of(played) and played.at(@games[index]) == ending {
       result
@@ -123,8 +170,31 @@ pub fn Quota.findings(self, known: Grid) -> List<Finding> {
     if known.allows(played) and @is_true_of(played) { all_true(result, played) }
   }
 
+  claim every finding in result {
+    finding.narrows(known) and not known.is_settled(finding.game) and every ending: Outcome {
+      finding.left.has(ending)
+        == (known.at(finding.game).has(ending) and not @excludes(known, finding.game, ending))
+    }
+  }
+
+  claim every game: Game {
+    every ending: Outcome {
+      if known.is_open_to(game, ending) and @excludes(known, game, ending) {
+        rule_out(result, game, ending)
+      }
+    }
+  }
+
   var found = List<Finding>()
   for index, game in @games {
+    invariant every done in @games[..index] {
+      every ending: Outcome {
+        if known.is_open_to(done, ending) and @excludes(known, done, ending) {
+          rule_out(found, done, ending)
+        }
+      }
+    }
+
     if known.is_settled(game) { continue }
     possible = Outcomes {
       win: @permits(known, index, :win),
@@ -138,12 +208,48 @@ pub fn Quota.findings(self, known: Grid) -> List<Finding> {
   found
 }
 
+// Whether the other games' draws are all known, and this outcome would give the score a half that
+// it doesn't have, or take away one that it has.
+pub spec fn spoils_half(
+  known: Grid,
+  games: [Game],
+  halves: Int,
+  game: Game,
+  ending: Outcome,
+) -> Bool {
+  draws = limit_given(known, games, :games(:draw), :at_least, game, ending)
+  games.has(game)
+    and draws == limit_given(known, games, :games(:draw), :at_most, game, ending)
+    and (halves - draws) % 2 != 0
+}
+
 // A score ends in a half just if it has an odd number of draws. So if there's only one game that
 // may or may not be drawn, the score decides it.
 pub fn half_point_finding(known: Grid, games: [Game], halves: Int) -> Finding? {
   claim every played: Tournament {
     if known.allows(played) and played.sum(games, :points) == halves and result is some(finding) {
       finding.left.has(played.at(finding.game))
+    }
+  }
+
+  claim if result is some(finding) {
+    finding.narrows(known) and every ending: Outcome {
+      if known.at(finding.game).has(ending) and not finding.left.has(ending) {
+        spoils_half(known, games, halves, finding.game, ending)
+      }
+    }
+  }
+
+  claim every played: Tournament {
+    every game: Game {
+      every ending: Outcome {
+        if known.allows(played)
+            and played.sum(games, :points) == halves
+            and known.is_open_to(game, ending)
+            and spoils_half(known, games, halves, game, ending) {
+          result is some(finding) and finding.game == game and not finding.left.has(ending)
+        }
+      }
     }
   }
 
@@ -154,6 +260,62 @@ pub fn half_point_finding(known: Grid, games: [Game], halves: Int) -> Finding? {
 
   sure_draws = limit(known, games, :games(:draw), :at_least)
   if limit(known, games, :games(:draw), :at_most) != sure_draws + 1 { return none }
+  prove every one in games {
+    every other in games {
+      one == other or not (may_be_drawn(known, one) and may_be_drawn(known, other))
+    }
+  } by {
+    doubts_add_up(known, games, one, other)
+  }
+
   draws = if (halves - sure_draws) % 2 == 0 { sure_draws } else { sure_draws + 1 }
   Quota { games, measure: :games(:draw), amount: draws }.findings(known).first()
+}
+
+// The limits of a sum only close in as more is known.
+pub proof fn limits_close_in(wider: Grid, known: Grid, games: [Game], measure: Measure) {
+  require known.refines(wider)
+  claim limit(wider, games, measure, :at_least) <= limit(known, games, measure, :at_least)
+  claim limit(known, games, measure, :at_least) <= limit(known, games, measure, :at_most)
+  claim limit(known, games, measure, :at_most) <= limit(wider, games, measure, :at_most)
+
+  if games.last() is some(game) {
+    limits_close_in(wider, known, games[..games.size - 1], measure)
+    prove wider.at(game).has_all(known.at(game)) and not known.at(game).is_empty()
+  }
+}
+
+pub proof fn given_limits_close_in(
+  wider: Grid,
+  known: Grid,
+  games: [Game],
+  measure: Measure,
+  game: Game,
+  ending: Outcome,
+) {
+  require known.refines(wider), games.has(game)
+  claim limit_given(wider, games, measure, :at_least, game, ending)
+    <= limit_given(known, games, measure, :at_least, game, ending)
+  claim limit_given(known, games, measure, :at_least, game, ending)
+    <= limit_given(known, games, measure, :at_most, game, ending)
+  claim limit_given(known, games, measure, :at_most, game, ending)
+    <= limit_given(wider, games, measure, :at_most, game, ending)
+
+  if games.find(game) is some(index) {
+    limits_close_in(wider, known, games[..index], measure)
+    limits_close_in(wider, known, games[index + 1..], measure)
+  }
+}
+
+// Whether it's still in doubt if the game was drawn.
+spec fn may_be_drawn(known: Grid, game: Game) -> Bool {
+  known.at(game).draw and not known.is_settled(game)
+}
+
+proof fn doubts_add_up(known: Grid, games: [Game], one: Game, other: Game) {
+  claim limit(known, games, :games(:draw), :at_most) - limit(known, games, :games(:draw), :at_least)
+    >= (if games.has(one) and may_be_drawn(known, one) { 1 } else { 0 })
+      + (if other != one and games.has(other) and may_be_drawn(known, other) { 1 } else { 0 })
+
+  if not games.is_empty() { doubts_add_up(known, games[..games.size - 1], one, other) }
 }

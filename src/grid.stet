@@ -1,5 +1,5 @@
 // A crosstable that holds a set of outcomes for each game.
-import ./outcome { Outcomes, any_outcome }
+import ./outcome { Outcome, Outcomes, any_outcome }
 import ./tournament { Game, PlayerCount, Tournament, all_games, max_players }
 
 // Each game is stored once, above the diagonal, so its two sides can't disagree.
@@ -78,4 +78,14 @@ pub fn Grid.agrees_with(self, played: Tournament) -> Bool {
 // Whether the grid has ruled out only what `narrower` has too.
 pub spec fn Grid.includes(self, narrower: Grid) -> Bool {
   every game: Game { @at(game).has_all(narrower.at(game)) }
+}
+
+// Whether the grid says all that `wider` does, and still leaves every game an outcome.
+pub spec fn Grid.refines(self, wider: Grid) -> Bool {
+  @size == wider.size and wider.includes(self) and every game: Game { not @at(game).is_empty() }
+}
+
+// Whether the game is open, and this is one of the ways that it may have ended.
+pub spec fn Grid.is_open_to(self, game: Game, ending: Outcome) -> Bool {
+  @at(game).has(ending) and not @is_settled(game)
 }
