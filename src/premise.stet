@@ -10,6 +10,14 @@ pub spec fn all_hold(premises: [Premise], played: Tournament) -> Bool {
   every given in premises { given.fact.is_true_of(played) }
 }
 
+pub spec fn says(premises: [Premise], fact: Clue) -> Bool {
+  any given in premises { given.fact == fact }
+}
+
+pub spec fn says_all(premises: [Premise], others: [Premise]) -> Bool {
+  every other in others { says(premises, other.fact) }
+}
+
 pub fn from_clues(clues: [Clue]) -> List<Premise> {
   claim result.size == clues.size and every i in 0..clues.size { result[i].fact == clues[i] }
 
