@@ -99,14 +99,6 @@ fn pooling_steps(known: Grid, premises: [Premise], side: Side) -> List<Step> {
   pools.map(pool => Step { reason: :pooled(pool), findings: pool.quota.findings(known) })
 }
 
-fn with_names(known: Grid, premises: [Premise]) -> List<Premise> {
-  claim every played: Tournament {
-    if known.allows(played) and all_hold(premises, played) { all_hold(result, played) }
-  }
-
-  naming.with_names(premises, naming.namings(known, premises))
-}
-
 // Every step of this kind that adds to what's known. Naming is a means to the easier kinds, so its
 // steps include theirs. Ask for it only when they've run out.
 pub fn steps(known: Grid, premises: [Premise], technique: Technique) -> List<Step> {
@@ -121,13 +113,13 @@ pub fn steps(known: Grid, premises: [Premise], technique: Technique) -> List<Ste
     :comparing =>
       comparing_steps(known, premises, :at_least) + comparing_steps(known, premises, :at_most)
     :naming => {
-      named = with_names(known, premises)
+      named = naming.named_premises(known, premises)
       steps(known, named, :reading)
         + steps(known, named, :counting)
         + steps(known, named, :comparing)
     }
     :pooling => {
-      named = with_names(known, premises)
+      named = naming.named_premises(known, premises)
       pooling_steps(known, named, :at_least) + pooling_steps(known, named, :at_most)
     }
   }

@@ -3,8 +3,7 @@ import ./samples { game, grid_of, outcomes }
 const winner_never_drew = Clue.place_tally(:first, :draw, 0)
 
 fn learned(rows: Str, clues: [Clue]) -> List<Clue> {
-  premises = premise.from_clues(clues)
-  with_names(premises, namings(grid_of(rows), premises))[clues.size..].map(given => given.fact)
+  named_premises(grid_of(rows), premise.from_clues(clues))[clues.size..].map(given => given.fact)
 }
 
 test "the winner is the only one who may not have drawn" {
