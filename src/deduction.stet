@@ -1,12 +1,17 @@
 // The program's deduction steps. They see only the clues and a grid of what's known, and never the
 // tournament itself.
 import ./comparing { Bound }
-import ./counting { Finding, Quota, Side, all_true }
+import ./counting { Finding, Quota, Side, all_true, rule_out }
 import ./grid { Grid }
 import ./naming { Naming }
+import ./outcome { Outcome }
 import ./pooling { Pool }
 import ./premise { Premise, all_hold }
-import ./tournament { Tournament, all_games, games_of }
+import ./reasoning {
+  by_comparing, by_counting, by_half_points, by_limit, by_named, by_pooling, by_reading,
+  can_rule_out,
+}
+import ./tournament { Game, Tournament, all_games, games_of }
 
 // The kinds of reasoning, from the easiest to the hardest.
 pub table Technique | title: Str {
@@ -36,10 +41,32 @@ pub spec fn all_sound(found: [Step], played: Tournament) -> Bool {
   every step in found { all_true(step.findings, played) }
 }
 
+pub spec fn Step.narrows(self, known: Grid) -> Bool {
+  every finding in @findings { finding.narrows(known) }
+}
+
+pub spec fn any_rules_out(found: [Step], game: Game, ending: Outcome) -> Bool {
+  any step in found { rule_out(step.findings, game, ending) }
+}
+
 fn reading_step(known: Grid, given: Premise) -> Step? {
   claim every played: Tournament {
     if known.allows(played) and given.fact.is_true_of(played) and result is some(step) {
       all_true(step.findings, played)
+    }
+  }
+
+  claim if result is some(step) { step.narrows(known) }
+  claim every played: Tournament {
+    every game: Game {
+      every ending: Outcome {
+        if known.allows(played)
+            and given.fact.is_true_of(played)
+            and known.is_open_to(game, ending) {
+          by_reading(known, given.fact, game, ending)
+            == (result is some(step) and rule_out(step.findings, game, ending))
+        }
+      }
     }
   }
 
@@ -62,6 +89,20 @@ fn counting_step(known: Grid, given: Premise) -> Step? {
     }
   }
 
+  claim if result is some(step) { step.narrows(known) }
+  claim every played: Tournament {
+    every game: Game {
+      every ending: Outcome {
+        if known.allows(played)
+            and given.fact.is_true_of(played)
+            and known.is_open_to(game, ending) {
+          by_counting(known, given.fact, game, ending)
+            == (result is some(step) and rule_out(step.findings, game, ending))
+        }
+      }
+    }
+  }
+
   quota = try counting.quota_in(given.fact, known.size)
   Step { findings: quota.findings(known), reason: :counted(given, quota) }
 }
@@ -70,6 +111,20 @@ fn half_point_step(known: Grid, given: Premise) -> Step? {
   claim every played: Tournament {
     if known.allows(played) and given.fact.is_true_of(played) and result is some(step) {
       all_true(step.findings, played)
+    }
+  }
+
+  claim if result is some(step) { step.narrows(known) }
+  claim every played: Tournament {
+    every game: Game {
+      every ending: Outcome {
+        if known.allows(played)
+            and given.fact.is_true_of(played)
+            and known.is_open_to(game, ending) {
+          by_half_points(known, given.fact, game, ending)
+            == (result is some(step) and rule_out(step.findings, game, ending))
+        }
+      }
     }
   }
 
@@ -83,7 +138,60 @@ fn comparing_steps(known: Grid, premises: [Premise], side: Side) -> List<Step> {
     if known.allows(played) and all_hold(premises, played) { all_sound(result, played) }
   }
 
-  carried = comparing.bounds(known, premises, side).filter(bound => not bound.earlier.is_empty())
+  claim every step in result { step.narrows(known) }
+  claim every game: Game {
+    every ending: Outcome {
+      if known.is_open_to(game, ending) and any_rules_out(result, game, ending) {
+        by_comparing(known, premises, side, game, ending)
+      }
+    }
+  }
+
+  claim every played: Tournament {
+    every game: Game {
+      every ending: Outcome {
+        if known.allows(played)
+            and all_hold(premises, played)
+            and known.is_open_to(game, ending)
+            and by_comparing(known, premises, side, game, ending) {
+          any_rules_out(result, game, ending)
+            or can_rule_out(known, premises, :counting, game, ending)
+        }
+      }
+    }
+  }
+
+  limits = comparing.bounds(known, premises, side)
+  prove every played: Tournament {
+    every game: Game {
+      every ending: Outcome {
+        if known.allows(played)
+            and all_hold(premises, played)
+            and by_comparing(known, premises, side, game, ending) {
+          any bound in limits { by_limit(known, bound, game, ending) }
+        }
+      }
+    }
+  }
+
+  prove every played: Tournament {
+    every game: Game {
+      every ending: Outcome {
+        every bound in limits {
+          if known.allows(played)
+              and known.is_open_to(game, ending)
+              and bound.earlier.is_empty()
+              and by_limit(known, bound, game, ending) {
+            can_rule_out(known, premises, :counting, game, ending)
+          }
+        }
+      }
+    }
+  } by {
+    reasoning.own_limit_is_counting(known, premises, bound, game, ending)
+  }
+
+  carried = limits.filter(bound => not bound.earlier.is_empty())
   carried.map(bound => Step {
     reason: :compared(bound),
     findings: bound.quota(known.size).findings(known),
@@ -95,8 +203,90 @@ fn pooling_steps(known: Grid, premises: [Premise], side: Side) -> List<Step> {
     if known.allows(played) and all_hold(premises, played) { all_sound(result, played) }
   }
 
-  pools = pooling.pools(comparing.bounds(known, premises, side), side, known.size)
+  claim every step in result { step.narrows(known) }
+  claim every played: Tournament {
+    every game: Game {
+      every ending: Outcome {
+        if known.allows(played) and all_hold(premises, played) and known.is_open_to(game, ending) {
+          by_pooling(known, premises, side, game, ending) == any_rules_out(result, game, ending)
+        }
+      }
+    }
+  }
+
+  limits = comparing.bounds(known, premises, side)
+  prove every played: Tournament {
+    every game: Game {
+      every ending: Outcome {
+        every looser: List<Bound> {
+          if known.allows(played)
+              and comparing.are_as_tight(limits, looser, side)
+              and pooling.excludes(known, looser, side, game, ending) {
+            pooling.excludes(known, limits, side, game, ending)
+          }
+        }
+      }
+    }
+  } by {
+    pooling.still_excludes(known, looser, known, limits, side, game, ending)
+  }
+
+  pools = pooling.pools(limits, side, known.size)
   pools.map(pool => Step { reason: :pooled(pool), findings: pool.quota.findings(known) })
+}
+
+// The steps that can be taken once the places are named, by pooling or else by the easier kinds.
+fn named_steps(known: Grid, premises: [Premise], technique: Technique) -> List<Step> {
+  proved require technique is :naming | :pooling
+  claim every played: Tournament {
+    if known.allows(played) and all_hold(premises, played) { all_sound(result, played) }
+  }
+
+  claim every step in result { step.narrows(known) }
+  claim every played: Tournament {
+    every game: Game {
+      every ending: Outcome {
+        if known.allows(played) and all_hold(premises, played) and known.is_open_to(game, ending) {
+          can_rule_out(known, premises, technique, game, ending)
+            == any_rules_out(result, game, ending)
+        }
+      }
+    }
+  }
+
+  named = naming.named_premises(known, premises)
+  prove every played: Tournament {
+    every game: Game {
+      every ending: Outcome {
+        every fewer: List<Premise> {
+          if known.allows(played)
+              and premise.says_all(named, fewer)
+              and by_named(known, fewer, technique, game, ending) {
+            by_named(known, named, technique, game, ending)
+          }
+        }
+      }
+    }
+  } by {
+    reasoning.names_still_rule_out(known, fewer, known, named, technique, game, ending)
+  }
+
+  prove every played: Tournament {
+    every game: Game {
+      every ending: Outcome {
+        if known.allows(played) and all_hold(premises, played) {
+          can_rule_out(known, premises, technique, game, ending)
+            == by_named(known, named, technique, game, ending)
+        }
+      }
+    }
+  }
+
+  if technique == :pooling {
+    pooling_steps(known, named, :at_least) + pooling_steps(known, named, :at_most)
+  } else {
+    steps(known, named, :reading) + steps(known, named, :counting) + steps(known, named, :comparing)
+  }
 }
 
 // Every step of this kind that adds to what's known. Naming is a means to the easier kinds, so its
@@ -106,22 +296,44 @@ pub fn steps(known: Grid, premises: [Premise], technique: Technique) -> List<Ste
     if known.allows(played) and all_hold(premises, played) { all_sound(result, played) }
   }
 
+  claim every step in result { not step.findings.is_empty() and step.narrows(known) }
+
+  // They find only what this kind of reasoning can.
+  claim every played: Tournament {
+    every game: Game {
+      every ending: Outcome {
+        if known.allows(played)
+            and all_hold(premises, played)
+            and known.is_open_to(game, ending)
+            and any_rules_out(result, game, ending) {
+          can_rule_out(known, premises, technique, game, ending)
+        }
+      }
+    }
+  }
+
+  // They miss none of it, though comparing leaves a player's own total to counting.
+  claim every played: Tournament {
+    every game: Game {
+      every ending: Outcome {
+        if known.allows(played)
+            and all_hold(premises, played)
+            and known.is_open_to(game, ending)
+            and can_rule_out(known, premises, technique, game, ending) {
+          any_rules_out(result, game, ending)
+            or (technique == :comparing and can_rule_out(known, premises, :counting, game, ending))
+        }
+      }
+    }
+  }
+
   var found = match technique {
     :reading => premises.filter_map(given => reading_step(known, given))
     :counting => premises.filter_map(given => counting_step(known, given))
     :half_points => premises.filter_map(given => half_point_step(known, given))
     :comparing =>
       comparing_steps(known, premises, :at_least) + comparing_steps(known, premises, :at_most)
-    :naming => {
-      named = naming.named_premises(known, premises)
-      steps(known, named, :reading)
-        + steps(known, named, :counting)
-        + steps(known, named, :comparing)
-    }
-    :pooling => {
-      named = naming.named_premises(known, premises)
-      pooling_steps(known, named, :at_least) + pooling_steps(known, named, :at_most)
-    }
+    :naming | :pooling => named_steps(known, premises, technique)
   }
 
   found.retain(step => not step.findings.is_empty())
