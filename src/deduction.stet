@@ -9,7 +9,7 @@ import ./pooling { Pool }
 import ./premise { Premise, all_hold }
 import ./reasoning {
   by_comparing, by_counting, by_half_points, by_limit, by_named, by_pooling, by_reading,
-  can_rule_out,
+  can_rule_out, is_spent, is_stuck, leads_to, needs,
 }
 import ./tournament { Game, Tournament, all_games, games_of }
 
@@ -24,7 +24,10 @@ pub table Technique | title: Str {
 }
 
 pub fn Technique.and_easier(self) -> List<Technique> {
-  Technique.all.filter(other => Int(other) <= Int(self))
+  claim result.size == Int(self) + 1
+    and every index, technique in result { Int(technique) == index }
+
+  Technique.all[..Int(self) + 1]
 }
 
 pub type Reason =
@@ -340,6 +343,10 @@ pub fn steps(known: Grid, premises: [Premise], technique: Technique) -> List<Ste
   found
 }
 
+spec fn is_kept(kept: Grid?, game: Game, ending: Outcome) -> Bool {
+  kept is some(floor) and floor.at(game).has(ending)
+}
+
 // Rules out what the steps do, but leaves any outcome that `kept` has.
 fn apply(edit known: Grid, found: [Step], kept: Grid?) {
   claim known.size == old known.size
@@ -349,8 +356,39 @@ fn apply(edit known: Grid, found: [Step], kept: Grid?) {
 
   claim if kept is some(floor) and (old known).includes(floor) { known.includes(floor) }
 
-  for step in found {
-    for finding in step.findings {
+  claim every game: Game {
+    every ending: Outcome {
+      known.at(game).has(ending)
+        == ((old known).at(game).has(ending)
+          and (is_kept(kept, game, ending)
+            or not (any_rules_out(found, game, ending)
+              or any_rules_out(found, game.reversed(), ending.opposite()))))
+    }
+  }
+
+  for done, step in found {
+    invariant every game: Game {
+      every ending: Outcome {
+        known.at(game).has(ending)
+          == ((old known).at(game).has(ending)
+            and (is_kept(kept, game, ending)
+              or not (any_rules_out(found[..done], game, ending)
+                or any_rules_out(found[..done], game.reversed(), ending.opposite()))))
+      }
+    }
+
+    spec before = known
+    for index, finding in step.findings {
+      invariant every game: Game {
+        every ending: Outcome {
+          known.at(game).has(ending)
+            == (before.at(game).has(ending)
+              and (is_kept(kept, game, ending)
+                or not (rule_out(step.findings[..index], game, ending)
+                  or rule_out(step.findings[..index], game.reversed(), ending.opposite()))))
+        }
+      }
+
       left = if kept is some(floor) {
         finding.left.union(floor.at(finding.game))
       } else {
@@ -360,6 +398,42 @@ fn apply(edit known: Grid, found: [Step], kept: Grid?) {
       known.set(finding.game, known.at(finding.game).intersection(left))
     }
   }
+}
+
+// The grid after all the steps of one kind.
+fn advanced(known: Grid, premises: [Premise], technique: Technique, kept: Grid?) -> Grid {
+  claim result.size == known.size and known.includes(result)
+  claim if kept is some(floor) and known.includes(floor) { result.includes(floor) }
+  claim every played: Tournament {
+    if known.allows(played) and all_hold(premises, played) { result.allows(played) }
+  }
+
+  claim every played: Tournament {
+    every game: Game {
+      every ending: Outcome {
+        if known.allows(played)
+            and all_hold(premises, played)
+            and known.at(game).has(ending)
+            and not result.at(game).has(ending) {
+          can_rule_out(known, premises, technique, game, ending)
+            or can_rule_out(known, premises, technique, game.reversed(), ending.opposite())
+        }
+      }
+    }
+  }
+
+  claim every played: Tournament {
+    if known.allows(played)
+        and all_hold(premises, played)
+        and result == known
+        and (technique != :comparing or is_spent(known, premises, :counting, kept)) {
+      is_spent(known, premises, technique, kept)
+    }
+  }
+
+  var after = known
+  apply(edit after, steps(known, premises, technique), kept)
+  after
 }
 
 // How far the steps got, and the hardest kind that they needed.
@@ -380,17 +454,65 @@ pub fn deduce(
 
   claim if kept is some(floor) and start.includes(floor) { result.known.includes(floor) }
 
+  // It gets as far as the steps go and no further, and the hardest kind really was needed.
+  claim start.includes(result.known) and Int(result.hardest) <= Int(allowed)
+  claim every played: Tournament {
+    if start.allows(played) and all_hold(premises, played) {
+      (result.known.is_complete() or is_stuck(result.known, premises, allowed, kept))
+        and leads_to(start, result.known, premises, result.hardest, played)
+        and (kept is not none
+          or result.hardest == :reading
+          or needs(start, premises, result.hardest, played))
+    }
+  }
+
   techniques = allowed.and_easier()
   var known = start, hardest = Technique.reading, next = 0
   while next < techniques.size and not known.is_complete() {
+    invariant next >= 0 and start.includes(known) and Int(hardest) <= Int(allowed)
+    invariant every played: Tournament {
+      if start.allows(played) and all_hold(premises, played) { known.allows(played) }
+    }
+
+    invariant every played: Tournament {
+      every tried: Technique {
+        if start.allows(played) and all_hold(premises, played) and Int(tried) < next {
+          is_spent(known, premises, tried, kept)
+        }
+      }
+    }
+
+    invariant every played: Tournament {
+      if start.allows(played) and all_hold(premises, played) {
+        leads_to(start, known, premises, hardest, played)
+      }
+    }
+
+    invariant every played: Tournament {
+      if start.allows(played)
+          and all_hold(premises, played)
+          and kept is none
+          and hardest != :reading {
+        needs(start, premises, hardest, played)
+      }
+    }
+
     technique = techniques[next]
     before = known
-    apply(edit known, steps(before, premises, technique), kept)
+    known = advanced(before, premises, technique, kept)
     if known == before {
       next += 1
     } else {
+      spec used = hardest
       if Int(technique) > Int(hardest) { hardest = technique }
       next = 0
+      prove every played: Tournament {
+        if start.allows(played) and all_hold(premises, played) {
+          leads_to(start, known, premises, hardest, played)
+        }
+      } by {
+        reasoning.leads_further(start, before, known, premises, used, technique, hardest, played)
+      }
     }
   }
 

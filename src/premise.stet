@@ -19,6 +19,7 @@ pub spec fn says_all(premises: [Premise], others: [Premise]) -> Bool {
 }
 
 pub fn from_clues(clues: [Clue]) -> List<Premise> {
+  claim never panics
   claim result.size == clues.size and every i in 0..clues.size { result[i].fact == clues[i] }
 
   List.filled_by(clues.size, source => Premise { fact: clues[source], source })

@@ -4,6 +4,7 @@ import ./deduction { Technique, deduce }
 import ./grid { Grid }
 import ./outcome { any_outcome }
 import ./premise
+import ./reasoning { is_stuck, needs }
 import ./tournament { Game, Tournament, all_games, max_players }
 
 // `legible` has the results that weren't smudged, and `hardest` is the hardest kind of reasoning
@@ -28,6 +29,18 @@ pub type Puzzle {
     if is_answer(played, @legible, @clues) { played.has_same_results(@answer) }
   }
 
+  // In whatever order a pupil works, steps up to `hardest` never run out before the end.
+  claim every known: Grid {
+    if @legible.includes(known)
+        and known.allows(@answer)
+        and is_stuck(known, premise.from_clues(@clues), @hardest, none) {
+      known.is_complete()
+    }
+  }
+
+  // Easier steps alone do run out.
+  claim @hardest == :reading or needs(@legible, premise.from_clues(@clues), @hardest, @answer)
+
 fn is_all_or_nothing(legible: Grid, game: Game) -> Bool {
   (legible.is_settled(game) and game.is_among(legible.size)) or legible.at(game) == any_outcome
 }
@@ -45,4 +58,13 @@ pub fn Puzzle.of(played: Tournament, legible: Grid, clues: [Clue], allowed: Tech
   progress = deduce(legible, premise.from_clues(clues), allowed)
   if not progress.known.is_complete() { return none }
   Puzzle { legible, clues, hardest: progress.hardest, answer: proof_only(played) }
+}
+
+// The steps finish a puzzle just if they may use its hardest kind of reasoning.
+pub proof fn grade_is_honest(problem: Puzzle, allowed: Technique) {
+  claim if deduce(problem.legible, premise.from_clues(problem.clues), allowed) returns progress {
+    progress.known.is_complete() == (Int(allowed) >= Int(problem.hardest))
+  }
+
+  prove premise.all_hold(premise.from_clues(problem.clues), problem.answer)
 }

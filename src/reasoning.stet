@@ -9,7 +9,7 @@ import ./naming { can_be_named }
 import ./outcome { Outcome }
 import ./pooling
 import ./premise { Premise, says_all }
-import ./tournament { Game, games_of }
+import ./tournament { Game, Tournament, games_of }
 
 pub spec fn by_reading(known: Grid, fact: Clue, game: Game, ending: Outcome) -> Bool {
   if fact is :game(said, possible) { return said == game and not possible.has(ending) }
@@ -103,6 +103,54 @@ pub spec fn can_rule_out(
     :naming | :pooling => any named: List<Premise> {
       can_be_named(named, known, premises) and by_named(known, named, technique, game, ending)
     }
+  }
+}
+
+// Whether this kind of reasoning can rule out nothing more, apart from outcomes that `kept` has.
+pub spec fn is_spent(known: Grid, premises: [Premise], technique: Technique, kept: Grid?) -> Bool {
+  every game: Game {
+    every ending: Outcome {
+      if known.is_open_to(game, ending) and can_rule_out(known, premises, technique, game, ending) {
+        kept is some(floor) and floor.at(game).has(ending)
+      }
+    }
+  }
+}
+
+// The same for every kind up to `allowed`.
+pub spec fn is_stuck(known: Grid, premises: [Premise], allowed: Technique, kept: Grid?) -> Bool {
+  every technique: Technique {
+    if Int(technique) <= Int(allowed) { is_spent(known, premises, technique, kept) }
+  }
+}
+
+// Whether steps lead from `start` to `goal`, with nothing taken on trust. However far a pupil has
+// rightly got, if no step would rule out something that the goal has, then they already know it
+// all.
+pub spec fn leads_to(
+  start: Grid,
+  goal: Grid,
+  premises: [Premise],
+  allowed: Technique,
+  played: Tournament,
+) -> Bool {
+  every known: Grid {
+    if start.includes(known) and known.allows(played) and is_stuck(known, premises, allowed, goal) {
+      goal.includes(known)
+    }
+  }
+}
+
+// Whether a pupil could rightly get to an unfinished grid where all that's easier than `needed` is
+// stuck.
+pub spec fn needs(start: Grid, premises: [Premise], needed: Technique, played: Tournament) -> Bool {
+  any known: Grid {
+    start.includes(known)
+      and known.allows(played)
+      and not known.is_complete()
+      and every easier: Technique {
+        if Int(easier) < Int(needed) { is_spent(known, premises, easier, none) }
+      }
   }
 }
 
@@ -242,5 +290,64 @@ pub proof fn still_rules_out(
   } by {
     naming.can_still_be_named(named, wider, known, premises)
     names_still_rule_out(wider, named, known, named, technique, game, ending)
+  }
+}
+
+// One more round of steps keeps a goal within reach.
+pub proof fn leads_further(
+  start: Grid,
+  before: Grid,
+  after: Grid,
+  premises: [Premise],
+  used: Technique,
+  technique: Technique,
+  allowed: Technique,
+  played: Tournament,
+) {
+  require Int(used) <= Int(allowed), Int(technique) <= Int(allowed)
+  require leads_to(start, before, premises, used, played),
+    before.includes(after),
+    before.allows(played),
+    after.allows(played)
+  require every game: Game {
+    every ending: Outcome {
+      if before.at(game).has(ending) and not after.at(game).has(ending) {
+        can_rule_out(before, premises, technique, game, ending)
+          or can_rule_out(before, premises, technique, game.reversed(), ending.opposite())
+      }
+    }
+  }
+
+  claim leads_to(start, after, premises, allowed, played)
+
+  prove every known: Grid {
+    if start.includes(known)
+        and known.allows(played)
+        and is_stuck(known, premises, allowed, after) {
+      after.includes(known)
+    }
+  } by {
+    prove is_stuck(known, premises, used, before)
+    prove known.refines(before)
+    prove is_spent(known, premises, technique, after)
+    prove every game: Game {
+      every ending: Outcome {
+        if known.at(game).has(ending) { after.at(game).has(ending) }
+      }
+    } by {
+      if can_rule_out(before, premises, technique, game, ending) {
+        still_rules_out(before, known, premises, technique, game, ending)
+      }
+
+      if can_rule_out(before, premises, technique, game.reversed(), ending.opposite()) {
+        still_rules_out(before, known, premises, technique, game.reversed(), ending.opposite())
+      }
+    }
+
+    prove every game: Game { after.at(game).has_all(known.at(game)) } by {
+      prove if known.at(game).has(:win) { after.at(game).has(:win) }
+      prove if known.at(game).has(:draw) { after.at(game).has(:draw) }
+      prove if known.at(game).has(:loss) { after.at(game).has(:loss) }
+    }
   }
 }

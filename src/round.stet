@@ -39,6 +39,9 @@ pub type Round {
   // The sheet is the puzzle's own, so the puzzle's legible results stay on it.
   claim @paper.legible == @problem.legible and @problem.legible.size == @level.size
 
+  // The grade on the screen is the puzzle's own.
+  claim @problem.hardest == @level.technique
+
   // A hint is never left open after something that it rests on has been taken off the sheet.
   claim if @open_hint is some(open) {
     every game: Game {
