@@ -2,8 +2,10 @@
 import ./counting { Finding, all_true }
 import ./deduction { Reason, Step, Technique, deduce }
 import ./grid { Grid }
+import ./outcome { Outcome }
 import ./premise
 import ./puzzle { Puzzle, is_answer }
+import ./reasoning { can_rule_out, is_spent, is_stuck, leads_to }
 import ./sheet { Entry, Sheet }
 import ./tournament { Game, Tournament, all_games }
 
@@ -14,15 +16,62 @@ pub type Argument =
 // `basis` is all that the hint takes as known, apart from the clues.
 pub data Hint { basis: Grid, argument: Argument, findings: List<Finding> }
 
+// Whether the basis is on the sheet, is true, and is reached from the clues by steps, so that it
+// has no lucky guess. It also has to be all of the sheet that can be reached that way.
+pub spec fn is_knowable(basis: Grid, problem: Puzzle, paper: Sheet) -> Bool {
+  premises = premise.from_clues(problem.clues)
+  problem.legible.includes(basis)
+    and basis.includes(paper.possible())
+    and every played: Tournament {
+      if is_answer(played, problem.legible, problem.clues) {
+        basis.allows(played)
+          and leads_to(problem.legible, basis, premises, problem.hardest, played)
+          and is_stuck(basis, premises, problem.hardest, paper.possible())
+      }
+    }
+}
+
+// Whether each finding inks a pencil mark, or rules out an outcome that the sheet still allows.
+pub spec fn Hint.adds_to(self, problem: Puzzle, paper: Sheet) -> Bool {
+  not @findings.is_empty() and every finding in @findings {
+    game = finding.game
+    game.is_among(problem.legible.size)
+      and not problem.legible.is_settled(game)
+      and not finding.left.is_empty()
+      and match @argument {
+        :one_mark_left => paper.at(game) is :pencil(_)
+          and @basis.is_settled(game)
+          and finding.left == @basis.at(game)
+        :step(technique, _) => Int(technique) <= Int(problem.hardest)
+          and finding.narrows(@basis)
+          and any ending: Outcome {
+            paper.at(game).possible().has(ending)
+              and not finding.left.has(ending)
+              and can_rule_out(@basis, premise.from_clues(problem.clues), technique, game, ending)
+          }
+      }
+  }
+}
+
 // What the pupil can know: as much of their sheet as the steps can reach from the clues, without
 // passing through anything that isn't on it. A mistake never gets in, and nor does a lucky guess.
 fn knowable(problem: Puzzle, paper: Sheet) -> Grid {
-  deduce(
-    problem.legible,
-    premise.from_clues(problem.clues),
-    problem.hardest,
-    paper.possible(),
-  ).known
+  proved require paper.legible == problem.legible
+  claim result.size == problem.legible.size and is_knowable(result, problem, paper)
+
+  premises = premise.from_clues(problem.clues)
+  known = deduce(problem.legible, premises, problem.hardest, paper.possible()).known
+  prove every technique: Technique {
+    every game: Game {
+      every ending: Outcome {
+        if can_rule_out(known, premises, technique, game, ending) { game.is_among(known.size) }
+      }
+    }
+  } by {
+    reasoning.stays_among(known, premises, technique, game, ending)
+  }
+
+  known
 }
 
 pub fn contradicts(paper: Sheet, finding: Finding) -> Bool {
@@ -44,6 +93,16 @@ fn rank(step: Step, paper: Sheet) -> (Bool, Int, Int) {
 // Returns a step of the easiest kind that's available, or none once the answer is all in ink.
 pub fn next(problem: Puzzle, paper: Sheet) -> Hint? {
   require paper.legible == problem.legible
+
+  // There's a hint until the answer is all in ink, and it adds to the sheet.
+  claim every played: Tournament {
+    if is_answer(played, problem.legible, problem.clues) { (result is none) == paper.shows(played) }
+  }
+
+  claim if result is some(found) { found.adds_to(problem, paper) }
+
+  // It doesn't build on a lucky guess.
+  claim if result is some(found) { is_knowable(found.basis, problem, paper) }
 
   // It rests only on what's on the sheet.
   claim if result is some(found) {
@@ -70,7 +129,12 @@ pub fn next(problem: Puzzle, paper: Sheet) -> Hint? {
   }
 
   basis = knowable(problem, paper)
-  for game in all_games(basis.size) {
+  games = all_games(basis.size)
+  for index, game in games {
+    invariant every done in games[..index] {
+      not (basis.is_settled(done) and paper.at(done) is :pencil(_))
+    }
+
     if basis.is_settled(game) and paper.at(game) is :pencil(_) {
       return Hint {
         basis,
@@ -81,13 +145,52 @@ pub fn next(problem: Puzzle, paper: Sheet) -> Hint? {
   }
 
   premises = premise.from_clues(problem.clues)
-  for technique in problem.hardest.and_easier() {
+  prove every played: Tournament {
+    if is_answer(played, problem.legible, problem.clues) {
+      basis.allows(played) and premise.all_hold(premises, played)
+    }
+  }
+
+  prove any played: Tournament { is_answer(played, problem.legible, problem.clues) }
+  for index, technique in problem.hardest.and_easier() {
+    invariant every tried: Technique {
+      if Int(tried) < index { is_spent(basis, premises, tried, none) }
+    }
+
     available = deduction.steps(basis, premises, technique)
     if available.min_by(step => rank(step, paper)) is some(best) {
+      prove every finding in best.findings {
+        finding.narrows(basis)
+          and not finding.left.is_empty()
+          and not basis.is_settled(finding.game)
+      }
+
+      prove every finding in best.findings {
+        every ending: Outcome {
+          if basis.at(finding.game).has(ending) and not finding.left.has(ending) {
+            can_rule_out(basis, premises, technique, finding.game, ending)
+              and paper.at(finding.game).possible().has(ending)
+              and finding.game.is_among(basis.size)
+          }
+        }
+      } by {
+        prove deduction.any_rules_out(available, finding.game, ending)
+        prove can_rule_out(basis, premises, technique, finding.game, ending)
+        reasoning.stays_among(basis, premises, technique, finding.game, ending)
+      }
+
+      prove every finding in best.findings {
+        [Outcome.win, :draw, :loss].any(
+          ending => basis.at(finding.game).has(ending) and not finding.left.has(ending)
+        )
+      }
+
       return Hint { basis, argument: :step(technique, best.reason), findings: best.findings }
     }
   }
 
+  prove is_stuck(basis, premises, problem.hardest, none)
+  prove basis.is_complete()
   none
 }
 

@@ -30,6 +30,35 @@ test "a guess isn't relied on, even if it's right" {
   expect hint_after([(game(1, 2), :ink(each(Outcome.all)))]).basis == chain().legible
 }
 
+// The games that some step speaks of, from either side.
+fn within_reach(problem: Puzzle, known: Grid) -> List<Game> {
+  premises = premise.from_clues(problem.clues)
+  available = Technique.all.flat_map(technique => deduction.steps(known, premises, technique))
+  available
+    .flat_map(step => step.findings)
+    .flat_map(finding => [finding.game, finding.game.reversed()])
+}
+
+test "at any stage of an invented puzzle, guessing all that's out of reach doesn't change the hint" {
+  var rng = random.new(each(0..12))
+  problem = inventor.invent(each(Grade.all), edit rng)
+  answer = deduce(problem.legible, premise.from_clues(problem.clues), problem.hardest).known
+  var paper = Sheet.new(problem.legible)
+  while next(problem, paper) is some(found) {
+    // An honest pupil is given credit for everything.
+    expect all_games(answer.size).all(done => found.basis.at(done) == paper.at(done).possible())
+
+    reachable = within_reach(problem, found.basis)
+    var guessed = copy paper
+    for guess in all_games(answer.size).filter(other => not reachable.has(other)) {
+      guessed.write(guess, entry_for(Finding { game: guess, left: answer.at(guess) }))
+    }
+
+    expect next(problem, guessed) == found
+    for finding in found.findings { paper.write(finding.game, entry_for(finding)) }
+  }
+}
+
 test "a correction comes before other steps of its kind" {
   expect hint_after([(game(0, 1), :ink(:win))]).findings == [won(1, 2)]
   expect hint_after([(game(0, 1), :ink(:win)), (game(0, 2), :ink(:draw))]).findings == [won(0, 2)]

@@ -15,6 +15,7 @@ pub data Pool { members: List<Bound>, quota: Quota }
 // Leaves out each game that's listed from both sides, and counts those games.
 fn without_shared_games(games: [Game]) -> (List<Game>, Int) {
   claim never panics
+  claim every game in result.0 { games.has(game) }
   claim every played: Tournament {
     played.sum(games, :points) == played.sum(result.0, :points) + 2 * result.1
   }
@@ -39,6 +40,7 @@ fn without_shared_games(games: [Game]) -> (List<Game>, Int) {
 // The group's games against everyone else, and how many it played among itself.
 fn outside_games(group: Group, size: PlayerCount) -> (List<Game>, Int) {
   claim never panics
+  claim every game in result.0 { group.has(game.player) and game.opponent < size }
   claim every played: Tournament {
     if played.size == size {
       group.sum(player => played.score(player)) == played.sum(result.0, :points) + 2 * result.1

@@ -1,6 +1,6 @@
 // The clues in the form that deductions use, which remembers where each came from.
 import ./clue { Clue, Place }
-import ./tournament { Tournament }
+import ./tournament { PlayerCount, Tournament }
 
 // `source` is a position in the puzzle's clues. If `named` has a place, then `fact` is what follows
 // from that clue once we know whose place it is.
@@ -8,6 +8,10 @@ pub data Premise { fact: Clue, source: Size, named: Place? = none }
 
 pub spec fn all_hold(premises: [Premise], played: Tournament) -> Bool {
   every given in premises { given.fact.is_true_of(played) }
+}
+
+pub spec fn all_among(premises: [Premise], size: PlayerCount) -> Bool {
+  every given in premises { given.fact.is_among(size) }
 }
 
 pub spec fn says(premises: [Premise], fact: Clue) -> Bool {

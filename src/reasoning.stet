@@ -8,7 +8,7 @@ import ./grid { Grid }
 import ./naming { can_be_named }
 import ./outcome { Outcome }
 import ./pooling
-import ./premise { Premise, says_all }
+import ./premise { Premise, all_among, says_all }
 import ./tournament { Game, Tournament, games_of }
 
 pub spec fn by_reading(known: Grid, fact: Clue, game: Game, ending: Outcome) -> Bool {
@@ -349,5 +349,21 @@ pub proof fn leads_further(
       prove if known.at(game).has(:draw) { after.at(game).has(:draw) }
       prove if known.at(game).has(:loss) { after.at(game).has(:loss) }
     }
+  }
+}
+
+// No step speaks of someone who didn't play.
+pub proof fn stays_among(
+  known: Grid,
+  premises: [Premise],
+  technique: Technique,
+  game: Game,
+  ending: Outcome,
+) {
+  require all_among(premises, known.size), can_rule_out(known, premises, technique, game, ending)
+  claim game.is_among(known.size)
+
+  prove every named: List<Premise> {
+    if can_be_named(named, known, premises) { all_among(named, known.size) }
   }
 }
