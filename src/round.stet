@@ -1,6 +1,7 @@
 // One puzzle in play: the sheet, the cursor, and what the pupil can do with them.
 import random
 import ./explanation { Explanation }
+import ./finishing { is_written_in }
 import ./grade { Grade }
 import ./hint { Hint }
 import ./inventor
@@ -48,6 +49,9 @@ pub type Round {
       open.found.basis.at(game).has_all(@paper.at(game).possible())
     }
   }
+
+  // Nor is it left open once it's no longer news.
+  claim if @open_hint is some(open) { open.found.adds_to(@problem, @paper) }
 
 // A grade and a number always give the same puzzle, so that a class can share one.
 pub fn Round.new(level: Grade, number: PuzzleNumber) -> Round {
@@ -129,9 +133,32 @@ pub fn Round.verdict(self) -> Verdict {
 
 // Writes the entries as one move, which one undo takes back.
 fn Round.write(edit self, entries: [(Game, Entry)]) {
+  claim @open_hint is none and @paper.legible == (old @paper).legible
+  claim if every (game, entry) in entries { @paper.accepts(game, entry) } {
+    every game: Game {
+      if any (written, _) in entries { written.is_same_as(game) } {
+        any (written, entry) in entries { written.is_same_as(game) and @paper.at(written) == entry }
+      } else {
+        @paper.at(game) == (old @paper).at(game)
+      }
+    }
+  }
+
   @open_hint = none
   var changes = List<Change>()
-  for (game, entry) in entries {
+  for index, (game, entry) in entries {
+    invariant if every (written, each) in entries { @paper.accepts(written, each) } {
+      every other: Game {
+        if any (written, _) in entries[..index] { written.is_same_as(other) } {
+          any (written, each) in entries[..index] {
+            written.is_same_as(other) and @paper.at(written) == each
+          }
+        } else {
+          @paper.at(other) == (old @paper).at(other)
+        }
+      }
+    }
+
     before = @paper.at(game)
     @paper.write(game, entry)
     if @paper.at(game) != before { changes.push(Change { game, before }) }
@@ -158,6 +185,11 @@ pub fn Round.undo(edit self) {
 
 // Opens a hint, or says more about the one that's open.
 pub fn Round.ask_for_hint(edit self) {
+  claim @paper == old @paper
+  claim if old @open_hint is none {
+    @open_hint.map(open => open.found) == hint.next(@problem, @paper)
+  }
+
   if edit @open_hint is some(open) {
     open.page = if open.page is some(page) { page + 1 } else { 0 }
     return
@@ -173,6 +205,10 @@ pub fn Round.close_hint(edit self) { @open_hint = none }
 
 // Writes in what the hint found, once it's been explained.
 pub fn Round.follow_hint(edit self) {
+  claim if old @open_hint is some(open) and open.page is not none {
+    is_written_in(open.found.findings, old @paper, @paper)
+  }
+
   open = @open_hint else return
   if open.page is none { return @ask_for_hint() }
   @write(open.found.findings.map(finding => (finding.game, hint.entry_for(finding))))

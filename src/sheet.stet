@@ -70,10 +70,14 @@ pub proof fn opponents_agree(paper: Sheet, game: Game) {
   }
 }
 
+pub spec fn Sheet.accepts(self, game: Game, entry: Entry) -> Bool {
+  not @legible.is_settled(game) and entry != :pencil(Outcomes {})
+}
+
 // Does nothing to a result that was legible from the start.
 pub fn Sheet.write(edit self, game: Game, entry: Entry) {
   claim @legible == old @legible
-  claim if not @legible.is_settled(game) and entry != :pencil(Outcomes {}) { @at(game) == entry }
+  claim if @accepts(game, entry) { @at(game) == entry }
   claim every other: Game {
     other == game or other == game.reversed() or @at(other) == (old self).at(other)
   }

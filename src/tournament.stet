@@ -19,6 +19,9 @@ pub fn Game.between(player: Player, opponent: Player) -> Game? {
 
 pub fn Game.reversed(self) -> Game { Game { player: @opponent, opponent: @player } }
 
+// Whether it's the same game, told from either side.
+pub spec fn Game.is_same_as(self, other: Game) -> Bool { self == other or self == other.reversed() }
+
 // Whether the game is part of a tournament of this size.
 pub fn Game.is_among(self, size: PlayerCount) -> Bool { @player < size and @opponent < size }
 
