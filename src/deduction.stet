@@ -11,7 +11,7 @@ import ./reasoning {
   by_comparing, by_counting, by_half_points, by_limit, by_named, by_pooling, by_reading,
   can_rule_out, is_spent, is_stuck, leads_to, needs,
 }
-import ./tournament { Game, Tournament, all_games, games_of }
+import ./tournament { Game, Tournament, all_games, games_of, max_players }
 
 // The kinds of reasoning, from the easiest to the hardest.
 pub table Technique | title: Str {
@@ -241,6 +241,7 @@ fn pooling_steps(known: Grid, premises: [Premise], side: Side) -> List<Step> {
 // The steps that can be taken once the places are named, by pooling or else by the easier kinds.
 fn named_steps(known: Grid, premises: [Premise], technique: Technique) -> List<Step> {
   proved require technique is :naming | :pooling
+  decreases (Int(technique), 0)
   claim every played: Tournament {
     if known.allows(played) and all_hold(premises, played) { all_sound(result, played) }
   }
@@ -295,6 +296,7 @@ fn named_steps(known: Grid, premises: [Premise], technique: Technique) -> List<S
 // Every step of this kind that adds to what's known. Naming is a means to the easier kinds, so its
 // steps include theirs. Ask for it only when they've run out.
 pub fn steps(known: Grid, premises: [Premise], technique: Technique) -> List<Step> {
+  decreases (Int(technique), 1)
   claim every played: Tournament {
     if known.allows(played) and all_hold(premises, played) { all_sound(result, played) }
   }
@@ -350,6 +352,7 @@ spec fn is_kept(kept: Grid?, game: Game, ending: Outcome) -> Bool {
 // Rules out what the steps do, but leaves any outcome that `kept` has.
 fn apply(edit known: Grid, found: [Step], kept: Grid?) {
   claim known.size == old known.size
+  claim known.has_same_padding(old known)
   claim every played: Tournament {
     if (old known).allows(played) and all_sound(found, played) { known.allows(played) }
   }
@@ -403,6 +406,7 @@ fn apply(edit known: Grid, found: [Step], kept: Grid?) {
 // The grid after all the steps of one kind.
 fn advanced(known: Grid, premises: [Premise], technique: Technique, kept: Grid?) -> Grid {
   claim result.size == known.size and known.includes(result)
+  claim result == known or any game: Game { result.at(game) != known.at(game) }
   claim if kept is some(floor) and known.includes(floor) { result.includes(floor) }
   claim every played: Tournament {
     if known.allows(played) and all_hold(premises, played) { result.allows(played) }
@@ -433,6 +437,10 @@ fn advanced(known: Grid, premises: [Premise], technique: Technique, kept: Grid?)
 
   var after = known
   apply(edit after, steps(known, premises, technique), kept)
+  proof if every game: Game { after.at(game) == known.at(game) } {
+    grid.differs_at_a_game(after, known)
+  }
+
   after
 }
 
@@ -469,6 +477,7 @@ pub fn deduce(
   techniques = allowed.and_easier()
   var known = start, hardest = Technique.reading, next = 0
   while next < techniques.size and not known.is_complete() {
+    decreases (known.doubt(all_games(max_players)), techniques.size - next)
     invariant next >= 0 and start.includes(known) and Int(hardest) <= Int(allowed)
     invariant every played: Tournament {
       if start.allows(played) and all_hold(premises, played) { known.allows(played) }
@@ -503,6 +512,7 @@ pub fn deduce(
     if known == before {
       next += 1
     } else {
+      proof grid.less_doubt(before, known, all_games(max_players))
       spec used = hardest
       if Int(technique) > Int(hardest) { hardest = technique }
       next = 0

@@ -27,9 +27,7 @@ pub spec fn is_written_in(findings: [Finding], before: Sheet, after: Sheet) -> B
 spec fn work_on(game: Game, basis: Grid, paper: Sheet) -> Int {
   claim 0 <= result <= 3
 
-  if basis.is_settled(game) and paper.at(game) is :ink(_) { return 0 }
-  left = basis.at(game)
-  (if left.win { 1 } else { 0 }) + (if left.draw { 1 } else { 0 }) + (if left.loss { 1 } else { 0 })
+  if basis.is_settled(game) and paper.at(game) is :ink(_) { 0 } else { basis.at(game).count() }
 }
 
 spec fn work_left(games: [Game], basis: Grid, paper: Sheet) -> Int {

@@ -21,7 +21,7 @@ pub fn Grid.at(self, game: Game) -> Outcomes {
 }
 
 pub fn Grid.set(edit self, game: Game, outcomes: Outcomes) {
-  claim @size == old @size
+  claim @size == old @size and @has_same_padding(old self)
   claim @at(game) == outcomes and @at(game.reversed()) == outcomes.opposite()
   claim every other: Game {
     other == game or other == game.reversed() or @at(other) == (old self).at(other)
@@ -88,4 +88,42 @@ pub spec fn Grid.refines(self, wider: Grid) -> Bool {
 // Whether the game is open, and this is one of the ways that it may have ended.
 pub spec fn Grid.is_open_to(self, game: Game, ending: Outcome) -> Bool {
   @at(game).has(ending) and not @is_settled(game)
+}
+
+// Whether the cells that no game uses are the same.
+pub spec fn Grid.has_same_padding(self, other: Grid) -> Bool {
+  every row in 0..max_players {
+    every column in 0..=row { @cells[row][column] == other.cells[row][column] }
+  }
+}
+
+pub proof fn differs_at_a_game(a: Grid, b: Grid) {
+  require a.size == b.size, a.has_same_padding(b), every game: Game { a.at(game) == b.at(game) }
+  claim a == b
+
+  prove every row in 0..max_players {
+    every column in 0..max_players { a.cells[row][column] == b.cells[row][column] }
+  } by {
+    if row < column {
+      prove a.at(Game { player: row, opponent: column })
+        == b.at(Game { player: row, opponent: column })
+    }
+  }
+}
+
+// How many outcomes are left in these games.
+pub spec fn Grid.doubt(self, games: [Game]) -> Int {
+  claim result >= 0
+
+  games.sum(game => @at(game).count())
+}
+
+pub proof fn less_doubt(wider: Grid, known: Grid, games: [Game]) {
+  require wider.includes(known)
+  claim known.doubt(games) <= wider.doubt(games)
+  claim if any game in games { known.at(game) != wider.at(game) } {
+    known.doubt(games) < wider.doubt(games)
+  }
+
+  if not games.is_empty() { less_doubt(wider, known, games[..games.size - 1]) }
 }

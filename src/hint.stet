@@ -93,6 +93,7 @@ fn rank(step: Step, paper: Sheet) -> (Bool, Int, Int) {
 // Returns a step of the easiest kind that's available, or none once the answer is all in ink.
 pub fn next(problem: Puzzle, paper: Sheet) -> Hint? {
   require paper.legible == problem.legible
+  claim terminates
 
   // There's a hint until the answer is all in ink, and it adds to the sheet.
   claim every played: Tournament {

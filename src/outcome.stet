@@ -43,6 +43,10 @@ pub fn Outcomes.has_all(self, other: Outcomes) -> Bool { @intersection(other) ==
 
 pub fn Outcomes.is_empty(self) -> Bool { not (@win or @draw or @loss) }
 
+pub spec fn Outcomes.count(self) -> Int {
+  (if @win { 1 } else { 0 }) + (if @draw { 1 } else { 0 }) + (if @loss { 1 } else { 0 })
+}
+
 // Returns the outcome, if there's exactly one.
 pub fn Outcomes.single(self) -> Outcome? {
   match (@win, @draw, @loss) {
