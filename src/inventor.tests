@@ -24,6 +24,7 @@ test "most results are smudged, and every remark is needed" {
   made = invented(level, each(0..10))
   games = all_games(level.size)
   expect 4 * games.count(game => made.legible.is_settled(game)) < games.size
+  expect 2 <= made.clues.count(said => said is not :total(_, _)) <= 6
   for remark in made.clues[..made.clues.size - level.totals] {
     expect remark is not :total(_, _)
     expect not can_finish(made, made.clues.filter(other => other != remark), level.technique)

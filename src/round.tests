@@ -1,4 +1,5 @@
 import ./deduction
+import ./outcome { Outcomes }
 import ./premise
 import ./samples { game }
 
@@ -55,4 +56,75 @@ test "undo brings back pencil marks, and skips keys that changed nothing" {
   expect current.paper == marked
   for _ in 0..3 { current.undo() }
   expect current.paper == Round.new(:pawn, 1).paper
+}
+
+type Move = next_game | next_row | enter(Outcome) | change_tool | erase | undo | take_hint
+type Moves = List<Move> where it.size <= 60
+
+// A sheet as a plain table, with an entry in each square.
+type Squares = Map<Game, Entry>
+
+fn squares_of(paper: Sheet) -> Squares {
+  games = all_games(paper.legible.size).flat_map(own => [own, own.reversed()])
+  Map.of(games, own => (own, paper.at(own)))
+}
+
+table seen_by_opponent(ending: Outcome) -> Outcome {
+  :win  => :loss
+  :draw => :draw
+  :loss => :win
+}
+
+fn write_both(edit squares: Squares, own: Game, entry: Entry) {
+  squares[own] = entry
+  squares[game(own.opponent, own.player)] = match entry {
+    :blank => :blank
+    :ink(ending) => :ink(seen_by_opponent(ending))
+    :pencil(marks) => :pencil(Outcomes { win: marks.loss, draw: marks.draw, loss: marks.win })
+  }
+}
+
+test "any moves leave the same sheet as on a plain table with a pile of old copies" (moves: Moves) {
+  var current = Round.new(:pawn, 1)
+  start = squares_of(current.paper)
+  var squares = copy start, copies = List<Squares>()
+  for move in moves {
+    before = copy squares
+    own = current.cursor
+    is_smudged = start.get(own) == :blank
+    match move {
+      :next_game => current.move_cursor(0, 1)
+      :next_row => current.move_cursor(1, 0)
+      :change_tool => current.uses_pencil = not current.uses_pencil
+      :enter(ending) => {
+        current.enter(ending)
+        held = before.get(own) else panic("the cursor is on the table")
+        entry = if current.uses_pencil { held.toggled(ending) } else { Entry.ink(ending) }
+        if is_smudged { write_both(edit squares, own, entry) }
+      }
+      :erase => {
+        current.erase()
+        if is_smudged { write_both(edit squares, own, :blank) }
+      }
+      :undo => {
+        current.undo()
+        if copies.pop() is some(earlier) { squares = earlier }
+      }
+      :take_hint => {
+        current.ask_for_hint()
+        for finding in current.open_hint?.found.findings else [] {
+          write_both(edit squares, finding.game, hint.entry_for(finding))
+        }
+
+        current.ask_for_hint()
+        current.follow_hint()
+      }
+    }
+
+    if move != :undo and squares != before { copies.push(before) }
+    expect squares_of(current.paper) == squares
+  }
+
+  for _ in copies { current.undo() }
+  expect squares_of(current.paper) == start
 }

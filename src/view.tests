@@ -1,5 +1,7 @@
 import random
-import ./tournament { all_games }
+import ./round { Round }
+import ./sheet { Entry }
+import ./tournament { Player, all_games, players }
 import ./wording
 
 const down_key = "\x1b[B"
@@ -62,19 +64,51 @@ table mirrored(char: Char) -> Char {
   else => char
 }
 
-test "whatever is typed, the screen shows every remark and opposite results for opponents" {
+fn drawn_total(drawn: Str, player: Int, size: Int) -> Text {
+  chars = drawn.lines()[3 + 2 * player].char_list()[10 + 4 * size..13 + 4 * size]
+  chars.map(char => "{char}").join("").trim()
+}
+
+fn cell_for(entry: Entry) -> Text {
+  match entry {
+    :blank => "░░░"
+    :ink(:win) => " 1 "
+    :ink(:draw) => " ½ "
+    :ink(:loss) => " 0 "
+    :pencil(marks) => "{if marks.win { "w" } else { "·" }}{if marks.draw { "d" } else { "·" }}{if marks.loss { "l" } else { "·" }}"
+  }
+}
+
+// A total is shown if it's a clue, and they all are once the puzzle is solved.
+fn total_for(current: Round, player: Player) -> Text {
+  if current.verdict() is :solved(played) { return wording.score(played.score(player)) }
+  for said in current.problem.clues {
+    if said is :total(owner, halves) and owner == player { return wording.score(halves) }
+  }
+
+  "░░░"
+}
+
+test "whatever is typed, the screen shows every clue, and opposite results for opponents" {
   var desk = Desk {}, rng = random.new(each(0..4))
   _ = desk.press("{down_key.repeat(each(0..5))}{1 + rng.below(999)}\r")
   choices: List<Str> = ["w", "d", "l", "p", "x", "u", "h", "\r", escape_key, down_key, "\x1b[C"]
   for _ in 0..150 {
     drawn = desk.press(choices[rng.below(choices.size)])
     current = desk.state.current else panic("a puzzle was started")
-    for heard in current.problem.clues.filter_map(said => wording.remark(said, current.children)) {
-      expect drawn.contains(heard.words)
+    for source, said in current.problem.clues {
+      heard = wording.remark(said, current.children) else continue
+      expect drawn.contains("{source + 1}. {heard.speaker}:".pad_end(12) + heard.words)
+    }
+
+    for player in players(current.level.size) {
+      expect drawn.lines()[3 + 2 * player].starts_with(" {current.children[player].title}")
+      expect drawn_total(drawn, player, current.level.size) == total_for(current, player)
     }
 
     for game in all_games(current.level.size) {
       own = drawn_cell(drawn, game.player, game.opponent)
+      expect own == cell_for(current.paper.at(game)).char_list()
       expect drawn_cell(drawn, game.opponent, game.player) == own.reversed().map(mirrored)
     }
   }
