@@ -80,15 +80,7 @@ pub fn leads(premises: [Premise], size: PlayerCount) -> List<Lead> {
   }
 
   var found = List<Lead>()
-  for index, given in premises {
-    invariant every lead in found { lead.is_given(premises, size) }
-    invariant every lead: Lead {
-      if lead.is_given(premises[..index], size) { lead.is_listed(found) }
-    }
-
-    found.append(leads_in(given, size))
-  }
-
+  for given in premises { found.append(leads_in(given, size)) }
   found
 }
 
@@ -217,16 +209,7 @@ fn carried(before: [Bound], all_leads: [Lead], side: Side) -> List<Bound> {
   }
 
   var after = copy before
-  for index, lead in all_leads {
-    invariant is_one_each(after, before.size, side) and are_as_tight(after, before, side)
-    invariant every done in all_leads[..index] { is_carried(done, before, after, side) }
-    invariant every bound in after {
-      before.has(bound)
-        or (not bound.earlier.is_empty() and any start in before {
-          any used in all_leads { used.carries(side, start.last, bound.last) }
-        })
-    }
-
+  for lead in all_leads {
     (from, player, change) = match side {
       :at_least => (lead.trailer, lead.leader, lead.halves)
       :at_most => (lead.leader, lead.trailer, -lead.halves)
@@ -273,10 +256,6 @@ pub fn bounds(known: Grid, premises: [Premise], side: Side) -> List<Bound> {
   for count in 0..max_comparisons {
     invariant is_one_each(found, known.size, side)
     invariant every bound in found { bound.last.follows(known, premises, side, count) }
-    invariant every bound in found {
-      if bound.earlier.is_empty() { bound.last.is_own(known, premises, side) }
-    }
-
     invariant every played: Tournament {
       every link: Link {
         if known.allows(played)
@@ -317,10 +296,6 @@ proof fn still_follows(
     }
   } by {
     still_follows(from, wider, fewer, known, premises, side, comparisons - 1)
-  }
-
-  prove every lead: Lead {
-    if lead.is_given(fewer, known.size) { lead.is_given(premises, known.size) }
   }
 }
 

@@ -223,6 +223,11 @@ pub spec fn spoils_half(
     and (halves - draws) % 2 != 0
 }
 
+// Whether it's still in doubt if the game was drawn.
+spec fn may_be_drawn(known: Grid, game: Game) -> Bool {
+  known.at(game).draw and not known.is_settled(game)
+}
+
 // A score ends in a half just if it has an odd number of draws. So if there's only one game that
 // may or may not be drawn, the score decides it.
 pub fn half_point_finding(known: Grid, games: [Game], halves: Int) -> Finding? {
@@ -264,8 +269,6 @@ pub fn half_point_finding(known: Grid, games: [Game], halves: Int) -> Finding? {
     every other in games {
       one == other or not (may_be_drawn(known, one) and may_be_drawn(known, other))
     }
-  } by {
-    doubts_add_up(known, games, one, other)
   }
 
   draws = if (halves - sure_draws) % 2 == 0 { sure_draws } else { sure_draws + 1 }
@@ -305,17 +308,4 @@ pub proof fn given_limits_close_in(
     limits_close_in(wider, known, games[..index], measure)
     limits_close_in(wider, known, games[index + 1..], measure)
   }
-}
-
-// Whether it's still in doubt if the game was drawn.
-spec fn may_be_drawn(known: Grid, game: Game) -> Bool {
-  known.at(game).draw and not known.is_settled(game)
-}
-
-proof fn doubts_add_up(known: Grid, games: [Game], one: Game, other: Game) {
-  claim limit(known, games, :games(:draw), :at_most) - limit(known, games, :games(:draw), :at_least)
-    >= (if games.has(one) and may_be_drawn(known, one) { 1 } else { 0 })
-      + (if other != one and games.has(other) and may_be_drawn(known, other) { 1 } else { 0 })
-
-  if not games.is_empty() { doubts_add_up(known, games[..games.size - 1], one, other) }
 }

@@ -230,8 +230,6 @@ fn pooling_steps(known: Grid, premises: [Premise], side: Side) -> List<Step> {
         }
       }
     }
-  } by {
-    pooling.still_excludes(known, looser, known, limits, side, game, ending)
   }
 
   pools = pooling.pools(limits, side, known.size)
@@ -273,17 +271,6 @@ fn named_steps(known: Grid, premises: [Premise], technique: Technique) -> List<S
     }
   } by {
     reasoning.names_still_rule_out(known, fewer, known, named, technique, game, ending)
-  }
-
-  prove every played: Tournament {
-    every game: Game {
-      every ending: Outcome {
-        if known.allows(played) and all_hold(premises, played) {
-          can_rule_out(known, premises, technique, game, ending)
-            == by_named(known, named, technique, game, ending)
-        }
-      }
-    }
   }
 
   if technique == :pooling {
@@ -369,17 +356,7 @@ fn apply(edit known: Grid, found: [Step], kept: Grid?) {
     }
   }
 
-  for done, step in found {
-    invariant every game: Game {
-      every ending: Outcome {
-        known.at(game).has(ending)
-          == ((old known).at(game).has(ending)
-            and (is_kept(kept, game, ending)
-              or not (any_rules_out(found[..done], game, ending)
-                or any_rules_out(found[..done], game.reversed(), ending.opposite()))))
-      }
-    }
-
+  for step in found {
     spec before = known
     for index, finding in step.findings {
       invariant every game: Game {

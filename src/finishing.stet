@@ -96,7 +96,6 @@ proof fn leaves_less_work(
     }
   } by {
     if found.argument is :step(technique, _) {
-      prove is_spent(basis, premises, technique, after.possible())
       prove every ending: Outcome {
         if not finding.left.has(ending)
             and can_rule_out(found.basis, premises, technique, finding.game, ending) {
@@ -111,19 +110,5 @@ proof fn leaves_less_work(
   prove found.findings[0].game.is_same_as(found.findings[0].game)
   prove any game in all_games(problem.legible.size) {
     work_on(game, basis, after) < work_on(game, found.basis, before)
-  }
-
-  less_in_all(all_games(problem.legible.size), found.basis, before, basis, after)
-}
-
-proof fn less_in_all(games: [Game], wider: Grid, before: Sheet, basis: Grid, after: Sheet) {
-  require every game in games { work_on(game, basis, after) <= work_on(game, wider, before) }
-  claim work_left(games, basis, after) <= work_left(games, wider, before)
-  claim if any game in games { work_on(game, basis, after) < work_on(game, wider, before) } {
-    work_left(games, basis, after) < work_left(games, wider, before)
-  }
-
-  if not games.is_empty() {
-    less_in_all(games[..games.size - 1], wider, before, basis, after)
   }
 }

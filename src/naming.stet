@@ -273,12 +273,7 @@ fn Naming.consequences(self, premises: [Premise]) -> List<Premise> {
   var found: List<Premise> = [
     Premise { fact: :placed(@player, @place), source: @source, named: @place },
   ]
-  for index, given in premises {
-    invariant every each in found { is_consequence(each.fact, premises, @player, @place) }
-    invariant every fact: Clue {
-      if is_consequence(fact, premises[..index], @player, @place) { says(found, fact) }
-    }
-
+  for given in premises {
     if given.fact.unnamed_place() == @place and with_name(given.fact, @player) is some(fact) {
       found.push(Premise { fact, source: given.source, named: @place })
     }
@@ -306,15 +301,7 @@ fn with_names(premises: [Premise], names: [Naming]) -> List<Premise> {
   }
 
   var all = copy premises
-  for index, found in names {
-    invariant every given in all { follows_from(given.fact, premises, names) }
-    invariant every fact: Clue {
-      if follows_from(fact, premises, names[..index]) { says(all, fact) }
-    }
-
-    all.append(found.consequences(premises))
-  }
-
+  for found in names { all.append(found.consequences(premises)) }
   all
 }
 

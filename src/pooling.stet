@@ -55,8 +55,6 @@ fn outside_games(group: Group, size: PlayerCount) -> (List<Game>, Int) {
       }
     }
 
-    invariant rows.size <= index * max_players
-
     rows.append(games_of(player, size))
   }
 
@@ -135,15 +133,6 @@ fn pool(group: Group, limits: [Bound], side: Side, size: PlayerCount) -> Pool {
   var members = List<Bound>(), halves = 0
   for index, player in group {
     invariant halves == pooled_limit(group[..index], limits)
-    invariant every played: Tournament {
-      if every bound in limits { bound.is_true_of(played) } {
-        if side == :at_least {
-          group[..index].sum(done => played.score(done)) >= halves
-        } else {
-          group[..index].sum(done => played.score(done)) <= halves
-        }
-      }
-    }
 
     members.push(limits[player])
     halves += limits[player].last.halves
@@ -196,19 +185,6 @@ pub fn pools(limits: [Bound], side: Side, size: PlayerCount) -> List<Pool> {
   found
 }
 
-proof fn tighter_together(group: [Player], looser: [Bound], limits: [Bound], side: Side) {
-  require are_as_tight(limits, looser, side)
-  claim if side == :at_least {
-    pooled_limit(group, limits) >= pooled_limit(group, looser)
-  } else {
-    pooled_limit(group, limits) <= pooled_limit(group, looser)
-  }
-
-  if not group.is_empty() {
-    tighter_together(group[..group.size - 1], looser, limits, side)
-  }
-}
-
 // What pooling rules out stays ruled out when more is known, and the limits are tighter.
 pub proof fn still_excludes(
   wider: Grid,
@@ -229,7 +205,6 @@ pub proof fn still_excludes(
       group_excludes(group, known, limits, side, game, ending)
     }
   } by {
-    tighter_together(group, looser, limits, side)
     counting.given_limits_close_in(
       wider,
       known,

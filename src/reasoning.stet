@@ -328,8 +328,6 @@ pub proof fn leads_further(
     }
   } by {
     prove is_stuck(known, premises, used, before)
-    prove known.refines(before)
-    prove is_spent(known, premises, technique, after)
     prove every game: Game {
       every ending: Outcome {
         if known.at(game).has(ending) { after.at(game).has(ending) }
@@ -342,12 +340,6 @@ pub proof fn leads_further(
       if can_rule_out(before, premises, technique, game.reversed(), ending.opposite()) {
         still_rules_out(before, known, premises, technique, game.reversed(), ending.opposite())
       }
-    }
-
-    prove every game: Game { after.at(game).has_all(known.at(game)) } by {
-      prove if known.at(game).has(:win) { after.at(game).has(:win) }
-      prove if known.at(game).has(:draw) { after.at(game).has(:draw) }
-      prove if known.at(game).has(:loss) { after.at(game).has(:loss) }
     }
   }
 }
@@ -362,8 +354,4 @@ pub proof fn stays_among(
 ) {
   require all_among(premises, known.size), can_rule_out(known, premises, technique, game, ending)
   claim game.is_among(known.size)
-
-  prove every named: List<Premise> {
-    if can_be_named(named, known, premises) { all_among(named, known.size) }
-  }
 }
