@@ -9,7 +9,7 @@ import ./pooling { Pool }
 import ./premise { Premise, all_hold }
 import ./reasoning {
   by_comparing, by_counting, by_half_points, by_limit, by_named, by_pooling, by_reading,
-  can_rule_out, is_spent, is_stuck, leads_to, needs,
+  can_rule_out, is_kept, is_spent, is_stuck, leads_to, needs,
 }
 import ./tournament { Game, Tournament, all_games, games_of, max_players }
 
@@ -330,10 +330,6 @@ pub fn steps(known: Grid, premises: [Premise], technique: Technique) -> List<Ste
 
   found.retain(step => not step.findings.is_empty())
   found
-}
-
-spec fn is_kept(kept: Grid?, game: Game, ending: Outcome) -> Bool {
-  kept is some(floor) and floor.at(game).has(ending)
 }
 
 // Rules out what the steps do, but leaves any outcome that `kept` has.

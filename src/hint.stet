@@ -105,6 +105,15 @@ pub fn next(problem: Puzzle, paper: Sheet) -> Hint? {
   // It doesn't build on a lucky guess.
   claim if result is some(found) { is_knowable(found.basis, problem, paper) }
 
+  // No easier kind of step was available.
+  claim if result is some(found) and found.argument is :step(technique, _) {
+    every easier: Technique {
+      if Int(easier) < Int(technique) {
+        is_spent(found.basis, premise.from_clues(problem.clues), easier, none)
+      }
+    }
+  }
+
   // It rests only on what's on the sheet.
   claim if result is some(found) {
     every game: Game { found.basis.at(game).has_all(paper.at(game).possible()) }
@@ -160,32 +169,7 @@ pub fn next(problem: Puzzle, paper: Sheet) -> Hint? {
 
     available = deduction.steps(basis, premises, technique)
     if available.min_by(step => rank(step, paper)) is some(best) {
-      prove every finding in best.findings {
-        finding.narrows(basis)
-          and not finding.left.is_empty()
-          and not basis.is_settled(finding.game)
-      }
-
-      prove every finding in best.findings {
-        every ending: Outcome {
-          if basis.at(finding.game).has(ending) and not finding.left.has(ending) {
-            can_rule_out(basis, premises, technique, finding.game, ending)
-              and paper.at(finding.game).possible().has(ending)
-              and finding.game.is_among(basis.size)
-          }
-        }
-      } by {
-        prove deduction.any_rules_out(available, finding.game, ending)
-        prove can_rule_out(basis, premises, technique, finding.game, ending)
-        reasoning.stays_among(basis, premises, technique, finding.game, ending)
-      }
-
-      prove every finding in best.findings {
-        [Outcome.win, :draw, :loss].any(
-          ending => basis.at(finding.game).has(ending) and not finding.left.has(ending)
-        )
-      }
-
+      proof step_is_news(problem, paper, basis, technique, best.findings)
       return Hint { basis, argument: :step(technique, best.reason), findings: best.findings }
     }
   }
@@ -198,4 +182,49 @@ pub fn next(problem: Puzzle, paper: Sheet) -> Hint? {
 // What to write on the sheet for a finding.
 pub fn entry_for(finding: Finding) -> Entry {
   if finding.left.single() is some(ending) { :ink(ending) } else { :pencil(finding.left) }
+}
+
+// The basis has taken in all that it can from the sheet, so any step from there goes beyond the
+// sheet.
+proof fn step_is_news(
+  problem: Puzzle,
+  paper: Sheet,
+  basis: Grid,
+  technique: Technique,
+  findings: [Finding],
+) {
+  require basis.size == problem.legible.size, Int(technique) <= Int(problem.hardest)
+  require is_stuck(basis, premise.from_clues(problem.clues), problem.hardest, paper.possible())
+  require every finding in findings { finding.narrows(basis) and not finding.left.is_empty() }
+  require every finding in findings {
+    every ending: Outcome {
+      if basis.is_open_to(finding.game, ending) and not finding.left.has(ending) {
+        can_rule_out(basis, premise.from_clues(problem.clues), technique, finding.game, ending)
+      }
+    }
+  }
+
+  claim every finding in findings {
+    finding.game.is_among(basis.size) and any ending: Outcome {
+      paper.at(finding.game).possible().has(ending)
+        and not finding.left.has(ending)
+        and can_rule_out(basis, premise.from_clues(problem.clues), technique, finding.game, ending)
+    }
+  }
+
+  prove every finding in findings {
+    every ending: Outcome {
+      if basis.is_open_to(finding.game, ending) and not finding.left.has(ending) {
+        paper.at(finding.game).possible().has(ending) and finding.game.is_among(basis.size)
+      }
+    }
+  } by {
+    reasoning.stays_among(basis, premise.from_clues(problem.clues), technique, finding.game, ending)
+  }
+
+  prove every finding in findings {
+    [Outcome.win, :draw, :loss].any(
+      ending => basis.is_open_to(finding.game, ending) and not finding.left.has(ending)
+    )
+  }
 }

@@ -106,12 +106,16 @@ pub spec fn can_rule_out(
   }
 }
 
+pub spec fn is_kept(kept: Grid?, game: Game, ending: Outcome) -> Bool {
+  kept is some(floor) and floor.at(game).has(ending)
+}
+
 // Whether this kind of reasoning can rule out nothing more, apart from outcomes that `kept` has.
 pub spec fn is_spent(known: Grid, premises: [Premise], technique: Technique, kept: Grid?) -> Bool {
   every game: Game {
     every ending: Outcome {
       if known.is_open_to(game, ending) and can_rule_out(known, premises, technique, game, ending) {
-        kept is some(floor) and floor.at(game).has(ending)
+        is_kept(kept, game, ending)
       }
     }
   }

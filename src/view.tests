@@ -1,4 +1,5 @@
 import random
+import ./outcome { Outcome }
 import ./round { Round }
 import ./sheet { Entry }
 import ./tournament { Player, all_games, players }
@@ -75,7 +76,9 @@ fn cell_for(entry: Entry) -> Text {
     :ink(:win) => " 1 "
     :ink(:draw) => " ½ "
     :ink(:loss) => " 0 "
-    :pencil(marks) => "{if marks.win { "w" } else { "·" }}{if marks.draw { "d" } else { "·" }}{if marks.loss { "l" } else { "·" }}"
+    :pencil(marks) => Outcome.all
+      .map(ending => if marks.has(ending) { ending.name.first_bytes(1) } else { "·" })
+      .join("")
   }
 }
 
