@@ -12,6 +12,7 @@
 5. A hint never relies on a result that I couldn't know yet: only on the clues, and on what is both on my sheet and already deducible.
 6. A puzzle's grade is honest: it needs that grade's kind of reasoning, and none harder.
 7. I can't change a result that was legible from the start.
+8. A grade and a number give me the same puzzle as the rest of the class, and as they did last term.
 
 ## Other rules
 - A win is 1 point, a draw ½ and a loss 0. There are no tie-breaks, so "level" and "ahead" are about points alone.
@@ -22,6 +23,7 @@
 - A hint uses the easiest kind of reasoning that's available. Within that kind, it prefers one that corrects a mistake.
 - An explanation recalls each pencil mark that it relies on, as in "You know that Ani didn't lose to Davit". It takes results in ink as read.
 - A hint may only narrow a game down, and then it's written in as pencil marks. It reads a pupil's marks as "nothing else is possible".
+- Writing a hint in replaces what was in those squares, even a mark that was right but couldn't be deduced yet.
 - A mistake isn't pointed out until a hint contradicts it, or the sheet is full. Then the clues that it breaks are named.
 - A puzzle is solved only when every result is in pen.
 - Nothing is saved. `q` asks first if a puzzle has been started and isn't solved.

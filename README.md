@@ -49,16 +49,34 @@ A puzzle needs its grade's reasoning, and may need any from the rows above.
 
 ## What's proved
 
-- On the pupil's sheet, the opponent's square always holds the opposite entry, in pen or pencil. Writing changes no other game, and can't change a legible result.
-- Every puzzle has exactly one answer that fits its legible results and its clues.
-- No deduction step rules out a result that could be true, so the results that a hint finds are true, whatever mistakes are on the sheet.
-- A hint is one step from the clues and from entries that are both on the sheet and true, or else asks to ink such an entry. It doesn't stay open once one of those is rubbed out. The running program doesn't keep the answer, so a hint can't look at it.
+**The sheet**
 
-**Checked as each puzzle is made:** its clues are true of the invented tournament, the steps finish it, and the hardest step that they took is of its grade.
+- The opponent's square always holds the opposite entry, in pen or pencil. Writing changes no other game, and can't change a legible result.
+- A sheet is called solved if it shows the answer in pen, and only then. Any other full sheet is told just the clues that it breaks.
+
+**The puzzles**
+
+- Every puzzle has exactly one answer that fits its legible results and its clues.
+- No deduction step rules out a result that could be true.
+- In whatever order you work, steps of the puzzle's grade or easier never run out before the end. Easier steps alone can't finish it.
+
+**The hints,** whatever is on the sheet
+
+- There's a hint until the sheet shows the answer in pen, and the search for it ends.
+- The results that a hint finds are true. Each rules out something that the sheet still allows, or inks a lone pencil mark.
+- Writing in one hint after another finishes the puzzle.
+- A hint is one step, of the easiest kind available, from the clues and from entries on the sheet, or else asks to ink such an entry. Those entries are true, and steps reach them from the clues without passing through anything that isn't on the sheet. So it never builds on a mistake or a lucky guess.
+- A hint doesn't stay open once an entry that it rests on is rubbed out. The running program doesn't keep the answer, so a hint can't look at it.
+
+**Where the proofs stop.** They're about results and clues, and not about the words or the screen that show them. They take src/clue.stet's word for what a clue means, and src/reasoning.stet's for what counts as one step of each kind. They cover the calls that return, so they don't rule out a panic.
+
+**Checked as each puzzle is made:** its clues are true of the invented tournament, one run of the steps finishes it, and the hardest step in that run is of its grade. What's proved of puzzles and hints starts from these checks.
 
 **Only tested:**
 
-- Following the hints finishes a puzzle from any sheet, and a hint doesn't build on a lucky guess.
-- Easier kinds of step alone can't finish a puzzle.
+- The explanations. A doubting reader (src/reader.tests) parses the English of the hints for 30 invented puzzles of each grade, from clean and scribbled sheets. Every sentence and the conclusion have to follow from the results in pen, the pencil marks that are recalled and the clues that are cited.
+- A grade and a number give the same puzzle as before. That's pinned for 33 numbers of each grade.
+- What each kind of clue means, and the English of its remark, on examples.
+- A puzzle has two to six remarks, and needs every one.
 - The search for a puzzle ends. The slowest of about 7,500 took 0.4 seconds.
-- The English of the remarks and the explanations, the verdict on a full sheet, undo, the keys and the screen.
+- Undo, against a plain model. The keys, and that the screen shows the sheet, the totals and the remarks as they are.

@@ -37,7 +37,7 @@ spec fn work_left(games: [Game], basis: Grid, paper: Sheet) -> Int {
 }
 
 // Each hint that's written in leaves less work than the one before. So the hints come to an end,
-// after three for each game at most, and `hint.next` claims that the sheet then shows the answer.
+// and `hint.next` claims that the sheet then shows the answer.
 pub proof fn hints_run_down(problem: Puzzle, before: Sheet, after: Sheet) {
   require before.legible == problem.legible, after.legible == problem.legible
   claim if hint.next(problem, before) returns some(found) {
