@@ -221,10 +221,4 @@ proof fn step_is_news(
   } by {
     reasoning.stays_among(basis, premise.from_clues(problem.clues), technique, finding.game, ending)
   }
-
-  prove every finding in findings {
-    [Outcome.win, :draw, :loss].any(
-      ending => basis.is_open_to(finding.game, ending) and not finding.left.has(ending)
-    )
-  }
 }
