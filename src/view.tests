@@ -43,6 +43,13 @@ test "q asks first if there's work to lose" {
   expect screen_after("1\rwqln") == screen_after("1\rw")
 }
 
+test "so does starting another puzzle" {
+  expect screen_after("1\rwn\r").contains("lose your work")
+  expect screen_after("1\rwn\r" + each("n", escape_key, "\rn")) == screen_after("1\rw")
+  expect screen_after("1\rwn2\ry") == screen_after("2\r")
+  expect screen_after("1\rn2\r") == screen_after("2\r")
+}
+
 test "a small window says so, and loses nothing" {
   var desk = Desk {}
   before = desk.press("1\rwhh")
