@@ -1,7 +1,7 @@
 import random
 import ./outcome { Outcome }
 import ./round { Round }
-import ./sheet { Entry }
+import ./sheet { Entry, Sheet }
 import ./tournament { Player, all_games, players }
 import ./wording
 
@@ -48,6 +48,40 @@ test "so does starting another puzzle" {
   expect screen_after("1\rwn\r" + each("n", escape_key, "\rn")) == screen_after("1\rw")
   expect screen_after("1\rwn2\ry") == screen_after("2\r")
   expect screen_after("1\rn2\r") == screen_after("2\r")
+}
+
+fn has_work(current: Round) -> Bool {
+  current.paper != Sheet.new(current.problem.legible) and current.verdict() is not :solved(_)
+}
+
+// Whether the sheet is still there, or one undo would bring it back.
+fn can_get_back(desk: Desk, earlier: Round) -> Bool {
+  var current = desk.state.current else return false
+  if desk.session.has_quit() or current.problem.clues != earlier.problem.clues { return false }
+  if current.paper == earlier.paper { return true }
+  current.undo()
+  current.paper == earlier.paper
+}
+
+// The keys are drawn from those that the screen listens for, so a new one is tried too.
+test "no key loses a pupil's work, unless they've been asked and have said yes" {
+  var desk = Desk {}, rng = random.new(each(0..20))
+  var drawn = desk.press("1\rw")
+  for _ in 0..150 {
+    earlier = desk.state.current else panic("a puzzle was started")
+    event = rng.choice(desk.session.active_events()) else panic("some key does something")
+    has_agreed = drawn.contains("lose your work") and event is :key(:char('y' | 'Y'), _)
+    is_undo = drawn.contains("u undo") and event is :key(:char('u' | 'U'), _)
+    desk.session.send_event(event)
+    drawn = desk.press("")
+    if has_work(earlier) and not has_agreed and not is_undo { expect can_get_back(desk, earlier) }
+
+    // The next pupil sits down.
+    if desk.session.has_quit() {
+      desk = Desk {}
+      drawn = desk.press("1\rw")
+    }
+  }
 }
 
 test "a small window says so, and loses nothing" {
