@@ -26,4 +26,4 @@
 - Writing a hint in replaces what was in those squares, even a mark that was right but couldn't be deduced yet.
 - A mistake isn't pointed out until a hint contradicts it, or the sheet is full. Then the clues that it breaks are named.
 - A puzzle is solved only when every result is in pen.
-- Nothing is saved. `q` asks first if a puzzle has been started and isn't solved.
+- Nothing is saved. Quitting with `q` or starting another puzzle asks first, if a puzzle has been started and isn't solved. Ctrl-C doesn't ask.

@@ -79,4 +79,5 @@ A puzzle needs its grade's reasoning, and may need any from the rows above.
 - What each kind of clue means, and the English of its remark, on examples.
 - A puzzle has two to six remarks, and needs every one.
 - The search for a puzzle ends. The slowest of about 7,500 took 0.4 seconds.
+- No key but Ctrl-C loses work on an unsolved puzzle without asking first.
 - Undo, against a plain model. The keys, and that the screen shows the sheet, the totals and the remarks as they are.

@@ -5,6 +5,9 @@ import ./round { PuzzleNumber, Round }
 // A number that's picked at random is short enough to read out to a class.
 const max_random_number = 9999
 
+// The ways to leave a puzzle for good.
+pub type Exit = quit | new_puzzle
+
 // The menu is shown whenever there's no puzzle, too. Opening it keeps the puzzle in play.
 pub data App {
   level: Grade = :pawn,
@@ -12,7 +15,7 @@ pub data App {
   current: Round? = none,
   is_choosing: Bool = false,
   is_reading_rules: Bool = false,
-  is_confirming_quit: Bool = false,
+  exit_to_confirm: Exit? = none,
 }
 
 // Ignores a leading zero, and a digit that would overflow.

@@ -1,6 +1,6 @@
 // Chooses which screen to show, and draws those around a puzzle: the menu and the rules.
 import extra/term_ui as ui
-import ./app { App }
+import ./app { App, Exit }
 import ./grade { Grade }
 import ./keys { is_typed }
 import ./round_view
@@ -44,6 +44,19 @@ table summary(level: Grade) -> Str {
   :queen  => "add two or three children's scores together"
 }
 
+fn leave(edit state: App, exit: Exit) {
+  state.exit_to_confirm = none
+  match exit {
+    :quit => ui.quit()
+    :new_puzzle => state.start()
+  }
+}
+
+// On a keyboard, q is next to w and n is next to h, so either may be a slip.
+fn ask_to_leave(edit state: App, exit: Exit) {
+  if state.has_work_to_lose() { state.exit_to_confirm = exit } else { leave(edit state, exit) }
+}
+
 fn menu(edit state: App) {
   ui.panel("The Smudged Tournament Sheet", height: :fill, gap: 1, padding: (1, 1), () => {
     ui.text(story)
@@ -72,7 +85,7 @@ fn menu(edit state: App) {
   }
 
   if ui.is_pressed(:backspace) { state.delete_digit() }
-  if ui.is_pressed(:enter) { state.start() }
+  if ui.is_pressed(:enter) { ask_to_leave(edit state, :new_puzzle) }
   if ui.is_pressed(:escape) { state.is_choosing = false }
 }
 
@@ -82,12 +95,19 @@ fn rules_page(edit state: App) {
   if ui.is_pressed(:escape) or ui.is_pressed(:enter) { state.is_reading_rules = false }
 }
 
-// On a keyboard, q is next to w.
-fn quit_dialog(edit state: App) {
-  ui.dialog("quit", "Quit, and lose your work on this puzzle?", () => {
-    ui.label(" y quit   n keep playing")
-    if is_typed("y") { ui.quit() }
-    if is_typed("n") or ui.is_pressed(:escape) { state.is_confirming_quit = false }
+fn exit_dialog(edit state: App, exit: Exit) {
+  (question, yes) = match exit {
+    :quit => ("Quit, and lose your work on this puzzle?", "quit")
+    :new_puzzle => ("Start a new puzzle, and lose your work?", "new puzzle")
+  }
+
+  ui.dialog("exit", question, () => {
+    ui.label(" y {yes}   n keep playing")
+    if is_typed("y") { leave(edit state, exit) }
+    if is_typed("n") or ui.is_pressed(:escape) {
+      state.exit_to_confirm = none
+      state.is_choosing = false
+    }
   })
 }
 
@@ -113,9 +133,6 @@ pub fn show(edit state: App) {
     }
   })
 
-  if is_typed("q") {
-    if state.has_work_to_lose() { state.is_confirming_quit = true } else { ui.quit() }
-  }
-
-  if state.is_confirming_quit { quit_dialog(edit state) }
+  if is_typed("q") { ask_to_leave(edit state, :quit) }
+  if state.exit_to_confirm is some(exit) { exit_dialog(edit state, exit) }
 }
