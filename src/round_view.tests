@@ -71,6 +71,14 @@ test "a hint points out an entry that it contradicts" {
   expect not screen_after("lhh").contains("You wrote something else")
 }
 
+test "a hint that leaves out some of a row says so on its first page" {
+  var current = Round.new(:queen, 1), session = ui.Session.new((80, 23))
+  screen = press(edit session, edit current, "d{right_key}dhh\rhh")
+  expect screen.contains("Gayane │ × [ ½ ] ½ │░░░│w·l│ 1 │")
+  expect screen.contains("Gayane's row shows 1 point")
+  expect screen.contains("underlined")
+}
+
 test "one undo takes back a whole hint" { expect screen_after("hh\ru") == screen_after("") }
 
 test "the hints solve a puzzle, and every word of each can be read on a small screen" {
