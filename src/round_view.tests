@@ -1,12 +1,22 @@
 // A Session runs the view with no terminal.
+import random
 import ./grade { Grade }
+import ./grid { Grid }
+import ./hint { Hint }
+import ./outcome { Outcome, Outcomes }
+import ./reader
+import ./tournament { Game, all_games }
 
 const down_key = "\x1b[B"
 const right_key = "\x1b[C"
 
-fn press(edit session: ui.Session, edit current: Round, keys: Str) -> Text {
+fn frame_after(edit session: ui.Session, edit current: Round, keys: Str) -> tui.Frame {
   session.send_keys(keys, uses_alt: false)
-  session.render((edit provider) => with ui.View = edit provider { show(edit current) }).text()
+  session.render((edit provider) => with ui.View = edit provider { show(edit current) })
+}
+
+fn press(edit session: ui.Session, edit current: Round, keys: Str) -> Text {
+  frame_after(edit session, edit current, keys).text()
 }
 
 // Returns the text on the smallest screen after these keys are typed.
@@ -77,6 +87,59 @@ test "a hint that leaves out some of a row says so on its first page" {
   expect screen.contains("Gayane │ × [ ½ ] ½ │░░░│w·l│ 1 │")
   expect screen.contains("Gayane's row shows 1 point")
   expect screen.contains("underlined")
+}
+
+// The result that a pupil would count in this square. They leave out one that's underlined only if
+// the screen says something about that.
+fn counted_result(frame: tui.Frame, game: Game) -> Outcome? {
+  line = frame.runs()[3 + 2 * game.player]
+  cells = line.flat_map(run => run.text.char_list().map(char => (char, run.style.underline)))
+  (figure, is_underlined) = cells[10 + 4 * game.opponent]
+  if is_underlined and frame.text().contains("underlined") { return none }
+  match figure {
+    '1' => :win
+    '½' => :draw
+    '0' => :loss
+    else => none
+  }
+}
+
+// The results that are on the screen, and the hint's own pencil marks for the other games.
+fn grid_on_screen(frame: tui.Frame, basis: Grid) -> Grid {
+  var seen = Grid.blank(basis.size)
+  for game in all_games(basis.size) {
+    ending = counted_result(frame, game)
+    expect counted_result(frame, game.reversed()) == ending.map(own => own.opposite())
+    if ending is some(own) {
+      seen.set(game, Outcomes.only(own))
+    } else if not basis.is_settled(game) {
+      seen.set(game, basis.at(game))
+    }
+  }
+
+  seen
+}
+
+test "a doubting reader accepts each hint of the sheet on the screen, from its first page" {
+  number = each(1..=4)
+  var current = Round.new(each(Grade.all), number), session = ui.Session.new((80, 23))
+  var rng = random.new(number)
+  for _ in 0..60 {
+    _ = press(edit session, edit current, ["w", "d", "l", "p", down_key, right_key][rng.below(6)])
+  }
+
+  while current.verdict() is not :solved(_) {
+    frame = frame_after(edit session, edit current, "hh")
+    open = current.open_hint else panic("an unsolved sheet has a hint")
+    as_seen = Hint { ..open.found, basis: grid_on_screen(frame, open.found.basis) }
+
+    // The other kind only asks for a pencil mark to be inked, and counts nothing.
+    if open.found.argument is :step(_, _) {
+      expect reader.objection(as_seen, open.words, current.problem.clues, current.children) == none
+    }
+
+    _ = press(edit session, edit current, "\r")
+  }
 }
 
 test "one undo takes back a whole hint" { expect screen_after("hh\ru") == screen_after("") }
