@@ -22,6 +22,7 @@
 - No step tries a result to see what follows from it, since that would be guessing.
 - A hint uses the easiest kind of reasoning that's available. Within that kind, it prefers one that corrects a mistake.
 - An explanation recalls each pencil mark that it relies on, as in "You know that Ani didn't lose to Davit". It takes results in ink as read.
+- An open hint underlines each entry that it can't take as known, right or wrong. Its explanation then begins by saying not to count those.
 - A hint may only narrow a game down, and then it's written in as pencil marks. It reads a pupil's marks as "nothing else is possible".
 - Writing a hint in replaces what was in those squares, even a mark that was right but couldn't be deduced yet.
 - A mistake isn't pointed out until a hint contradicts it, or the sheet is full. Then the clues that it breaks are named.

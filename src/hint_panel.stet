@@ -18,19 +18,21 @@ fn nudge(current: Round, open: OpenHint) -> List<Run> {
 }
 
 fn explanation(current: Round, open: OpenHint) -> List<Run> {
-  var paragraphs = open.words.paragraphs.map(text => Run { text })
+  var paragraphs = List<Run>()
+
+  // This comes first, since what a row "shows" would look false without it.
+  if all_games(current.level.size).any(game => current.is_set_aside(game)) {
+    paragraphs.push(Run {
+      text: "Don't count your underlined entries, which may or may not be right.",
+    })
+  }
+
+  for text in open.words.paragraphs { paragraphs.push(Run { text }) }
   paragraphs.push(Run { text: "→ {open.words.conclusion}", style: hinted })
   mistakes = open.found.findings.filter(finding => hint.contradicts(current.paper, finding))
   if not mistakes.is_empty() {
     games = wording.series(mistakes.map(finding => current.game_name(finding.game)))
     paragraphs.push(Run { text: "You wrote something else for {games}.", style: wrong })
-  }
-
-  if all_games(current.level.size).any(game => current.is_set_aside(game)) {
-    paragraphs.push(Run {
-      text: "This doesn't assume that your underlined entries are right.",
-      style: faint,
-    })
   }
 
   paragraphs
