@@ -190,6 +190,9 @@ pub fn Round.ask_for_hint(edit self) {
     @open_hint.map(open => open.found) == hint.next(@problem, @paper)
   }
 
+  // Turning a page doesn't change the hint, so what's written in is what `hint.next` found.
+  claim if old @open_hint is some(before) { @open_hint.map(open => open.found) == before.found }
+
   if edit @open_hint is some(open) {
     open.page = if open.page is some(page) { page + 1 } else { 0 }
     return
