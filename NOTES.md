@@ -1,8 +1,11 @@
 # Notes
 
 ## Open questions
-- **Language.** The brief is in English and doesn't ask for Armenian, so the screen is in English and the children have Armenian names. Do the pupils need it in Armenian?
-- **What a pupil "could know".** A pupil may guess a result and be right. We take the strict reading: a hint uses an entry only once the program's own steps have reached it from the clues.
+- **Language.** The brief is in English and doesn't ask for Armenian, so the screen is in English and the children have Armenian names. The letter keys, even `q`, do nothing while a keyboard is set to Armenian. Do the pupils need it in Armenian?
+- **What a pupil "could know".** A hint uses as much of an entry as the program's own steps have reached from the clues, even if the entry was a guess or is wrong. In Pawn 1, write that Davit beat Ruben, and the hint says "You know that Ruben didn't draw with Davit", with no reason given. Should it explain such a step first? Pupils who guess would then get hints that add nothing to their sheets.
+- **Marks that a hint replaces.** In Pawn 1, mark Davit against Narek as `wd·`, which is right, and write in the first hint. It becomes `w·l`, with no warning. Should it keep what both allow, `w··`? A wrong mark would then look like the hint's own.
+- **Short cuts in a few Queen puzzles.** Of numbers 1 to 9999, seven need no adding of scores if a pupil chains more than two comparisons: 688, 1479, 4855, 5324, 6115, 9255 and 9908. Should they be replaced? That would break rule 8 for those numbers.
+- **Counting hints.** A hint that's closed and opened again counts twice in "restored, with 9 hints". Should it count once?
 
 ## Rules that must always hold
 1. When I enter a result, my opponent always gets the opposite one. So it is with pencil marks, rubbing out and undoing.
@@ -10,7 +13,7 @@
 3. I never have to guess: following the hints finishes any puzzle, whatever I've written so far.
 4. A hint never tells me something false.
 5. A hint never relies on a result that I couldn't know yet: only on the clues, and on what is both on my sheet and already deducible.
-6. A puzzle's grade is honest: it needs that grade's kind of reasoning, and none harder.
+6. A puzzle's grade is honest: it needs a step of that grade's kind, and none harder.
 7. I can't change a result that was legible from the start.
 8. A grade and a number give me the same puzzle as the rest of the class, and as they did last term.
 
@@ -19,6 +22,7 @@
 - A remark about "the winner" or "the one who came last" also means that nobody shared that place.
 - A remark that isn't about its speaker is made by "Someone", so that a name doesn't suggest who didn't win.
 - A puzzle has two to six remarks, and its grade's steps need every one. A total or a legible result may be spare.
+- A step carries a score through two comparisons at most, and adds up three children's scores at most.
 - No step tries a result to see what follows from it, since that would be guessing.
 - A hint uses the easiest kind of reasoning that's available. Within that kind, it prefers one that corrects a mistake.
 - An explanation recalls each pencil mark that it relies on, as in "You know that Ani didn't lose to Davit". It takes results in ink as read.

@@ -58,23 +58,24 @@ A puzzle needs its grade's reasoning, and may need any from the rows above.
 
 - Every puzzle has exactly one answer that fits its legible results and its clues.
 - No deduction step rules out a result that could be true.
-- In whatever order you work, steps of the puzzle's grade or easier never run out before the end. Easier steps alone can't finish it.
+- In whatever order you work, steps of the puzzle's grade or easier never run out before the end. Easier steps alone can't finish it. A step carries a score through two comparisons at most, so a longer chain may be a short cut.
 
 **The hints,** whatever is on the sheet
 
 - There's a hint until the sheet shows the answer in pen, and the search for it ends.
 - The results that a hint finds are true. Each rules out something that the sheet still allows, or inks a lone pencil mark.
 - Writing in one hint after another finishes the puzzle.
-- A hint is one step, of the easiest kind available, from the clues and from entries on the sheet, or else asks to ink such an entry. Those entries are true, and steps reach them from the clues without passing through anything that isn't on the sheet. So it never builds on a mistake or a lucky guess.
+- A hint is one step, of the easiest kind available, from the clues and from what it takes as known. Or else it asks to ink a result that it takes as known.
+- All that it takes as known is true and is implied by the sheet, and steps reach it from the clues without passing through anything else. It can't tell whether you worked that out or guessed. Even a wrong entry may count in part: "won" may be taken as "didn't draw".
 - A hint doesn't stay open once an entry that it rests on is rubbed out. The running program doesn't keep the answer, so a hint can't look at it.
 
-**Where the proofs stop.** They're about results and clues, and not about the words or the screen that show them. They take src/clue.stet's word for what a clue means, and src/reasoning.stet's for what counts as one step of each kind. They cover the calls that return, so they don't rule out a panic.
+**Where the proofs stop.** They're about results and clues, and not about the words or the screen that show them. They take the word of src/clue.stet and src/tournament.stet for what a clue means and how points add up, and that of src/reasoning.stet for what counts as one step of each kind. They cover the calls that return, so they don't rule out a panic.
 
 **Checked as each puzzle is made:** its clues are true of the invented tournament, one run of the steps finishes it, and the hardest step in that run is of its grade. What's proved of puzzles and hints starts from these checks.
 
 **Only tested:**
 
-- The explanations. A doubting reader (src/reader.tests) parses the English of the hints for 30 invented puzzles of each grade, from clean and scribbled sheets. Every sentence and the conclusion have to follow from the results in pen, the pencil marks that are recalled and the clues that are cited.
+- The explanations. A doubting reader (src/reader.tests) parses the English of the hints for 30 invented puzzles of each grade, from clean and scribbled sheets. Every sentence and the conclusion have to follow from the results in pen, the pencil marks that are recalled and the clues that are cited. For 4 puzzles of each grade, it takes those results from the screen.
 - A grade and a number give the same puzzle as before. That's pinned for 33 numbers of each grade.
 - What each kind of clue means, and the English of its remark, on examples.
 - A puzzle has two to six remarks, and needs every one.

@@ -16,8 +16,8 @@ pub type Argument =
 // `basis` is all that the hint takes as known, apart from the clues.
 pub data Hint { basis: Grid, argument: Argument, findings: List<Finding> }
 
-// Whether the basis is on the sheet, is true, and is reached from the clues by steps, so that it
-// has no lucky guess. It also has to be all of the sheet that can be reached that way.
+// Whether the basis is implied by the sheet, is true, and is reached from the clues by steps. It
+// also has to be all of the sheet that can be reached that way.
 pub spec fn is_knowable(basis: Grid, problem: Puzzle, paper: Sheet) -> Bool {
   premises = premise.from_clues(problem.clues)
   problem.legible.includes(basis)
@@ -54,7 +54,8 @@ pub spec fn Hint.adds_to(self, problem: Puzzle, paper: Sheet) -> Bool {
 }
 
 // What the pupil can know: as much of their sheet as the steps can reach from the clues, without
-// passing through anything that isn't on it. A mistake never gets in, and nor does a lucky guess.
+// passing through anything that isn't on it. Of a guess or a mistake, only what the steps bear out
+// gets in.
 fn knowable(problem: Puzzle, paper: Sheet) -> Grid {
   proved require paper.legible == problem.legible
   claim result.size == problem.legible.size and is_knowable(result, problem, paper)
@@ -102,7 +103,7 @@ pub fn next(problem: Puzzle, paper: Sheet) -> Hint? {
 
   claim if result is some(found) { found.adds_to(problem, paper) }
 
-  // It doesn't build on a lucky guess.
+  // It doesn't build on a guess that the steps haven't reached.
   claim if result is some(found) { is_knowable(found.basis, problem, paper) }
 
   // No easier kind of step was available.
