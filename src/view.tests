@@ -93,6 +93,45 @@ test "a small window says so, and loses nothing" {
   expect desk.press("") == before
 }
 
+const notice = "Switch the keyboard to English."
+
+// Pawn puzzle 1 on a screen of the usual size.
+fn usual_desk() -> Desk {
+  var desk = Desk { session: ui.Session.new((80, 24)) }
+  _ = desk.press("1\r")
+  desk
+}
+
+// Whether `drawn` is `before` with the notice as its bottom line.
+fn adds_notice(before: Str, drawn: Str) -> Bool {
+  lines = drawn.lines()
+  last = lines.size - 1
+  lines[last].trim() == notice and lines[..last] == before.lines()[..last]
+}
+
+test "an Armenian or Russian letter asks for English, until the next key" {
+  var desk = usual_desk()
+  before = desk.press("")
+  expect adds_notice(before, desk.press(each("ո", "Ք", "և", "ц")))
+  drawn = desk.press("w")
+  expect drawn.contains("Davit  │ × [ 1 ]") and drawn.contains("u undo")
+  expect not drawn.contains(notice)
+}
+
+test "it leaves a question open" {
+  var desk = usual_desk()
+  puzzle = desk.press("w")
+  question = desk.press("q")
+  expect question.contains("lose your work") and adds_notice(question, desk.press("յ"))
+  expect desk.press("n") == puzzle
+}
+
+test "it leaves the menu, the rules and a hint as they were" {
+  var desk = usual_desk()
+  before = desk.press(each("n", "?", "h", "hh"))
+  expect adds_notice(before, desk.press("յ"))
+}
+
 // Reads a cell of the table off the screen.
 fn drawn_cell(drawn: Str, player: Int, opponent: Int) -> List<Char> {
   drawn.lines()[3 + 2 * player].char_list()[9 + 4 * opponent..12 + 4 * opponent]
