@@ -1,4 +1,5 @@
 import random
+import extra/tui
 import ./outcome { Outcome }
 import ./round { Round }
 import ./sheet { Entry, Sheet }
@@ -11,9 +12,13 @@ const escape_key = "\x1b"
 // The program, on the smallest screen that it accepts.
 data Desk { state: App = App {}, session: ui.Session = ui.Session.new((min_columns, min_rows)) }
 
+fn Desk.frame(edit self) -> tui.Frame {
+  @session.render((edit provider) => with ui.View = edit provider { show(edit @state) })
+}
+
 fn Desk.press(edit self, typed: Str) -> Text {
   @session.send_keys(typed, uses_alt: false)
-  @session.render((edit provider) => with ui.View = edit provider { show(edit @state) }).text()
+  @frame().text()
 }
 
 fn screen_after(typed: Str) -> Text {
@@ -130,6 +135,50 @@ test "it leaves the menu, the rules and a hint as they were" {
   var desk = usual_desk()
   before = desk.press(each("n", "?", "h", "hh"))
   expect adds_notice(before, desk.press("յ"))
+}
+
+const armenian_and_russian = """
+  աբգդեզէըթժիլխծկհձղճմյնշոչպջռսվտրցւփքօֆև ԱԲԳԴԵԶԷԸԹԺԻԼԽԾԿՀՁՂՃՄՅՆՇՈՉՊՋՌՍՎՏՐՑՒՓՔՕՖ
+  абвгдеёжзийклмнопрстуфхцчшщъыьэюя АБВГДЕЁЖЗИЙКЛМНОПРСТУФХЦЧШЩЪЫЬЭЮЯ
+  """
+
+fn catches_the_eye(style: tui.Style) -> Bool { style.bold and style.reverse and not style.dim }
+
+// Two pupils press the same keys, drawn from those that the screen listens for, so a new screen is
+// tried too. Before each key, one of them types a letter of the wrong alphabet.
+test "on any screen, every such letter is answered and does nothing else" {
+  seed = each(0..10)
+  var desk = Desk {}, twin = Desk {}, rng = random.new(seed)
+  start = "{down_key.repeat(seed % 5)}1\rw"
+  (_, _) = (desk.press(start), twin.press(start))
+  var letters = armenian_and_russian.char_list().filter(char => not char.is_space())
+  rng.shuffle(edit letters)
+  for letter in letters {
+    // A puzzle that's picked at random wouldn't be the same for both.
+    if twin.state.number is none { (desk.state.number, twin.state.number) = (7, 7) }
+    size = if rng.below(10) == 0 { (60, 10) } else { (min_columns, min_rows) }
+    desk.session.resize(size)
+    twin.session.resize(size)
+    before = twin.frame()
+    expect desk.frame().runs() == before.runs()
+    expect adds_notice(before.text(), desk.press("{letter}"))
+
+    answer = desk.frame().runs()
+    expect answer[..size.1 - 1] == before.runs()[..size.1 - 1]
+    expect answer[size.1 - 1].any(run => run.text.contains(notice) and catches_the_eye(run.style))
+
+    // Tab is always listed, though no screen has a use for it.
+    keys = twin.session.active_events().filter(event => event is :key(key, _) and key != :tab)
+    event = rng.choice(keys) else panic("some key does something")
+    desk.session.send_event(event)
+    twin.session.send_event(event)
+    expect desk.frame().runs() == twin.frame().runs()
+    expect desk.session.has_quit() == twin.session.has_quit()
+    if twin.session.has_quit() {
+      (desk, twin) = (Desk {}, Desk {})
+      (_, _) = (desk.press(start), twin.press(start))
+    }
+  }
 }
 
 // Reads a cell of the table off the screen.
