@@ -1,7 +1,7 @@
 # Notes
 
 ## Open questions
-- **Language.** The brief is in English and doesn't ask for Armenian, so the screen is in English and the children have Armenian names. The letter keys, even `q`, do nothing while a keyboard is set to Armenian. Do the pupils need it in Armenian?
+- **Language.** The brief is in English and doesn't ask for Armenian, so the screen is in English and the children have Armenian names. Do the pupils need it in Armenian?
 - **What a pupil "could know".** A hint uses as much of an entry as the program's own steps have reached from the clues, even if the entry was a guess or is wrong. In Pawn 1, write that Davit beat Ruben, and the hint says "You know that Ruben didn't draw with Davit", with no reason given. Should it explain such a step first? Pupils who guess would then get hints that add nothing to their sheets.
 - **Marks that a hint replaces.** In Pawn 1, mark Davit against Narek as `wd·`, which is right, and write in the first hint. It becomes `w·l`, with no warning. Should it keep what both allow, `w··`? A wrong mark would then look like the hint's own.
 - **Short cuts in a few Queen puzzles.** Of numbers 1 to 9999, seven need no adding of scores if a pupil chains more than two comparisons: 688, 1479, 4855, 5324, 6115, 9255 and 9908. Should they be replaced? That would break rule 8 for those numbers.
@@ -16,6 +16,7 @@
 6. A puzzle's grade is honest: it needs a step of that grade's kind, and none harder.
 7. I can't change a result that was legible from the start.
 8. A grade and a number give me the same puzzle as the rest of the class, and as they did last term.
+9. An Armenian or Russian letter never changes my sheet, my hint or my place, and never goes unanswered.
 
 ## Other rules
 - A win is 1 point, a draw ½ and a loss 0. There are no tie-breaks, so "level" and "ahead" are about points alone.
@@ -31,4 +32,5 @@
 - Writing a hint in replaces what was in those squares, even a mark that was right but couldn't be deduced yet.
 - A mistake isn't pointed out until a hint contradicts it, or the sheet is full. Then the clues that it breaks are named.
 - A puzzle is solved only when every result is in pen.
+- "Switch the keyboard to English." also shows in a window that's too small. It stays through keys that the screen doesn't listen for, and through clicks. Other alphabets, punctuation and pasted text don't bring it up.
 - Nothing is saved. Quitting with `q` or starting another puzzle asks first, if a puzzle has been started and isn't solved. Ctrl-C doesn't ask.

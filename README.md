@@ -25,6 +25,8 @@ A deduction game for the terminal. The program invents an all-play-all chess tou
 
 A grade and a number always give the same puzzle, so a teacher can read them out to the class. The terminal needs UTF-8, and at least 80 columns and 23 rows.
 
+The letter keys need the keyboard set to English. Layouts differ, so the program doesn't guess which key an Armenian or Russian letter was on. The letter does nothing, and the bottom line reads "Switch the keyboard to English." until the next key that the screen listens for.
+
 | Key | What it does |
 |-|-|
 | arrows | Move |
@@ -81,4 +83,5 @@ A puzzle needs its grade's reasoning, and may need any from the rows above.
 - A puzzle has two to six remarks, and needs every one.
 - The search for a puzzle ends. The slowest of about 7,500 took 0.4 seconds.
 - No key but Ctrl-C loses work on an unsolved puzzle without asking first.
+- An Armenian or Russian letter brings up the notice, and does nothing else. Every letter is tried, on screens that are reached by random keys.
 - Undo, against a plain model. The keys, and that the screen shows the sheet, the totals and the remarks as they are.

@@ -1,5 +1,6 @@
 // The state of the whole program: the menu's choices, and the puzzle in play.
 import ./grade { Grade }
+import ./keyboard
 import ./round { PuzzleNumber, Round }
 
 // A number that's picked at random is short enough to read out to a class.
@@ -16,6 +17,7 @@ pub data App {
   is_choosing: Bool = false,
   is_reading_rules: Bool = false,
   exit_to_confirm: Exit? = none,
+  keyboard_notice: keyboard.Notice = :absent,
 }
 
 // Ignores a leading zero, and a digit that would overflow.

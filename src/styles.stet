@@ -8,3 +8,4 @@ pub const inked = Style { color: :cyan }
 pub const hinted = Style { color: :yellow, bold: true }
 pub const wrong = Style { color: :red, bold: true }
 pub const right = Style { color: :green, bold: true }
+pub const urgent = Style { color: :yellow, bold: true, reverse: true }

@@ -2,6 +2,7 @@
 import extra/term_ui as ui
 import ./app { App, Exit }
 import ./grade { Grade }
+import ./keyboard
 import ./keys { is_typed }
 import ./round_view
 import ./styles { faint, strong }
@@ -108,6 +109,8 @@ fn exit_dialog(edit state: App, exit: Exit) {
       state.exit_to_confirm = none
       state.is_choosing = false
     }
+
+    keyboard.keep_if_unheard(edit state.keyboard_notice)
   })
 }
 
@@ -125,6 +128,7 @@ fn screen(edit state: App) {
 }
 
 pub fn show(edit state: App) {
+  keyboard.watch(edit state.keyboard_notice)
   ui.with_size((columns, rows) => {
     if columns >= min_columns and rows >= min_rows {
       screen(edit state)
@@ -135,4 +139,6 @@ pub fn show(edit state: App) {
 
   if is_typed("q") { ask_to_leave(edit state, :quit) }
   if state.exit_to_confirm is some(exit) { exit_dialog(edit state, exit) }
+  keyboard.keep_if_unheard(edit state.keyboard_notice)
+  keyboard.show(state.keyboard_notice)
 }

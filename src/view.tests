@@ -137,12 +137,38 @@ test "it leaves the menu, the rules and a hint as they were" {
   expect adds_notice(before, desk.press("յ"))
 }
 
+test "a key that the screen doesn't listen for neither brings the notice nor takes it away" {
+  var desk = usual_desk()
+  before = desk.press(each("", "n", "?", "hh", "wq"))
+  other = each("z", "é", "λ", "։", "№", "\t", "\x1bOP")
+  expect desk.press(other) == before
+  expect adds_notice(before, desk.press("ո" + other + other))
+}
+
+test "under a question, only an answer takes the notice away" {
+  var desk = usual_desk()
+  question = desk.press("wq")
+  expect adds_notice(
+    question,
+    desk.press("ո" + each("w", "q", "\r", down_key, "\x1b[5~", "\x1b[6~")),
+  )
+}
+
 const armenian_and_russian = """
   աբգդեզէըթժիլխծկհձղճմյնշոչպջռսվտրցւփքօֆև ԱԲԳԴԵԶԷԸԹԺԻԼԽԾԿՀՁՂՃՄՅՆՇՈՉՊՋՌՍՎՏՐՑՒՓՔՕՖ
   абвгдеёжзийклмнопрстуфхцчшщъыьэюя АБВГДЕЁЖЗИЙКЛМНОПРСТУФХЦЧШЩЪЫЬЭЮЯ
   """
 
 fn catches_the_eye(style: tui.Style) -> Bool { style.bold and style.reverse and not style.dim }
+
+// The library always lists Tab, and a dialog's keys for scrolling, though we have no use for them.
+fn Desk.keys_listened_for(self) -> List<tui.Event> {
+  @session.active_events().filter(event => match event {
+    :key(:tab, _) => false
+    :key(:page_up | :page_down, _) => @state.exit_to_confirm is none
+    else => event is :key(_, _)
+  })
+}
 
 // Two pupils press the same keys, drawn from those that the screen listens for, so a new screen is
 // tried too. Before each key, one of them types a letter of the wrong alphabet.
@@ -167,9 +193,7 @@ test "on any screen, every such letter is answered and does nothing else" {
     expect answer[..size.1 - 1] == before.runs()[..size.1 - 1]
     expect answer[size.1 - 1].any(run => run.text.contains(notice) and catches_the_eye(run.style))
 
-    // Tab is always listed, though no screen has a use for it.
-    keys = twin.session.active_events().filter(event => event is :key(key, _) and key != :tab)
-    event = rng.choice(keys) else panic("some key does something")
+    event = rng.choice(twin.keys_listened_for()) else panic("some key does something")
     desk.session.send_event(event)
     twin.session.send_event(event)
     expect desk.frame().runs() == twin.frame().runs()

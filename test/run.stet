@@ -31,6 +31,8 @@ fn main() {
   // This chooses the largest table and the largest number.
   terminal.add("{"\x1b[B".repeat(4)}{Int.max_value()}\r".bytes)
   wait_for(terminal, edit screen, "12 games to go")
+  terminal.add("ո".bytes)
+  wait_for(terminal, edit screen, "Switch the keyboard to English.")
   terminal.add("w".bytes)
   wait_for(terminal, edit screen, "11 games to go")
 
