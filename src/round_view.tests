@@ -81,6 +81,42 @@ test "a hint points out an entry that it contradicts" {
   expect not screen_after("lhh").contains("You wrote something else")
 }
 
+const warning = "Writing this in replaces some of your pencil marks."
+
+// What the panel beside the table says, on one line.
+fn panel_text(screen: Str) -> Text {
+  rows = screen.lines().filter_map(line => line.trim_end().strip_suffix("│"))
+  rows.map(row => "{(row.split_text("│").last() else "").trim()}").join(" ")
+}
+
+// Returns the text on a screen of the usual size after these keys are typed.
+fn usual_screen_after(keys: Str) -> Text {
+  var current = Round.new(:pawn, 1), session = ui.Session.new((80, 24))
+  press(edit session, edit current, keys)
+}
+
+test "a hint warns before it replaces pencil marks, whether they're right or wrong" {
+  marked = "{right_key}pwdhh"
+  words = panel_text(usual_screen_after(marked))
+  expect words.contains(warning)
+  expect panel_text(usual_screen_after("{right_key}pdlhh")) == words
+  expect usual_screen_after(marked + "\r").contains("Davit  │ × [w·l]w·l│")
+  expect usual_screen_after(marked + "\ru").contains("Davit  │ × │░░░[wd·]")
+}
+
+test "a pencil mark that's contradicted is called a mistake instead" {
+  words = panel_text(usual_screen_after("{right_key}pdhh"))
+  expect words.contains("You wrote something else for Davit against Narek.")
+  expect not words.contains(warning)
+}
+
+test "a hint that keeps or narrows pencil marks has no warning" {
+  words = panel_text(usual_screen_after(each("{right_key}pwhh", "hh\rhh")))
+  expect words.contains("→") and not words.contains(warning)
+  expect not words.contains("You wrote something else")
+  expect usual_screen_after("{right_key}pwhh\r").contains("Davit  │ × [w·l]w··│")
+}
+
 test "a hint that leaves out some of a row says so on its first page" {
   var current = Round.new(:queen, 1), session = ui.Session.new((80, 23))
   screen = press(edit session, edit current, "d{right_key}dhh\rhh")
