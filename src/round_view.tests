@@ -117,6 +117,44 @@ test "a hint that keeps or narrows pencil marks has no warning" {
   expect usual_screen_after("{right_key}pwhh\r").contains("Davit  │ × [w·l]w··│")
 }
 
+// Marks each game in pencil at random, with a chance of ink or of nothing.
+fn scribble_marks(edit current: Round, edit rng: random.Rng) {
+  for _ in 0..current.level.size {
+    for _ in 1..current.level.size {
+      current.uses_pencil = rng.below(6) > 0
+      for _ in 0..rng.below(3) { current.enter(Outcome.all[rng.below(3)]) }
+      current.move_cursor(0, 1)
+    }
+
+    current.move_cursor(1, 0)
+  }
+}
+
+// Enter works on any page, so the first is the only one that a pupil is sure to have seen.
+test "no hint brings back a result that was ruled out in pencil, unless its first page said so" {
+  number = each(1..=8)
+  var current = Round.new(each(Grade.all), number), session = ui.Session.new((80, 23))
+  var rng = random.new(number)
+  scribble_marks(edit current, edit rng)
+  while current.verdict() is not :solved(_) {
+    before = current.paper
+    said = panel_text(press(edit session, edit current, "hh"))
+    _ = press(edit session, edit current, "\r")
+    var has_widened = false
+    for game in all_games(current.level.size) {
+      :pencil(marks) = before.at(game) else continue
+      written = Outcome.all.filter(ending => current.paper.at(game).possible().has(ending))
+      if written.all(ending => not marks.has(ending)) {
+        expect said.contains("You wrote something else")
+      } else if written.any(ending => not marks.has(ending)) {
+        has_widened = true
+      }
+    }
+
+    expect said.count(warning) == if has_widened { 1 } else { 0 }
+  }
+}
+
 test "a hint that leaves out some of a row says so on its first page" {
   var current = Round.new(:queen, 1), session = ui.Session.new((80, 23))
   screen = press(edit session, edit current, "d{right_key}dhh\rhh")
