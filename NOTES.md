@@ -3,7 +3,6 @@
 ## Open questions
 - **Language.** The brief is in English and doesn't ask for Armenian, so the screen is in English and the children have Armenian names. Do the pupils need it in Armenian?
 - **What a pupil "could know".** A hint uses as much of an entry as the program's own steps have reached from the clues, even if the entry was a guess or is wrong. In Pawn 1, write that Davit beat Ruben, and the hint says "You know that Ruben didn't draw with Davit", with no reason given. Should it explain such a step first? Pupils who guess would then get hints that add nothing to their sheets.
-- **Marks that a hint replaces.** In Pawn 1, mark Davit against Narek as `wd·`, which is right, and write in the first hint. It becomes `w·l`, with no warning. Should it keep what both allow, `w··`? A wrong mark would then look like the hint's own.
 - **Short cuts in a few Queen puzzles.** Of numbers 1 to 9999, seven need no adding of scores if a pupil chains more than two comparisons: 688, 1479, 4855, 5324, 6115, 9255 and 9908. Should they be replaced? That would break rule 8 for those numbers.
 - **Counting hints.** A hint that's closed and opened again counts twice in "restored, with 9 hints". Should it count once?
 
@@ -17,6 +16,7 @@
 7. I can't change a result that was legible from the start.
 8. A grade and a number give me the same puzzle as the rest of the class, and as they did last term.
 9. An Armenian or Russian letter never changes my sheet, my hint or my place, and never goes unanswered.
+10. A hint never brings back a result that I'd ruled out in pencil without having said so.
 
 ## Other rules
 - A win is 1 point, a draw ½ and a loss 0. There are no tie-breaks, so "level" and "ahead" are about points alone.
@@ -29,7 +29,9 @@
 - An explanation recalls each pencil mark that it relies on, as in "You know that Ani didn't lose to Davit". It takes results in ink as read.
 - An open hint underlines each entry that it can't take as known, right or wrong. Its explanation then begins by saying not to count those.
 - A hint may only narrow a game down, and then it's written in as pencil marks. It reads a pupil's marks as "nothing else is possible".
-- Writing a hint in replaces what was in those squares, even a mark that was right but couldn't be deduced yet.
+- Writing a hint in replaces what was in those squares, even a mark that was right but couldn't be deduced yet, so that a wrong mark never looks like the hint's own.
+- If that would bring back a result that pencil marks had ruled out, the explanation's first page says "Writing this in replaces some of your pencil marks." It says so once, whether the marks are right or wrong.
+- A game that the hint flatly contradicts gets "You wrote something else" instead. That ends the explanation, unless it's about pencil marks and there are several pages. Then it's on the first, since Enter works on any page (rule 10).
 - A mistake isn't pointed out until a hint contradicts it, or the sheet is full. Then the clues that it breaks are named.
 - A puzzle is solved only when every result is in pen.
 - "Switch the keyboard to English." also shows in a window that's too small. It stays through keys that the screen doesn't listen for, and through clicks. Other alphabets, punctuation and pasted text don't bring it up.

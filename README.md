@@ -69,6 +69,7 @@ A puzzle needs its grade's reasoning, and may need any from the rows above.
 - Writing in one hint after another finishes the puzzle.
 - A hint is one step, of the easiest kind available, from the clues and from what it takes as known. Or else it asks to ink a result that it takes as known.
 - All that it takes as known is true and is implied by the sheet, and steps reach it from the clues without passing through anything else. It can't tell whether you worked that out or guessed. Even a wrong entry may count in part: "won" may be taken as "didn't draw".
+- Writing one in brings back a result that was ruled out in pencil only in a game that the hint counts as widened or as contradicted. Warning of those on the screen is only tested.
 - A hint doesn't stay open once an entry that it rests on is rubbed out. The running program doesn't keep the answer, so a hint can't look at it.
 
 **Where the proofs stop.** They're about results and clues, and not about the words or the screen that show them. They take the word of src/clue.stet and src/tournament.stet for what a clue means and how points add up, and that of src/reasoning.stet for what counts as one step of each kind. They cover the calls that return, so they don't rule out a panic.
@@ -78,6 +79,7 @@ A puzzle needs its grade's reasoning, and may need any from the rows above.
 **Only tested:**
 
 - The explanations. A doubting reader (src/reader.tests) parses the English of the hints for 30 invented puzzles of each grade, from clean and scribbled sheets. Every sentence and the conclusion have to follow from the results in pen, the pencil marks that are recalled and the clues that are cited. For 4 puzzles of each grade, it takes those results from the screen.
+- A hint's first page warns before it brings back a result that was ruled out in pencil. That's tried on 8 puzzles of each grade, from sheets of random marks.
 - A grade and a number give the same puzzle as before. That's pinned for 33 numbers of each grade.
 - What each kind of clue means, and the English of its remark, on examples.
 - A puzzle has two to six remarks, and needs every one.

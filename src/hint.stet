@@ -79,6 +79,13 @@ pub fn contradicts(paper: Sheet, finding: Finding) -> Bool {
   paper.at(finding.game).possible().intersection(finding.left).is_empty()
 }
 
+// Whether the finding agrees with the pupil's pencil marks in part, and allows more than they do.
+pub fn widens_marks(paper: Sheet, finding: Finding) -> Bool {
+  paper.at(finding.game) is :pencil(marks)
+    and not marks.has_all(finding.left)
+    and not contradicts(paper, finding)
+}
+
 // Lower is better: a step that corrects a mistake, then a short one, then one that settles games.
 fn rank(step: Step, paper: Sheet) -> (Bool, Int, Int) {
   length = match step.reason {

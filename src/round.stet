@@ -212,6 +212,16 @@ pub fn Round.follow_hint(edit self) {
     is_written_in(open.found.findings, old @paper, @paper)
   }
 
+  // A result that was ruled out in pencil only comes back in the two ways that a hint warns of.
+  claim every game: Game {
+    if (old @paper).at(game) is :pencil(marks) and not marks.has_all(@paper.at(game).possible()) {
+      old @open_hint is some(open) and any finding in open.found.findings {
+        finding.game.is_same_as(game)
+          and (hint.widens_marks(old @paper, finding) or hint.contradicts(old @paper, finding))
+      }
+    }
+  }
+
   open = @open_hint else return
   if open.page is none { return @ask_for_hint() }
   @write(open.found.findings.map(finding => (finding.game, hint.entry_for(finding))))

@@ -101,7 +101,7 @@ test "a hint warns before it replaces pencil marks, whether they're right or wro
   expect words.contains(warning)
   expect panel_text(usual_screen_after("{right_key}pdlhh")) == words
   expect usual_screen_after(marked + "\r").contains("Davit  │ × [w·l]w·l│")
-  expect usual_screen_after(marked + "\ru").contains("Davit  │ × │░░░[wd·]")
+  expect usual_screen_after(marked + "\ru").contains("Davit  │ × [░░░]wd·│")
 }
 
 test "a pencil mark that's contradicted is called a mistake instead" {
