@@ -216,6 +216,17 @@ test "a doubting reader accepts each hint of the sheet on the screen, from its f
   }
 }
 
+test "a hint counts once, even after it's closed or undone" {
+  again = each("", "h\x1bh\x1b", "hh\ru", "h\x1bwx")
+  screen = usual_screen_after(again + "hh\r".repeat(6))
+  expect screen.contains("The sheet is restored, with 6 hints.")
+}
+
+test "a hint counts from its first press" {
+  expect screen_after("h\x1b" + all_but_one + "l").contains("restored, with 1 hint.")
+  expect screen_after(all_but_one + "l").contains("restored, with no hints.")
+}
+
 test "one undo takes back a whole hint" { expect screen_after("hh\ru") == screen_after("") }
 
 test "the hints solve a puzzle, and every word of each can be read on a small screen" {

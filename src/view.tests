@@ -55,6 +55,11 @@ test "so does starting another puzzle" {
   expect screen_after("1\rn2\r") == screen_after("2\r")
 }
 
+test "starting a puzzle, even the same one, begins with no hints counted" {
+  solve = "hh\r".repeat(6)
+  expect screen_after("1\rdhh\r{solve}{solve}n1\r{solve}").contains("restored, with 6 hints.")
+}
+
 fn has_work(current: Round) -> Bool {
   current.paper != Sheet.new(current.problem.legible) and current.verdict() is not :solved(_)
 }
