@@ -1,5 +1,6 @@
 // A Session runs the view with no terminal.
 import random
+import ./english
 import ./grade { Grade }
 import ./grid { Grid }
 import ./hint { Hint }
@@ -225,6 +226,29 @@ test "a hint counts once, even after it's closed or undone" {
 test "a hint counts from its first press" {
   expect screen_after("h\x1b" + all_but_one + "l").contains("restored, with 1 hint.")
   expect screen_after(all_but_one + "l").contains("restored, with no hints.")
+}
+
+// What the open hint's words conclude, whatever their order and whichever side tells each game.
+fn conclusion_read(current: Round) -> Set<(Game, Outcomes)> {
+  words = current.open_hint?.words else panic("a hint is open")
+  told = english.results(current.children, words.conclusion.trim_suffix("."))
+  Set.of(told.flat_map(((game, left)) => [(game, left), (game.reversed(), left.opposite())]))
+}
+
+test "whatever is typed, the count is of the different conclusions that hints have had" {
+  number = each(1..=6)
+  var current = Round.new(each(Grade.all), number), session = ui.Session.new((80, 23))
+  var rng = random.new(number), conclusions = List<Set<(Game, Outcomes)>>()
+  choices: List<Str> = ["h", "h", "\r", "\r", "\x1b", "u", "w", "d", "l", "p", "x", right_key]
+  var typed = 0
+  while current.verdict() is not :solved(_) {
+    key = if typed < 120 { choices[rng.below(choices.size)] } else { ["h", "h", "\r"][typed % 3] }
+    _ = press(edit session, edit current, key)
+    typed += 1
+    if current.open_hint is not none { conclusions.push_unique(conclusion_read(current)) }
+  }
+
+  expect panel_text(press(edit session, edit current, "")).contains("with {conclusions.size} hint")
 }
 
 test "one undo takes back a whole hint" { expect screen_after("hh\ru") == screen_after("") }
