@@ -4,7 +4,6 @@
 - **Language.** The brief is in English and doesn't ask for Armenian, so the screen is in English and the children have Armenian names. Do the pupils need it in Armenian?
 - **What a pupil "could know".** A hint uses as much of an entry as the program's own steps have reached from the clues, even if the entry was a guess or is wrong. In Pawn 1, write that Davit beat Ruben, and the hint says "You know that Ruben didn't draw with Davit", with no reason given. Should it explain such a step first? Pupils who guess would then get hints that add nothing to their sheets.
 - **Short cuts in a few Queen puzzles.** Of numbers 1 to 9999, seven need no adding of scores if a pupil chains more than two comparisons: 688, 1479, 4855, 5324, 6115, 9255 and 9908. Should they be replaced? That would break rule 8 for those numbers.
-- **Counting hints.** A hint that's closed and opened again counts twice in "restored, with 9 hints". Should it count once?
 
 ## Rules that must always hold
 1. When I enter a result, my opponent always gets the opposite one. So it is with pencil marks, rubbing out and undoing.
@@ -17,6 +16,7 @@
 8. A grade and a number give me the same puzzle as the rest of the class, and as they did last term.
 9. An Armenian or Russian letter never changes my sheet, my hint or my place, and never goes unanswered.
 10. A hint never brings back a result that I'd ruled out in pencil without having said so.
+11. Looking at the same hint again never raises my count.
 
 ## Other rules
 - A win is 1 point, a draw ½ and a loss 0. There are no tie-breaks, so "level" and "ahead" are about points alone.
@@ -32,6 +32,8 @@
 - Writing a hint in replaces what was in those squares, even a mark that was right but couldn't be deduced yet, so that a wrong mark never looks like the hint's own.
 - If that would bring back a result that pencil marks had ruled out, the explanation's first page says "Writing this in replaces some of your pencil marks." It says so once, whether the marks are right or wrong.
 - A game that the hint flatly contradicts gets "You wrote something else" instead. That ends the explanation, unless it's about pencil marks and there are several pages. Then it's on the first, since Enter works on any page (rule 10).
+- A hint counts once in a puzzle, from its first press. Starting a puzzle, even the same one, begins at none.
+- Two hints are the same if they conclude the same about the same games, so "Ruben beat Davit" is "Davit lost to Ruben". One that repeats only part of another counts by itself.
 - A mistake isn't pointed out until a hint contradicts it, or the sheet is full. Then the clues that it breaks are named.
 - A puzzle is solved only when every result is in pen.
 - "Switch the keyboard to English." also shows in a window that's too small. It stays through keys that the screen doesn't listen for, and through clicks. Other alphabets, punctuation and pasted text don't bring it up.

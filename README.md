@@ -86,4 +86,5 @@ A puzzle needs its grade's reasoning, and may need any from the rows above.
 - The search for a puzzle ends. The slowest of about 7,500 took 0.4 seconds.
 - No key but Ctrl-C loses work on an unsolved puzzle without asking first.
 - An Armenian or Russian letter brings up the notice, and does nothing else. Every letter is tried, on screens that are reached by random keys.
+- The count of hints at the end is the number of different conclusions that were given, after random keys on 6 puzzles of each grade.
 - Undo, against a plain model. The keys, and that the screen shows the sheet, the totals and the remarks as they are.

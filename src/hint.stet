@@ -16,6 +16,14 @@ pub type Argument =
 // `basis` is all that the hint takes as known, apart from the clues.
 pub data Hint { basis: Grid, argument: Argument, findings: List<Finding> }
 
+// What the hint finds, in a form that doesn't depend on the order of its games, or on which side
+// tells each.
+pub fn Hint.conclusion(self) -> Grid {
+  var found = Grid.blank(@basis.size)
+  for finding in @findings { found.set(finding.game, finding.left) }
+  found
+}
+
 // Whether the basis is implied by the sheet, is true, and is reached from the clues by steps. It
 // also has to be all of the sheet that can be reached that way.
 pub spec fn is_knowable(basis: Grid, problem: Puzzle, paper: Sheet) -> Bool {

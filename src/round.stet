@@ -3,6 +3,7 @@ import random
 import ./explanation { Explanation }
 import ./finishing { is_written_in }
 import ./grade { Grade }
+import ./grid { Grid }
 import ./hint { Hint }
 import ./inventor
 import ./outcome { Outcome }
@@ -34,7 +35,7 @@ pub type Round {
   pub readonly cursor: Game,
   pub uses_pencil: Bool = false,
   pub readonly open_hint: OpenHint? = none,
-  pub readonly hints_used: Size = 0,
+  conclusions_given: List<Grid> = [],
   history: List<List<Change>> = [],
 }
   // The sheet is the puzzle's own, so the puzzle's legible results stay on it.
@@ -52,6 +53,9 @@ pub type Round {
 
   // Nor is it left open once it's no longer news.
   claim if @open_hint is some(open) { open.found.adds_to(@problem, @paper) }
+
+  // No conclusion is counted twice.
+  claim every given in @conclusions_given { @conclusions_given.count(other => other == given) == 1 }
 
 // A grade and a number always give the same puzzle, so that a class can share one.
 pub fn Round.new(level: Grade, number: PuzzleNumber) -> Round {
@@ -200,9 +204,11 @@ pub fn Round.ask_for_hint(edit self) {
 
   found = hint.next(@problem, @paper) else return
   @cursor = found.findings[0].game
-  @hints_used += 1
+  @conclusions_given.push_unique(found.conclusion())
   @open_hint = OpenHint { words: explanation.explain(found, @problem.clues, @children), found }
 }
+
+pub fn Round.hints_used(self) -> Size { @conclusions_given.size }
 
 pub fn Round.close_hint(edit self) { @open_hint = none }
 

@@ -49,10 +49,10 @@ fn prompt(current: Round) {
 
 fn congratulations(current: Round, played: Tournament) {
   ui.text("Apres! Well done!", style: right)
-  hints = if current.hints_used == 0 {
+  hints = if current.hints_used() == 0 {
     "no hints"
   } else {
-    current.hints_used.with_noun("hint", "hints")
+    current.hints_used().with_noun("hint", "hints")
   }
 
   ui.text("The sheet is restored, with {hints}.")

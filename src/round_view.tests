@@ -223,6 +223,13 @@ test "a hint counts once, even after it's closed or undone" {
   expect screen.contains("The sheet is restored, with 6 hints.")
 }
 
+test "a conclusion is the same from either player's side" {
+  inked = "hh\rh\x1bpl"
+  expect screen_after("hh\rhh").contains("→ Ruben beat Davit.")
+  expect screen_after(inked + "hh").contains("→ Davit lost to Ruben.")
+  expect screen_after(inked + "hh\r".repeat(5)).contains("restored, with 6 hints.")
+}
+
 test "a hint counts from its first press" {
   expect screen_after("h\x1b" + all_but_one + "l").contains("restored, with 1 hint.")
   expect screen_after(all_but_one + "l").contains("restored, with no hints.")
