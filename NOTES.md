@@ -1,9 +1,7 @@
 # Notes
 
 ## Open questions
-- **Language.** The brief is in English and doesn't ask for Armenian, so the screen is in English and the children have Armenian names. Do the pupils need it in Armenian?
-- **What a pupil "could know".** A hint uses as much of an entry as the program's own steps have reached from the clues, even if the entry was a guess or is wrong. In Pawn 1, write that Davit beat Ruben, and the hint says "You know that Ruben didn't draw with Davit", with no reason given. Should it explain such a step first? Pupils who guess would then get hints that add nothing to their sheets.
-- **Short cuts in a few Queen puzzles.** Of numbers 1 to 9999, seven need no adding of scores if a pupil chains more than two comparisons: 688, 1479, 4855, 5324, 6115, 9255 and 9908. Should they be replaced? That would break rule 8 for those numbers.
+None.
 
 ## Rules that must always hold
 1. When I enter a result, my opponent always gets the opposite one. So it is with pencil marks, rubbing out and undoing.
@@ -19,13 +17,16 @@
 11. Looking at the same hint again never raises my count.
 
 ## Other rules
+- The screen is in English, and the children have Armenian names.
 - A win is 1 point, a draw ½ and a loss 0. There are no tie-breaks, so "level" and "ahead" are about points alone.
 - A remark about "the winner" or "the one who came last" also means that nobody shared that place.
 - A remark that isn't about its speaker is made by "Someone", so that a name doesn't suggest who didn't win.
 - A puzzle has two to six remarks, and its grade's steps need every one. A total or a legible result may be spare.
 - A step carries a score through two comparisons at most, and adds up three children's scores at most.
+- Of Queen puzzles 1 to 9999, seven need no adding of scores if a pupil chains more comparisons: 688, 1479, 4855, 5324, 6115, 9255 and 9908. They stay, since keeping the numbers matters more (rule 8).
 - No step tries a result to see what follows from it, since that would be guessing.
 - A hint uses the easiest kind of reasoning that's available. Within that kind, it prefers one that corrects a mistake.
+- A hint may use as much of an entry as the steps bear out, even if the entry was a guess or is wrong, and needn't explain that step first.
 - An explanation recalls each pencil mark that it relies on, as in "You know that Ani didn't lose to Davit". It takes results in ink as read.
 - An open hint underlines each entry that it can't take as known, right or wrong. Its explanation then begins by saying not to count those.
 - A hint may only narrow a game down, and then it's written in as pencil marks. It reads a pupil's marks as "nothing else is possible".
@@ -37,4 +38,4 @@
 - A mistake isn't pointed out until a hint contradicts it, or the sheet is full. Then the clues that it breaks are named.
 - A puzzle is solved only when every result is in pen.
 - "Switch the keyboard to English." also shows in a window that's too small. It stays through keys that the screen doesn't listen for, and through clicks. Other alphabets, punctuation and pasted text don't bring it up.
-- Nothing is saved. Quitting with `q` or starting another puzzle asks first, if a puzzle has been started and isn't solved. Ctrl-C doesn't ask.
+- Nothing is saved. Quitting with `q` or starting another puzzle asks first, if a puzzle has been started and isn't solved. Ctrl-C leaves at once.
