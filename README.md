@@ -69,7 +69,7 @@ A puzzle needs its grade's reasoning, and may need any from the rows above.
 - Writing in one hint after another finishes the puzzle.
 - A hint is one step, of the easiest kind available, from the clues and from what it takes as known. Or else it asks to ink a result that it takes as known.
 - All that it takes as known is true and is implied by the sheet, and steps reach it from the clues without passing through anything else. It can't tell whether you worked that out or guessed. Even a wrong entry may count in part: "won" may be taken as "didn't draw".
-- Writing one in brings back a result that was ruled out in pencil only in a game that the hint counts as widened or as contradicted. Warning of those on the screen is only tested.
+- Whenever writing one in would bring back a result that was ruled out in pencil, the program finds that a warning is due. Showing the warning is only tested.
 - A hint doesn't stay open once an entry that it rests on is rubbed out. The running program doesn't keep the answer, so a hint can't look at it.
 
 **Where the proofs stop.** They're about results and clues, and not about the words or the screen that show them. They take the word of src/clue.stet and src/tournament.stet for what a clue means and how points add up, and that of src/reasoning.stet for what counts as one step of each kind. They cover the calls that return, so they don't rule out a panic.
