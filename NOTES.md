@@ -1,7 +1,8 @@
 # Notes
 
 ## Open questions
-None.
+- While work isn't being saved, "leaving asks as it does today". Today a solved sheet, or one with only hints opened, is left without a question, so it still is. Should it ask whenever anything is unsaved?
+- Should the report go on naming a damaged file once the pupil has done new work on that puzzle? For now it stops, and the file stays in the folder under another name.
 
 ## Rules that must always hold
 1. When I enter a result, my opponent always gets the opposite one. So it is with pencil marks, rubbing out and undoing.
@@ -15,6 +16,12 @@ None.
 9. An Armenian or Russian letter never changes my sheet, my hint or my place, and never goes unanswered.
 10. A hint never brings back a result that I'd ruled out in pencil without having said so.
 11. Looking at the same hint again never raises my count.
+12. In a class, whatever writing the screen has shown me is there when I come back, however and whenever the program ended, unless it said that it wasn't saving.
+13. Nobody's playing changes another pupil's work.
+14. A sheet that comes back keeps every rule that a new one does.
+15. The report says "solved" only of a puzzle that the pupil solved.
+16. In a class, leaving and coming back never changes a count of hints.
+17. Kept work that's damaged, or that breaks a rule of the sheet, is never shown and never destroyed.
 
 ## Other rules
 - The screen is in English, and the children have Armenian names.
@@ -33,9 +40,18 @@ None.
 - Writing a hint in replaces what was in those squares, even a mark that was right but couldn't be deduced yet, so that a wrong mark never looks like the hint's own.
 - If that would bring back a result that pencil marks had ruled out, the explanation's first page says "Writing this in replaces some of your pencil marks." It says so once, whether the marks are right or wrong.
 - A game that the hint flatly contradicts gets "You wrote something else" instead. That ends the explanation, unless it's about pencil marks and there are several pages. Then it's on the first, since Enter works on any page (rule 10).
-- A hint counts once in a puzzle, from its first press. Starting a puzzle, even the same one, begins at none.
+- A hint counts once in a puzzle, from its first press. Without `--class`, starting a puzzle, even the same one, begins at none.
 - Two hints are the same if they conclude the same about the same games, so "Ruben beat Davit" is "Davit lost to Ruben". One that repeats only part of another counts by itself.
 - A mistake isn't pointed out until a hint contradicts it, or the sheet is full. Then the clues that it breaks are named.
 - A puzzle is solved only when every result is in pen.
 - "Switch the keyboard to English." also shows in a window that's too small. It stays through keys that the screen doesn't listen for, and through clicks. Other alphabets, punctuation and pasted text don't bring it up.
-- Nothing is saved. Quitting with `q` or starting another puzzle asks first, if a puzzle has been started and isn't solved. Ctrl-C leaves at once.
+- Without `--class`, nothing is saved. Quitting with `q` or starting another puzzle then asks first, if a puzzle has been started and isn't solved. In a class, it asks that only while work isn't being saved. Ctrl-C leaves at once.
+- Spaces around a name, and repeated ones, are dropped before it's checked or shown. Enter on a name that isn't allowed says what a name may be, and the question stays.
+- A pupil who has no readable work is shown as the name was just typed, in "… is already playing." too.
+- Work is a change to the sheet, by undo too, or the opening of a hint, even one that has counted. A key that changes nothing, or turns a hint's page, isn't work.
+- "c carry on" may offer the puzzle that's in play, and then opens it again.
+- Work that couldn't be saved is remembered until the program ends, even if its puzzle is left. It's tried again at each change, and once more on quitting.
+- "Some of your saved work couldn't be read." shows on arriving and on opening the damaged puzzle, until the pupil's next work. A file that the system won't read counts as damaged.
+- A damaged file stays where it is until the pupil works on that puzzle. Then `.damaged-1`, or the next free number, is added to its name.
+- The report gives a solved puzzle's hints as they were at its first solving, while the screen gives the count so far.
+- A narrowed report only looks at the files that it's about, so other damage doesn't fail it. It ignores any file in the folder that isn't named as a pupil's work.
