@@ -6,7 +6,8 @@ import ./grade { Grade }
 import ./grid { Grid }
 import ./hint { Hint }
 import ./inventor
-import ./outcome { Outcome }
+import ./outcome { Outcome, any_outcome }
+import ./progress { KeptSolving, Progress }
 import ./puzzle { Puzzle, is_answer }
 import ./sheet { Entry, Sheet }
 import ./tournament { Game, Tournament, all_games }
@@ -20,8 +21,10 @@ pub type Verdict =
   | breaks(clues: List<Size>)  // Every result is in ink, but these clues are false of them.
   | solved(Tournament)
 
-// What a game's cell held before it was changed.
-data Change { game: Game, before: Entry }
+// What a game's cell held before and after it was changed.
+data Change { game: Game, before: Entry, after: Entry }
+
+pub data Solving { played: Tournament, hints: Size }
 
 // Until there's a page, the pupil has only been told where to look.
 pub data OpenHint { found: Hint, words: Explanation, page: Size? = none }
@@ -35,6 +38,7 @@ pub type Round {
   pub readonly cursor: Game,
   pub uses_pencil: Bool = false,
   pub readonly open_hint: OpenHint? = none,
+  pub readonly first_solving: Solving? = none,
   conclusions_given: List<Grid> = [],
   history: List<List<Change>> = [],
 }
@@ -61,7 +65,17 @@ pub type Round {
 pub fn Round.new(level: Grade, number: PuzzleNumber) -> Round {
   var rng = random.stream(number, Int(level))
   children = wording.choose_children(level.size, edit rng)
-  problem = inventor.invent(level, edit rng)
+  Round.fresh(level, number, inventor.invent(level, edit rng), children)
+}
+
+fn Round.fresh(
+  level: Grade,
+  number: PuzzleNumber,
+  take problem: Puzzle,
+  take children: List<Child>,
+) -> Round {
+  proved require problem.legible.size == level.size and problem.hardest == level.technique
+
   cursor = all_games(level.size).first_where(game => not problem.legible.is_settled(game))
     else panic("most results are smudged")
   Round { level, number, children, cursor, paper: Sheet.new(problem.legible), problem }
@@ -165,10 +179,14 @@ fn Round.write(edit self, entries: [(Game, Entry)]) {
 
     before = @paper.at(game)
     @paper.write(game, entry)
-    if @paper.at(game) != before { changes.push(Change { game, before }) }
+    if @paper.at(game) != before { changes.push(Change { game, before, after: entry }) }
   }
 
-  if not changes.is_empty() { @history.push(changes) }
+  if changes.is_empty() { return }
+  @history.push(changes)
+  if @first_solving is none and @verdict() is :solved(played) {
+    @first_solving = Solving { played, hints: @hints_used() }
+  }
 }
 
 pub fn Round.enter(edit self, ending: Outcome) {
@@ -247,3 +265,59 @@ pub fn Round.game_name(self, game: Game) -> Text {
 }
 
 pub fn Round.is_under_way(self) -> Bool { not @history.is_empty() and @verdict() is not :solved(_) }
+
+pub fn Round.progress(self) -> Progress {
+  games = all_games(@level.size)
+  Progress {
+    moves: @history.map(changes => changes.map(change => (change.game, change.after))),
+    conclusions: @conclusions_given.map(given => {
+      games.map(game => (game, given.at(game))).filter(((_, left)) => left != any_outcome)
+    }),
+    solving: @first_solving.map(first => KeptSolving {
+      results: games.map(game => first.played.at(game)),
+      hints: first.hints,
+    }),
+  }
+}
+
+fn Round.is_smudged(self, game: Game) -> Bool {
+  game.is_among(@level.size) and not @problem.legible.is_settled(game)
+}
+
+// Returns none unless these results are the puzzle's answer.
+fn Round.answer_from(self, results: [Outcome]) -> Tournament? {
+  games = all_games(@level.size)
+  if results.size != games.size { return none }
+  var played = Tournament.all_drawn(@level.size)
+  for index, game in games { played.set(game, results[index]) }
+  fits =
+    @problem.legible.agrees_with(played) and @problem.clues.all(said => said.is_true_of(played))
+  if fits { played } else { none }
+}
+
+// The same puzzle, opened again with this progress in place of its own. Returns none if the
+// progress breaks a rule of the sheet.
+pub fn Round.resumed(self, kept: Progress) -> Round? {
+  var found = Round.fresh(@level, @number, @problem, @children)
+  for move in kept.moves {
+    if not move.all(((game, entry)) => @is_smudged(game) and entry.is_writable()) { return none }
+    found.write(move)
+  }
+
+  for findings in kept.conclusions {
+    if findings.is_empty() or not findings.all(((game, _)) => @is_smudged(game)) { return none }
+    var given = Grid.blank(@level.size)
+    for (game, left) in findings { given.set(game, left) }
+    if found.conclusions_given.has(given) { return none }
+    found.conclusions_given.push(given)
+  }
+
+  if kept.solving is some(first) {
+    if first.hints > found.hints_used() { return none }
+    found.first_solving = Solving { played: try @answer_from(first.results), hints: first.hints }
+  } else if found.first_solving is not none {
+    return none
+  }
+
+  found
+}

@@ -128,3 +128,70 @@ test "any moves leave the same sheet as on a plain table with a pile of old copi
   for _ in copies { current.undo() }
   expect squares_of(current.paper) == start
 }
+
+fn Round.make(edit self, move: Move) {
+  match move {
+    :next_game => @move_cursor(0, 1)
+    :next_row => @move_cursor(1, 0)
+    :change_tool => @uses_pencil = not @uses_pencil
+    :enter(ending) => @enter(ending)
+    :erase => @erase()
+    :undo => @undo()
+    :take_hint => {
+      for _ in 0..2 { @ask_for_hint() }
+      @follow_hint()
+    }
+  }
+}
+
+const fresh_rounds: List<Round> = [Round.new(:pawn, 1), Round.new(:rook, 11)]
+
+test "leaving and coming back before every move only resets the pen and the cursor" (moves: Moves) {
+  fresh = fresh_rounds[each(0..fresh_rounds.size)]
+  var stayed = copy fresh, returned = copy fresh
+  for move in moves {
+    returned.make(move)
+    stayed.make(move)
+    returned = fresh.resumed(returned.progress()) else panic("it was refused")
+    expect returned.cursor == fresh.cursor and not returned.uses_pencil
+    (returned.cursor, returned.uses_pencil) = (stayed.cursor, stayed.uses_pencil)
+    expect returned.paper == stayed.paper and returned.history == stayed.history
+    expect returned.conclusions_given == stayed.conclusions_given
+    expect returned.first_solving == stayed.first_solving and returned.open_hint is none
+  }
+}
+
+test "the first solving stays on record, whatever is done afterwards" (moves: Moves) {
+  var current = Round.new(:pawn, 1)
+  current.make(:take_hint)
+  expect current.first_solving is none
+  current.fill_in_answer()
+  :solved(played) = current.verdict() else panic("that's the answer")
+  for move in moves { current.make(move) }
+  expect current.first_solving == Solving { played, hints: 1 }
+  current.fill_in_answer()
+  expect current.resumed(current.progress())?.first_solving == Solving { played, hints: 1 }
+}
+
+test "progress that breaks a rule is refused" {
+  var current = Round.new(:pawn, 1)
+  current.make(:take_hint)
+  current.fill_in_answer()
+  var kept = current.progress()
+  expect current.resumed(kept) is not none
+  results = kept.solving?.results else panic("it's solved")
+  match each(0..10) {
+    0 => kept.moves.push([(game(1, 2), :ink(:win))])  // That game is legible.
+    1 => kept.moves.push([(game(0, 4), :ink(:win))])  // There are only four players.
+    2 => kept.moves.push([(game(0, 1), :pencil(Outcomes {}))])
+    3 => kept.conclusions.push(kept.conclusions[0])
+    4 => kept.conclusions.push([])
+    5 => kept.conclusions.push([(game(5, 0), Outcomes { win: true })])
+    6 => kept.solving = none
+    7 => kept.solving = KeptSolving { results, hints: 2 }
+    8 => kept.solving = KeptSolving { results: results[1..], hints: 1 }
+    else => kept.solving = KeptSolving { results: [Outcome.win] + results[1..], hints: 1 }
+  }
+
+  expect current.resumed(kept) is none
+}

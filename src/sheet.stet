@@ -22,6 +22,9 @@ pub fn Entry.toggled(self, ending: Outcome) -> Entry {
   })
 }
 
+// No pencil marks at all is a blank, and is never written as marks.
+pub fn Entry.is_writable(self) -> Bool { self != :pencil(Outcomes {}) }
+
 // The outcomes that the entry doesn't rule out.
 pub fn Entry.possible(self) -> Outcomes {
   match self {
