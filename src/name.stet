@@ -25,3 +25,12 @@ pub fn Name.of(typed: Str) -> Name? {
 
 // Two names are the same pupil's just if they have the same key.
 pub fn Name.key(self) -> Text { @spelling.lower_ascii() }
+
+pub Name is Shown {
+  fn text(self) -> Text { @spelling }
+}
+
+pub Name is FromText {
+  misfit = "must be a name: {rule}"
+  fn read(text: Str) -> Name? { Name.of(text) }
+}
