@@ -2,6 +2,8 @@
 import ./grade { Grade }
 import ./keyboard
 import ./round { PuzzleNumber, Round }
+import ./work { PuzzleId }
+import ./workbook { Workbook }
 
 // A number that's picked at random is short enough to read out to a class.
 const max_random_number = 9999
@@ -18,6 +20,7 @@ pub data App {
   is_reading_rules: Bool = false,
   exit_to_confirm: Exit? = none,
   keyboard_notice: keyboard.Notice = :absent,
+  book: Workbook? = none,  // Only a pupil in a class has one.
 }
 
 // Ignores a leading zero, and a digit that would overflow.
@@ -30,8 +33,25 @@ pub fn App.delete_digit(edit self) { @number = PuzzleNumber.of((@number else 0) 
 
 pub fn App.start(edit self) {
   number = @number.take() else (1 + Random.below(max_random_number))
-  @current = Round.new(@level, number)
+  @current = if @book is some(book) {
+    book.open(PuzzleId { level: @level, number })
+  } else {
+    Round.new(@level, number)
+  }
+
   @is_choosing = false
 }
 
-pub fn App.has_work_to_lose(self) -> Bool { @current is some(current) and current.is_under_way() }
+// Puts any new work in the workbook, and returns whether there was some.
+pub fn App.record_work(edit self) -> Bool {
+  edit book = @book else return false
+  edit current = @current else return false
+  if not current.take_new_work() { return false }
+  book.record(current)
+  true
+}
+
+pub fn App.has_work_to_lose(self) -> Bool {
+  if @book is some(book) and book.is_saved() { return false }
+  @current is some(current) and current.is_under_way()
+}

@@ -1,4 +1,4 @@
-// smudged [--grade GRADE] [--number N]
+// smudged [--grade GRADE] [--number N] [--class FOLDER --pupil NAME]
 //
 // A deduction game: restore a chess tournament's results from a few totals and remarks.
 import cli
@@ -7,7 +7,9 @@ import screen_io { ScreenIo }
 import terminal
 import extra/term_ui as ui
 import ./app { App }
+import ./classroom
 import ./grade { Grade }
+import ./name { Name }
 import ./round { PuzzleNumber }
 import ./view
 
@@ -15,20 +17,35 @@ import ./view
 data Options {
   level: Grade?,          // skip the menu, and start a puzzle of this grade
   number: PuzzleNumber?,  // which puzzle, so that a class can share one
-}
+  class: cli.File?,       // keep each pupil's work in this folder
+  pupil: Name?,           // who is playing
+} where (class is none) == (pupil is none), "--class and --pupil go together"
 
-Options is cli.Cli { level as "-g --grade", number as "-n --number" }
+Options is cli.Cli {
+  level as "-g --grade", number as "-n --number", class as "--class FOLDER", pupil as "--pupil NAME"
+}
 
 // How long the program has to finish after a signal such as SIGTERM.
 const time_to_stop = 5s
 
+fn save(folder: Path, edit app: App) {
+  if edit app.book is some(book) { classroom.save(folder, edit book) }
+}
+
 // Takes over the terminal, runs the view until it ends, and then puts the terminal back.
-fn run_on_screen(edit app: App) -> ui.Ending {
+fn run_on_screen(edit app: App, class: Path?) -> ui.Ending {
   (ending, received) = terminal.full_screen(time_to_stop, screen => with ScreenIo = screen.io() {
     ui.run(edit app, (edit draft, edit provider) => with ui.View = edit provider {
       view.show(edit draft)
+
+      // Nothing is painted until this returns, so a change is on the disk before it's on the
+      // screen.
+      if class is some(folder) and draft.record_work() { save(folder, edit draft) }
     })
   })
+
+  // The disk may have recovered since the last change.
+  if class is some(folder) { save(folder, edit app) }
 
   // If a signal stopped the program, it exits by that signal once main has returned.
   if received is some(signal) { Signals.exit_with_signal(signal) }
@@ -38,12 +55,22 @@ fn run_on_screen(edit app: App) -> ui.Ending {
 fn main() -> u8 {
   options = cli.read<Options>("smudged") catch e { return cli.report(e) }
   var app = App { number: options.number }
+  class = options.class?.path()
+  if class is some(folder) and options.pupil is some(pupil) {
+    {
+      classroom.prepare(folder)
+      app.book = classroom.load(folder, pupil)
+    } catch e {
+      return io.report(1, "smudged: can't use the class folder: {e}")
+    }
+  }
+
   if options.level is some(level) {
     app.level = level
     app.start()
   }
 
-  ending = run_on_screen(edit app) catch e {
+  ending = run_on_screen(edit app, class) catch e {
     return io.report(1, "smudged: can't use the terminal: {e}")
   }
 

@@ -41,6 +41,7 @@ pub type Round {
   pub readonly first_solving: Solving? = none,
   conclusions_given: List<Grid> = [],
   history: List<List<Change>> = [],
+  has_new_work: Bool = false,
 }
   // The sheet is the puzzle's own, so the puzzle's legible results stay on it.
   claim @paper.legible == @problem.legible and @problem.legible.size == @level.size
@@ -184,6 +185,7 @@ fn Round.write(edit self, entries: [(Game, Entry)]) {
 
   if changes.is_empty() { return }
   @history.push(changes)
+  @has_new_work = true
   if @first_solving is none and @verdict() is :solved(played) {
     @first_solving = Solving { played, hints: @hints_used() }
   }
@@ -199,6 +201,7 @@ pub fn Round.erase(edit self) { @write([(@cursor, :blank)]) }
 pub fn Round.undo(edit self) {
   changes = @history.pop() else return
   @open_hint = none
+  @has_new_work = true
   for change in reverse changes {
     @paper.write(change.game, change.before)
     @cursor = change.game
@@ -223,6 +226,7 @@ pub fn Round.ask_for_hint(edit self) {
   found = hint.next(@problem, @paper) else return
   @cursor = found.findings[0].game
   @conclusions_given.push_unique(found.conclusion())
+  @has_new_work = true
   @open_hint = OpenHint { words: explanation.explain(found, @problem.clues, @children), found }
 }
 
@@ -265,6 +269,9 @@ pub fn Round.game_name(self, game: Game) -> Text {
 }
 
 pub fn Round.is_under_way(self) -> Bool { not @history.is_empty() and @verdict() is not :solved(_) }
+
+// Whether the sheet has changed, or a hint has been opened, since the last call.
+pub fn Round.take_new_work(edit self) -> Bool { replace(edit @has_new_work, false) }
 
 pub fn Round.progress(self) -> Progress {
   games = all_games(@level.size)
@@ -319,5 +326,6 @@ pub fn Round.resumed(self, kept: Progress) -> Round? {
     return none
   }
 
+  found.has_new_work = false
   found
 }

@@ -4,21 +4,30 @@ import extra/tui { Key, Run, Style }
 import ./crosstable
 import ./hint_panel
 import ./keys { is_typed }
+import ./notices
 import ./round { Round }
 import ./styles { faint, plain, right, strong, wrong }
 import ./tournament { Tournament, players }
 import ./wording
+import ./workbook { Workbook }
 
-fn heading(current: Round) {
-  ui.row(() => {
+fn heading(current: Round, book: Workbook?) {
+  ui.row(gap: 2, () => {
     ui.label("The Smudged Tournament Sheet", style: strong, width: :fill)
+    if book is some(own) { ui.label(own.pupil.spelling, style: strong) }
     ui.label("{current.level.title} puzzle {current.number}")
   })
 }
 
-fn remarks(current: Round) {
+fn remarks(current: Round, book: Workbook?) {
   verdict = current.verdict()
-  ui.label("What the children said", style: faint)
+
+  // The largest puzzle leaves no row to spare, so notices share this one.
+  ui.row(gap: 2, () => {
+    ui.label("What the children said", style: faint, width: :fill)
+    notices.show(book)
+  })
+
   for source, said in current.problem.clues {
     heard = wording.remark(said, current.children) else continue
     style = crosstable.highlight(current, verdict, source) else plain
@@ -99,15 +108,15 @@ fn handle_keys(edit current: Round) {
   if ui.is_pressed(:escape) { current.close_hint() }
 }
 
-pub fn show(edit current: Round) {
+pub fn show(edit current: Round, book: Workbook? = none) {
   ui.column(height: :fill, padding: (1, 0), () => {
-    heading(current)
+    heading(current, book)
     ui.row(height: :fill, () => {
       crosstable.show(current)
       status(current)
     })
 
-    remarks(current)
+    remarks(current, book)
     other_tool = if current.uses_pencil { "pen" } else { "pencil" }
     ui.label(
       "arrows move  p {other_tool}  x rub out  u undo  h hint  n new  ? rules  q quit",

@@ -4,6 +4,7 @@ import ./app { App, Exit }
 import ./grade { Grade }
 import ./keyboard
 import ./keys { is_typed }
+import ./notices
 import ./round_view
 import ./styles { faint, strong }
 
@@ -59,7 +60,8 @@ fn ask_to_leave(edit state: App, exit: Exit) {
 }
 
 fn menu(edit state: App) {
-  ui.panel("The Smudged Tournament Sheet", height: :fill, gap: 1, padding: (1, 1), () => {
+  pupil = if state.book is some(book) { " · {book.pupil}" } else { "" }
+  ui.panel("The Smudged Tournament Sheet{pupil}", height: :fill, gap: 1, padding: (1, 1), () => {
     ui.text(story)
     ui.label("Each grade needs a new kind of reasoning:", style: strong)
     chosen = ui.list(
@@ -79,6 +81,7 @@ fn menu(edit state: App) {
     ui.label("Type a number to get the same puzzle as the rest of the class.")
   })
 
+  notices.show(state.book)
   back = if state.current is none { "" } else { "Esc back to your puzzle  " }
   ui.label(" ↑↓ grade  Enter start  {back}? rules  q quit", style: faint)
   for digit in 0..=9 {
@@ -92,6 +95,7 @@ fn menu(edit state: App) {
 
 fn rules_page(edit state: App) {
   ui.panel("How to play", height: :fill, padding: (1, 1), () => ui.text(rules))
+  notices.show(state.book)
   ui.label(" Esc back", style: faint)
   if ui.is_pressed(:escape) or ui.is_pressed(:enter) { state.is_reading_rules = false }
 }
@@ -118,7 +122,7 @@ fn screen(edit state: App) {
   if state.is_reading_rules {
     rules_page(edit state)
   } else if not state.is_choosing and edit state.current is some(current) {
-    round_view.show(edit current)
+    round_view.show(edit current, state.book)
     if is_typed("n") { state.is_choosing = true }
   } else {
     menu(edit state)

@@ -1,0 +1,152 @@
+// These tests run copies of the real main on a simulated machine, each with a terminal of 80 by 24.
+import server/scenarios {
+  CommandResult, HostProcess, becomes_true, main_host, run_command, set_disk_fault, start_command,
+}
+import extra/tui
+import ./main
+
+const right_key = "\x1b[C"
+const not_saving = "Your work isn't being saved."
+const fresh_row = "Davit  │ × [░░░]░░░│░░░│"
+
+fn in_class(story: fn()) { scenarios.run(main.main, autostart: false, story) }
+
+fn screen(window: HostProcess) -> Text {
+  var pane = tui.Pane.new(80, 24, 0)
+  _ = pane.push(window.terminal_output().bytes)
+  pane.frame(0).text()
+}
+
+// Types the keys, and returns the screen once the program has dealt with them.
+fn press(window: HostProcess, keys: Str) -> Text {
+  window.type_text(keys)
+  scenarios.wait(1s)
+  screen(window)
+}
+
+fn open_window(options: Str) -> HostProcess {
+  window = start_command("--class class {options}", has_terminal: true)
+  scenarios.wait(1s)
+  window
+}
+
+fn pawn_1(pupil: Str) -> HostProcess { open_window("--pupil '{pupil}' --grade pawn --number 1") }
+
+// Types the keys, the last of which has to end the program with no question.
+fn leave(window: HostProcess, keys: Str) {
+  window.type_text(keys)
+  expect window.wait_for_exit(1s) == 0
+}
+
+fn kill(window: HostProcess) {
+  window.signal(:kill)
+  expect window.wait_for_exit(1s) is not none
+}
+
+fn files() -> List<Text> { main_host().edit_disk(disk => disk.files.keys()) }
+
+test "a sheet and its undo outlast a kill" with scenarios {
+  in_class(() => {
+    first = pawn_1("Ani")
+    expect press(first, "w{right_key}pwd").contains("wd·")
+    kill(first)
+
+    second = pawn_1(" ANI ")
+    expect screen(second).contains("Ani  Pawn puzzle 1") and screen(second).contains("p pencil")
+    expect screen(second).contains("Davit  │ × [ 1 ]wd·│")
+    expect press(second, "u").contains("Davit  │ × │ 1 [w··]")
+    expect press(second, "uu").contains(fresh_row)
+    leave(second, "q")
+  })
+}
+
+test "the count of hints goes on, and a hint still counts once" with scenarios {
+  in_class(() => {
+    first = pawn_1("Ani")
+    first.type_text("hh\rh\x03")
+    expect first.wait_for_exit(1s) == 130
+
+    second = pawn_1("Ani")
+    expect not screen(second).contains("Hint")
+    expect press(second, "hh\r".repeat(5)).contains("The sheet is restored, with 6 hints.")
+    leave(second, "uq")
+  })
+}
+
+test "the menu opens a puzzle as it was left, and doesn't ask" with scenarios {
+  in_class(() => {
+    window = open_window("--pupil Ani")
+    expect screen(window).contains("Sheet · Ani")
+    before = press(window, "1\rw")
+    expect press(window, "{right_key}pn2\r").contains("Pawn puzzle 2")
+    expect press(window, "ln1\r") == before
+    leave(window, "q")
+  })
+}
+
+test "play goes on while the disk is full, and a later change saves everything" with scenarios {
+  in_class(() => {
+    first = pawn_1("Ani")
+    expect not press(first, "w").contains(not_saving)
+    set_disk_fault(:full)
+    drawn = press(first, "{right_key}l")
+    expect drawn.contains("Davit  │ × │ 1 [ 0 ]") and drawn.contains(not_saving)
+    expect press(first, "q").contains("Quit, and lose your work")
+    expect press(first, "n") == drawn
+    set_disk_fault(:ok)
+    expect not press(first, "{right_key}d").contains(not_saving)
+    kill(first)
+    expect screen(pawn_1("Ani")).contains("Davit  │ × [ 1 ] 0 │ ½ │")
+  })
+}
+
+test "unsaved work is saved by a change to another puzzle, or by quitting" with scenarios {
+  in_class(() => {
+    first = pawn_1("Ani")
+    set_disk_fault(:full)
+    expect press(first, "w?").contains(not_saving) and press(first, "?n").contains(not_saving)
+    expect press(first, "2\r").contains("lose your work")
+    expect press(first, "y").contains(not_saving)
+    set_disk_fault(:ok)
+    if each(true, false) {
+      expect not press(first, "h").contains(not_saving)
+      kill(first)
+    } else {
+      leave(first, "q")
+    }
+
+    expect screen(pawn_1("Ani")).contains("Davit  │ × [ 1 ]")
+  })
+}
+
+test "a bad name is refused, and so is a name with no class" with scenarios {
+  in_class(() => {
+    for pupil in ["../Ani", "Անի", "7", "a".repeat(21)] {
+      refused = run_command("--class class --pupil {pupil}", has_terminal: true)
+      expect refused.exit_code == 2
+      expect run_command("--class class --pupil {pupil}").stderr.contains("an English letter")
+    }
+
+    expect run_command("--pupil Ani").exit_code == 2
+    expect files().is_empty() and not main_host().edit_disk(disk => disk.is_folder("class"))
+  })
+}
+
+test "a folder that can't be written is refused" with scenarios {
+  in_class(() => {
+    leave(pawn_1("Ani"), "wq")
+    set_disk_fault(:full)
+    refused = run_command("--class class --pupil Ani")
+    expect refused.exit_code == 1 and refused.stderr.contains("can't use the class folder")
+  })
+}
+
+test "with no class, quitting asks and nothing is written" with scenarios {
+  in_class(() => {
+    window = start_command("--grade pawn --number 1", has_terminal: true)
+    scenarios.wait(1s)
+    expect press(window, "wq").contains("Quit, and lose your work")
+    leave(window, "y")
+    expect files().is_empty()
+  })
+}
