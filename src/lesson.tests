@@ -150,3 +150,33 @@ test "with no class, quitting asks and nothing is written" with scenarios {
     expect files().is_empty()
   })
 }
+
+test "two pupils play at once, but a name is open in only one window" with scenarios {
+  in_class(() => {
+    (ani, hayk) = (pawn_1("Ani"), pawn_1("Hayk"))
+    ani.type_text("w")
+    expect press(hayk, "l").contains("Davit  │ × [ 0 ]")
+    expect run_command("--class class --pupil ani")
+      == CommandResult { exit_code: 1, stderr: "smudged: Ani is already playing.\n" }
+
+    leave(ani, "q")
+    leave(hayk, "q")
+    expect screen(pawn_1("Ani")).contains("Davit  │ × [ 1 ]")
+    expect screen(pawn_1("Hayk")).contains("Davit  │ × [ 0 ]")
+  })
+}
+
+test "of three windows that ask for a name at once, one gets it" with scenarios {
+  in_class(() => {
+    windows = simulate(only: [], () => {
+      started = ["Ani", "ani", "ANI"].map(
+        pupil => start_command("--class class --pupil {pupil}", has_terminal: true)
+      )
+      scenarios.wait(1m)
+      started
+    })
+
+    expect windows.count(window => screen(window).contains("Puzzle number")) == 1
+    expect windows.count(window => window.exit_code() == 1) == 2
+  })
+}

@@ -4,10 +4,11 @@
 import cli
 import io
 import screen_io { ScreenIo }
+import system
 import terminal
 import extra/term_ui as ui
 import ./app { App }
-import ./classroom
+import ./classroom { AlreadyPlaying }
 import ./grade { Grade }
 import ./name { Name }
 import ./round { PuzzleNumber }
@@ -59,9 +60,12 @@ fn main() -> u8 {
   if class is some(folder) and options.pupil is some(pupil) {
     {
       classroom.prepare(folder)
-      app.book = classroom.load(folder, pupil)
+      app.book = classroom.sign_in(folder, pupil)
     } catch e {
-      return io.report(1, "smudged: can't use the class folder: {e}")
+      return match e {
+        AlreadyPlaying(other) => io.report(1, "smudged: {system.unquoted_line(other.message())}")
+        io.Error(reason) => io.report(1, "smudged: can't use the class folder: {reason}")
+      }
     }
   }
 
