@@ -33,7 +33,7 @@ pub fn App.delete_digit(edit self) { @number = PuzzleNumber.of((@number else 0) 
 
 pub fn App.start(edit self) {
   number = @number.take() else (1 + Random.below(max_random_number))
-  @current = if @book is some(book) {
+  @current = if edit @book is some(book) {
     book.open(PuzzleId { level: @level, number })
   } else {
     Round.new(@level, number)

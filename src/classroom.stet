@@ -1,7 +1,7 @@
 // The class folder, which has a file for each pupil's work on each puzzle.
 import io
 import ./name { Name }
-import ./work { Slot, Work }
+import ./work { Found, Slot, Work }
 import ./workbook { Workbook }
 
 // A program that has just been killed may take a moment to let go of its name.
@@ -35,14 +35,27 @@ fn slots(folder: Path) -> List<Slot> { io.list_names(folder).filter_map(file => 
 
 fn path_of(folder: Path, slot: Slot) -> Path { "{folder}/{slot.file_name()}" }
 
-fn load(folder: Path, pupil: Name) -> Workbook {
-  var kept = List<Work>()
-  for slot in slots(folder).filter(slot => slot.key == pupil.key()) {
-    path = path_of(folder, slot)
-    kept.push(slot.decode(io.read(path)) else fail io.error(path, :invalid))
+// Saves replace a whole file at once, so this needs no lock.
+fn read_all(folder: Path, is_wanted: fn(Slot) -> Bool) -> Found {
+  var found = Found {}
+  for slot in slots(folder).filter(is_wanted) {
+    contents = io.read(path_of(folder, slot)) catch e {
+      if e.reason is not :missing { found.damaged.push(slot) }
+      continue
+    }
+
+    if slot.decode(contents) is some(kept) {
+      found.kept.push(kept)
+    } else {
+      found.damaged.push(slot)
+    }
   }
 
-  Workbook.new(pupil, kept)
+  found
+}
+
+fn load(folder: Path, pupil: Name) -> Workbook {
+  Workbook.new(pupil, read_all(folder, slot => slot.key == pupil.key()))
 }
 
 pub fn sign_in(folder: Path, pupil: Name) -> Workbook {
@@ -57,10 +70,37 @@ pub fn sign_in(folder: Path, pupil: Name) -> Workbook {
   book
 }
 
+fn holds_damage(folder: Path, slot: Slot) -> Bool {
+  contents = io.read(path_of(folder, slot)) catch io.Error { reason: :missing, .. } { return false }
+  slot.decode(contents) is none
+}
+
+// Gives the file a name that nothing reads or replaces.
+fn set_aside(folder: Path, slot: Slot) {
+  var number = 1
+  loop {
+    aside: Path = "{folder}/{slot.file_name()}.damaged-{number}"
+    io.rename_new(path_of(folder, slot), aside) catch e {
+      if e.reason is :missing { return }
+      if e.reason is not :exists { fail e }
+      number += 1
+      continue
+    }
+
+    return
+  }
+}
+
+// The file is looked at again, since it may have been damaged while the pupil played.
+fn save_page(folder: Path, page: Work, was_damaged: Bool) {
+  if was_damaged or holds_damage(folder, page.slot()) { set_aside(folder, page.slot()) }
+  io.save(path_of(folder, page.slot()), page.encode())
+}
+
 // Whatever can't be saved stays unsaved in the workbook, for the screen to say so.
 pub fn save(folder: Path, edit book: Workbook) {
   for page in book.unsaved_work() {
-    io.save(path_of(folder, page.slot()), page.encode()) catch _ { continue }
+    save_page(folder, page, book.is_damaged(page.puzzle)) catch _ { continue }
     book.mark_saved(page.puzzle)
   }
 }

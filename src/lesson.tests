@@ -1,12 +1,16 @@
 // These tests run copies of the real main on a simulated machine, each with a terminal of 80 by 24.
 import server/scenarios {
-  CommandResult, HostProcess, becomes_true, main_host, run_command, set_disk_fault, start_command,
+  CommandResult, HostProcess, main_host, read_file_bytes, run_command, set_disk_fault,
+  start_command, write_file,
 }
 import extra/tui
 import ./main
+import ./samples { game }
+import ./work { Slot, Work }
 
 const right_key = "\x1b[C"
 const not_saving = "Your work isn't being saved."
+const not_read = "Some of your saved work couldn't be read."
 const fresh_row = "Davit  │ × [░░░]░░░│░░░│"
 
 fn in_class(story: fn()) { scenarios.run(main.main, autostart: false, story) }
@@ -178,5 +182,82 @@ test "of three windows that ask for a name at once, one gets it" with scenarios 
 
     expect windows.count(window => screen(window).contains("Puzzle number")) == 1
     expect windows.count(window => window.exit_code() == 1) == 2
+  })
+}
+
+const anis_file = "ani.pawn.1.work"
+
+// Ani's file as someone might alter it who knew about the checksum.
+fn forged(alter: fn(edit Work)) -> List<u8> {
+  slot = Slot.of(anis_file) else panic("that's a file of work")
+  contents = read_file_bytes("class/{anis_file}") else panic("she has worked")
+  var kept = slot.decode(contents) else panic("it's whole")
+  alter(edit kept)
+  kept.encode()
+}
+
+// Puts nonsense in Ani's file, or nothing, or has it say that Mariam beat Narek.
+fn damage_anis_work() -> List<u8> {
+  contents = match each(0..3) {
+    0 => copy "nonsense".bytes
+    1 => List<u8>()
+    else => forged(kept => kept.progress.moves.push([(game(1, 2), :ink(:win))]))
+  }
+
+  write_file("class/{anis_file}", contents)
+  contents
+}
+
+test "damaged work is never shown and never destroyed" with scenarios {
+  in_class(() => {
+    leave(pawn_1("Ani"), "wq")
+    write_file("class/{anis_file}.damaged-1", "older nonsense")
+    damage = damage_anis_work()
+    expect not screen(pawn_1("Hayk")).contains(not_read)
+
+    first = pawn_1("Ani")
+    expect screen(first).contains(fresh_row) and screen(first).contains(not_read)
+    expect not press(first, "l").contains(not_read)
+    leave(first, "q")
+
+    drawn = screen(pawn_1("Ani"))
+    expect drawn.contains("Davit  │ × [ 0 ]") and not drawn.contains(not_read)
+    expect read_file_bytes("class/{anis_file}.damaged-1") == "older nonsense".bytes
+    expect read_file_bytes("class/{anis_file}.damaged-2") == damage
+  })
+}
+
+test "damage is told on arriving and on opening its puzzle, and spares the others" with scenarios {
+  in_class(() => {
+    leave(pawn_1("Ani"), "wn2\rwq")
+    write_file("class/{anis_file}", "nonsense")
+    window = open_window("--pupil Ani")
+    expect screen(window).contains(not_read) and press(window, "2\r").contains("4 games to go")
+    expect not press(window, "l").contains(not_read)
+    expect press(window, "n1\r").contains(not_read)
+  })
+}
+
+test "a file that's damaged during play isn't destroyed either" with scenarios {
+  in_class(() => {
+    window = pawn_1("Ani")
+    _ = press(window, "w")
+    write_file("class/{anis_file}", "nonsense")
+    leave(window, "{right_key}lq")
+    expect screen(pawn_1("Ani")).contains("Davit  │ × [ 1 ] 0 │")
+    expect read_file_bytes("class/{anis_file}.damaged-1") == "nonsense".bytes
+  })
+}
+
+test "nor is a whole file that couldn't be read when the pupil arrived" with scenarios {
+  in_class(() => {
+    leave(pawn_1("Ani"), "wq")
+    whole = read_file_bytes("class/{anis_file}")
+    main_host().edit_disk(disk => disk.denied = ["class/{anis_file}"])
+    window = pawn_1("Ani")
+    expect screen(window).contains(not_read)
+    main_host().edit_disk(disk => disk.denied = [])
+    leave(window, "lq")
+    expect read_file_bytes("class/{anis_file}.damaged-1") == whole
   })
 }

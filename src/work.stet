@@ -19,6 +19,9 @@ pub Work is Json { is_saved = true }
 // Whose work a file is meant to hold, and on what.
 pub data Slot { key: Text, puzzle: PuzzleId }
 
+// What was read from a folder. A file that couldn't be read counts as damaged.
+pub data Found { kept: List<Work> = [], damaged: List<Slot> = [] }
+
 pub fn Work.slot(self) -> Slot { Slot { key: @pupil.key(), puzzle: @puzzle } }
 
 pub fn Slot.file_name(self) -> Text { "{@key}.{@puzzle.level.name}.{@puzzle.number}.work" }
