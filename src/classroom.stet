@@ -33,10 +33,10 @@ pub fn prepare(folder: Path) {
 
 fn slots(folder: Path) -> List<Slot> { io.list_names(folder).filter_map(file => Slot.of(file)) }
 
-fn path_of(folder: Path, slot: Slot) -> Path { "{folder}/{slot.file_name()}" }
+pub fn path_of(folder: Path, slot: Slot) -> Path { "{folder}/{slot.file_name()}" }
 
 // Saves replace a whole file at once, so this needs no lock.
-fn read_all(folder: Path, is_wanted: fn(Slot) -> Bool) -> Found {
+pub fn read_all(folder: Path, is_wanted: fn(Slot) -> Bool) -> Found {
   var found = Found {}
   for slot in slots(folder).filter(is_wanted) {
     contents = io.read(path_of(folder, slot)) catch e {

@@ -5,9 +5,12 @@ import server/scenarios {
 }
 import extra/tui
 import ./main
+import ./outcome { Outcome }
+import ./progress { KeptSolving }
 import ./samples { game }
 import ./work { Slot, Work }
 
+const down_key = "\x1b[B"
 const right_key = "\x1b[C"
 const not_saving = "Your work isn't being saved."
 const not_read = "Some of your saved work couldn't be read."
@@ -47,6 +50,13 @@ fn kill(window: HostProcess) {
   expect window.wait_for_exit(1s) is not none
 }
 
+// Returns the lines of a report that succeeds.
+fn report(options: Str = "") -> List<Text> {
+  printed = run_command("--class class --report {options}")
+  expect printed.exit_code == 0 and printed.stderr == ""
+  printed.stdout.lines().map(line => "{line}")
+}
+
 fn files() -> List<Text> { main_host().edit_disk(disk => disk.files.keys()) }
 
 test "a sheet and its undo outlast a kill" with scenarios {
@@ -54,6 +64,7 @@ test "a sheet and its undo outlast a kill" with scenarios {
     first = pawn_1("Ani")
     expect press(first, "w{right_key}pwd").contains("wd·")
     kill(first)
+    expect report() == ["Ani: Pawn 1, 4 games to go, no hints"]
 
     second = pawn_1(" ANI ")
     expect screen(second).contains("Ani  Pawn puzzle 1") and screen(second).contains("p pencil")
@@ -61,6 +72,7 @@ test "a sheet and its undo outlast a kill" with scenarios {
     expect press(second, "u").contains("Davit  │ × │ 1 [w··]")
     expect press(second, "uu").contains(fresh_row)
     leave(second, "q")
+    expect report() == ["Ani: Pawn 1, 5 games to go, no hints"]
   })
 }
 
@@ -69,11 +81,13 @@ test "the count of hints goes on, and a hint still counts once" with scenarios {
     first = pawn_1("Ani")
     first.type_text("hh\rh\x03")
     expect first.wait_for_exit(1s) == 130
+    expect report() == ["Ani: Pawn 1, 5 games to go, 2 hints"]
 
     second = pawn_1("Ani")
     expect not screen(second).contains("Hint")
     expect press(second, "hh\r".repeat(5)).contains("The sheet is restored, with 6 hints.")
     leave(second, "uq")
+    expect report() == ["Ani: Pawn 1, solved, 6 hints"]
   })
 }
 
@@ -160,6 +174,8 @@ test "two pupils play at once, but a name is open in only one window" with scena
     (ani, hayk) = (pawn_1("Ani"), pawn_1("Hayk"))
     ani.type_text("w")
     expect press(hayk, "l").contains("Davit  │ × [ 0 ]")
+    expect report()
+      == ["Ani: Pawn 1, 4 games to go, no hints", "Hayk: Pawn 1, 4 games to go, no hints"]
     expect run_command("--class class --pupil ani")
       == CommandResult { exit_code: 1, stderr: "smudged: Ani is already playing.\n" }
 
@@ -213,7 +229,16 @@ test "damaged work is never shown and never destroyed" with scenarios {
     leave(pawn_1("Ani"), "wq")
     write_file("class/{anis_file}.damaged-1", "older nonsense")
     damage = damage_anis_work()
-    expect not screen(pawn_1("Hayk")).contains(not_read)
+    hayk = pawn_1("Hayk")
+    expect not screen(hayk).contains(not_read)
+    leave(hayk, "wq")
+    expect run_command("--class class --report") == CommandResult {
+      exit_code: 1,
+      stdout: "Hayk: Pawn 1, 4 games to go, no hints\n",
+      stderr: "smudged: class/{anis_file} is damaged, or can't be read\n",
+    }
+
+    expect report("--pupil Hayk").size == 1
 
     first = pawn_1("Ani")
     expect screen(first).contains(fresh_row) and screen(first).contains(not_read)
@@ -224,6 +249,7 @@ test "damaged work is never shown and never destroyed" with scenarios {
     expect drawn.contains("Davit  │ × [ 0 ]") and not drawn.contains(not_read)
     expect read_file_bytes("class/{anis_file}.damaged-1") == "older nonsense".bytes
     expect read_file_bytes("class/{anis_file}.damaged-2") == damage
+    expect report().size == 2
   })
 }
 
@@ -259,5 +285,65 @@ test "nor is a whole file that couldn't be read when the pupil arrived" with sce
     main_host().edit_disk(disk => disk.denied = [])
     leave(window, "lq")
     expect read_file_bytes("class/{anis_file}.damaged-1") == whole
+  })
+}
+
+test "the report is in order, can be narrowed, and changes nothing" with scenarios {
+  in_class(() => {
+    leave(pawn_1("Hayk"), "l{right_key}w{right_key}l{down_key}l{down_key}lq")
+    for puzzle in ["-g knight -n 2", "-g pawn -n 10", "-g pawn -n 2"] {
+      leave(open_window("--pupil davit {puzzle}"), "wq")
+    }
+
+    before = main_host().edit_disk(disk => disk.changes_tried)
+    lines: List<Text> = [
+      "davit: Pawn 2, 4 games to go, no hints",
+      "davit: Pawn 10, 4 games to go, no hints",
+      "davit: Knight 2, 7 games to go, no hints",
+      "Hayk: Pawn 1, full but wrong, no hints",
+    ]
+
+    expect report() == lines
+    expect report("--number 2") == [lines[0], lines[2]]
+    expect report("--pupil hayk") == [lines[3]]
+    expect report("--pupil Davit --grade pawn --number 2") == [lines[0]]
+    expect report("--grade queen") == ["No work yet."]
+    expect main_host().edit_disk(disk => disk.changes_tried) == before
+  })
+}
+
+test "keys that change nothing aren't work" with scenarios {
+  in_class(() => {
+    leave(pawn_1("Ani"), "xu\rp{down_key}wq")
+    expect report() == ["No work yet."]
+  })
+}
+
+test "the report keeps the hints of the first solving" with scenarios {
+  in_class(() => {
+    leave(pawn_1("Ani"), "l{right_key}w{right_key}l{down_key}l{down_key}q")
+    expect report() == ["Ani: Pawn 1, 1 game to go, no hints"]
+    leave(pawn_1("Ani"), "{right_key}{right_key}{down_key}{down_key}wq")
+    expect press(pawn_1("Ani"), "uuuuu" + "hh\r".repeat(6)).contains("restored, with 6 hints.")
+    expect report() == ["Ani: Pawn 1, solved, no hints"]
+  })
+}
+
+test "a solving that isn't the answer is damage" with scenarios {
+  in_class(() => {
+    leave(pawn_1("Ani"), "wq")
+    false_solving = KeptSolving { results: List.filled(6, Outcome.loss), hints: 0 }
+    write_file("class/{anis_file}", forged(kept => kept.progress.solving = false_solving))
+    printed = run_command("--class class --report")
+    expect printed.exit_code == 1 and printed.stdout == "No work yet.\n"
+  })
+}
+
+test "a report needs a folder that's there" with scenarios {
+  in_class(() => {
+    expect run_command("--report").exit_code == 2
+    refused = run_command("--class class --report")
+    expect refused.exit_code == 1 and refused.stdout == "" and refused.stderr.contains("no such")
+    expect not main_host().edit_disk(disk => disk.is_folder("class"))
   })
 }

@@ -1,4 +1,5 @@
 // smudged [--grade GRADE] [--number N] [--class FOLDER --pupil NAME]
+// smudged --class FOLDER --report [--pupil NAME] [--grade GRADE] [--number N]
 //
 // A deduction game: restore a chess tournament's results from a few totals and remarks.
 import cli
@@ -11,6 +12,7 @@ import ./app { App }
 import ./classroom { AlreadyPlaying }
 import ./grade { Grade }
 import ./name { Name }
+import ./report { Filter, Report }
 import ./round { PuzzleNumber }
 import ./view
 
@@ -20,7 +22,10 @@ data Options {
   number: PuzzleNumber?,  // which puzzle, so that a class can share one
   class: cli.File?,       // keep each pupil's work in this folder
   pupil: Name?,           // who is playing
-} where (class is none) == (pupil is none), "--class and --pupil go together"
+  report: Bool,           // print the class's work, narrowed by any pupil, grade and number
+}
+  where class is not none or (pupil is none and not report), "--pupil and --report need --class",
+    class is none or pupil is not none or report, "--class needs --pupil or --report"
 
 Options is cli.Cli {
   level as "-g --grade", number as "-n --number", class as "--class FOLDER", pupil as "--pupil NAME"
@@ -53,8 +58,21 @@ fn run_on_screen(edit app: App, class: Path?) -> ui.Ending {
   ending
 }
 
-fn main() -> u8 {
-  options = cli.read<Options>("smudged") catch e { return cli.report(e) }
+fn print_report(folder: Path, filter: Filter) -> u8 {
+  found = classroom.read_all(folder, slot => filter.allows(slot)) catch e {
+    return io.report(1, "smudged: can't read the class folder: {e}")
+  }
+
+  made = Report.of(found)
+  Console.print(made.text())
+  for slot in made.damaged {
+    Log.line("smudged: {classroom.path_of(folder, slot).display()} is damaged, or can't be read")
+  }
+
+  if made.damaged.is_empty() { 0 } else { 1 }
+}
+
+fn play(options: Options) -> u8 {
   var app = App { number: options.number }
   class = options.class?.path()
   if class is some(folder) and options.pupil is some(pupil) {
@@ -82,4 +100,14 @@ fn main() -> u8 {
     :quit => 0
     :interrupted => 130  // as a shell reports Ctrl-C
   }
+}
+
+fn main() -> u8 {
+  options = cli.read<Options>("smudged") catch e { return cli.report(e) }
+  if options.report and options.class is some(folder) {
+    filter = Filter { pupil: options.pupil, level: options.level, number: options.number }
+    return print_report(folder.path(), filter)
+  }
+
+  play(options)
 }

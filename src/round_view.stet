@@ -58,13 +58,7 @@ fn prompt(current: Round) {
 
 fn congratulations(current: Round, played: Tournament) {
   ui.text("Apres! Well done!", style: right)
-  hints = if current.hints_used() == 0 {
-    "no hints"
-  } else {
-    current.hints_used().with_noun("hint", "hints")
-  }
-
-  ui.text("The sheet is restored, with {hints}.")
+  ui.text("The sheet is restored, with {wording.hint_count(current.hints_used())}.")
   everyone = players(played.size)
   leaders =
     everyone.filter(player => everyone.all(other => played.score(other) <= played.score(player)))

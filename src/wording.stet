@@ -117,3 +117,7 @@ pub fn clue_name(clues: [Clue], source: Size, children: [Child]) -> Text {
     "remark {source + 1}"
   }
 }
+
+pub fn hint_count(count: Size) -> Text {
+  if count == 0 { "no hints" } else { count.with_noun("hint", "hints") }
+}
