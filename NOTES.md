@@ -46,7 +46,7 @@
 - A puzzle is solved only when every result is in pen.
 - "Switch the keyboard to English." also shows in a window that's too small. It stays through keys that the screen doesn't listen for, and through clicks. Other alphabets, punctuation and pasted text don't bring it up.
 - Without `--class`, nothing is saved. Quitting with `q` or starting another puzzle then asks first, if a puzzle has been started and isn't solved. In a class, it asks that only while work isn't being saved. Ctrl-C leaves at once.
-- Spaces around a name, and repeated ones, are dropped before it's checked or shown. Enter on a name that isn't allowed says what a name may be, and the question stays.
+- Spaces around a name, and repeated ones, are dropped before it's checked or shown. Enter on a name that isn't allowed says what a name may be, and the question stays. It stays too, with the reason, if the folder has stopped working since the program started.
 - A pupil who has no readable work is shown as the name was just typed, in "… is already playing." too.
 - Work is a change to the sheet, by undo too, or the opening of a hint, even one that has counted. A key that changes nothing, or turns a hint's page, isn't work.
 - "c carry on" may offer the puzzle that's in play, and then opens it again.

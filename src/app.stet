@@ -1,6 +1,7 @@
 // The state of the whole program: the menu's choices, and the puzzle in play.
 import ./grade { Grade }
 import ./keyboard
+import ./question { Question }
 import ./round { PuzzleNumber, Round }
 import ./work { PuzzleId }
 import ./workbook { Workbook }
@@ -20,6 +21,8 @@ pub data App {
   is_reading_rules: Bool = false,
   exit_to_confirm: Exit? = none,
   keyboard_notice: keyboard.Notice = :absent,
+  name_question: Question? = none,
+  skips_menu: Bool = false,
   book: Workbook? = none,  // Only a pupil in a class has one.
 }
 
@@ -40,6 +43,13 @@ pub fn App.start(edit self) {
   }
 
   @is_choosing = false
+}
+
+// Call this once it's known who is playing, with their workbook if they're in a class.
+pub fn App.begin(edit self, take book: Workbook?) {
+  @name_question = none
+  @book = book
+  if @skips_menu { @start() }
 }
 
 // Puts any new work in the workbook, and returns whether there was some.

@@ -12,6 +12,7 @@ import ./work { Slot, Work }
 
 const down_key = "\x1b[B"
 const right_key = "\x1b[C"
+const question = "What's your name?"
 const not_saving = "Your work isn't being saved."
 const not_read = "Some of your saved work couldn't be read."
 const fresh_row = "Davit  │ × [░░░]░░░│░░░│"
@@ -179,9 +180,13 @@ test "two pupils play at once, but a name is open in only one window" with scena
     expect run_command("--class class --pupil ani")
       == CommandResult { exit_code: 1, stderr: "smudged: Ani is already playing.\n" }
 
+    third = open_window("")
+    drawn = press(third, "ani\r")
+    expect drawn.contains("Ani is already playing.") and drawn.contains(question)
     leave(ani, "q")
     leave(hayk, "q")
-    expect screen(pawn_1("Ani")).contains("Davit  │ × [ 1 ]")
+    expect press(third, "\r1\r").contains("Davit  │ × [ 1 ]")
+    expect run_command("--class class --pupil Ani").stderr.contains("already playing")
     expect screen(pawn_1("Hayk")).contains("Davit  │ × [ 0 ]")
   })
 }
@@ -345,5 +350,45 @@ test "a report needs a folder that's there" with scenarios {
     refused = run_command("--class class --report")
     expect refused.exit_code == 1 and refused.stdout == "" and refused.stderr.contains("no such")
     expect not main_host().edit_disk(disk => disk.is_folder("class"))
+  })
+}
+
+test "the game asks for a name, in which q is a letter" with scenarios {
+  in_class(() => {
+    window = open_window("")
+    asked = screen(window)
+    expect asked.contains(question) and press(window, "\r") == asked
+    expect press(window, "ք").contains("Switch the keyboard to English.")
+    expect press(window, "q\x7f") == asked
+    drawn = press(window, "qnarik 2\r")
+    expect drawn.contains("Sheet · qnarik 2") and drawn.contains("Puzzle number: any")
+  })
+}
+
+test "a name that isn't allowed is explained, and Esc quits" with scenarios {
+  in_class(() => {
+    window = open_window("")
+    drawn = press(window, each("../Ani", "7", "Ani?", "Zoé", "abcdefghijklmnopqrstu") + "\r")
+    expect drawn.contains(question) and drawn.contains("begins with an English letter")
+    expect not press(window, "\x7f").contains("English letter")
+    leave(window, "\x1b")
+    expect files().is_empty()
+  })
+}
+
+test "a puzzle that the options chose opens after the name, and no key is lost" with scenarios {
+  in_class(() => {
+    leave(pawn_1("Ani"), "wq")
+    drawn = press(open_window("--grade pawn --number 1"), "ANI\r{right_key}l")
+    expect drawn.contains("Ani  Pawn puzzle 1") and drawn.contains("Davit  │ × │ 1 [ 0 ]")
+  })
+}
+
+test "a spelling is only fixed once work is kept" with scenarios {
+  in_class(() => {
+    leave(pawn_1("ANI"), "q")
+    leave(pawn_1("Ani"), "wq")
+    leave(pawn_1("ani"), "n2\rwq")
+    expect report() == [1, 2].map(number => "Ani: Pawn {number}, 4 games to go, no hints")
   })
 }

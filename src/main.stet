@@ -1,4 +1,4 @@
-// smudged [--grade GRADE] [--number N] [--class FOLDER --pupil NAME]
+// smudged [--grade GRADE] [--number N] [--class FOLDER [--pupil NAME]]
 // smudged --class FOLDER --report [--pupil NAME] [--grade GRADE] [--number N]
 //
 // A deduction game: restore a chess tournament's results from a few totals and remarks.
@@ -12,6 +12,7 @@ import ./app { App }
 import ./classroom { AlreadyPlaying }
 import ./grade { Grade }
 import ./name { Name }
+import ./question { Question }
 import ./report { Filter, Report }
 import ./round { PuzzleNumber }
 import ./view
@@ -21,11 +22,9 @@ data Options {
   level: Grade?,          // skip the menu, and start a puzzle of this grade
   number: PuzzleNumber?,  // which puzzle, so that a class can share one
   class: cli.File?,       // keep each pupil's work in this folder
-  pupil: Name?,           // who is playing
+  pupil: Name?,           // who is playing, so that the game doesn't ask
   report: Bool,           // print the class's work, narrowed by any pupil, grade and number
-}
-  where class is not none or (pupil is none and not report), "--pupil and --report need --class",
-    class is none or pupil is not none or report, "--class needs --pupil or --report"
+} where class is not none or (pupil is none and not report), "--pupil and --report need --class"
 
 Options is cli.Cli {
   level as "-g --grade", number as "-n --number", class as "--class FOLDER", pupil as "--pupil NAME"
@@ -38,6 +37,21 @@ fn save(folder: Path, edit app: App) {
   if edit app.book is some(book) { classroom.save(folder, edit book) }
 }
 
+fn try_typed_name(folder: Path, edit app: App) {
+  edit asked = app.name_question else return
+  pupil = asked.answer.take() else return
+  book = classroom.sign_in(folder, pupil) catch e {
+    asked.objection = match e {
+      AlreadyPlaying(other) => other.message()
+      io.Error(reason) => "The class folder can't be used: {reason}"
+    }
+
+    return
+  }
+
+  app.begin(book)
+}
+
 // Takes over the terminal, runs the view until it ends, and then puts the terminal back.
 fn run_on_screen(edit app: App, class: Path?) -> ui.Ending {
   (ending, received) = terminal.full_screen(time_to_stop, screen => with ScreenIo = screen.io() {
@@ -46,7 +60,10 @@ fn run_on_screen(edit app: App, class: Path?) -> ui.Ending {
 
       // Nothing is painted until this returns, so a change is on the disk before it's on the
       // screen.
-      if class is some(folder) and draft.record_work() { save(folder, edit draft) }
+      if class is some(folder) {
+        try_typed_name(folder, edit draft)
+        if draft.record_work() { save(folder, edit draft) }
+      }
     })
   })
 
@@ -72,24 +89,28 @@ fn print_report(folder: Path, filter: Filter) -> u8 {
   if made.damaged.is_empty() { 0 } else { 1 }
 }
 
+fn join_class(folder: Path, pupil: Name?, edit app: App) {
+  classroom.prepare(folder)
+  if pupil is some(given) {
+    app.begin(classroom.sign_in(folder, given))
+  } else {
+    app.name_question = Question {}
+  }
+}
+
 fn play(options: Options) -> u8 {
-  var app = App { number: options.number }
+  var app = App { number: options.number, skips_menu: options.level is not none }
+  if options.level is some(level) { app.level = level }
   class = options.class?.path()
-  if class is some(folder) and options.pupil is some(pupil) {
-    {
-      classroom.prepare(folder)
-      app.book = classroom.sign_in(folder, pupil)
-    } catch e {
+  if class is some(folder) {
+    join_class(folder, options.pupil, edit app) catch e {
       return match e {
         AlreadyPlaying(other) => io.report(1, "smudged: {system.unquoted_line(other.message())}")
         io.Error(reason) => io.report(1, "smudged: can't use the class folder: {reason}")
       }
     }
-  }
-
-  if options.level is some(level) {
-    app.level = level
-    app.start()
+  } else {
+    app.begin(none)
   }
 
   ending = run_on_screen(edit app, class) catch e {

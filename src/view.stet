@@ -5,6 +5,7 @@ import ./grade { Grade }
 import ./keyboard
 import ./keys { is_typed }
 import ./notices
+import ./question
 import ./round_view
 import ./styles { faint, strong }
 
@@ -119,6 +120,7 @@ fn exit_dialog(edit state: App, exit: Exit) {
 }
 
 fn screen(edit state: App) {
+  if edit state.name_question is some(asked) { return question.show(edit asked) }
   if state.is_reading_rules {
     rules_page(edit state)
   } else if not state.is_choosing and edit state.current is some(current) {
