@@ -10,7 +10,7 @@ import ./workbook { Workbook }
 const max_random_number = 9999
 
 // The ways to leave a puzzle for good.
-pub type Exit = quit | new_puzzle
+pub type Exit = quit | new_puzzle | carry_on(PuzzleId)
 
 // The menu is shown whenever there's no puzzle, too. Opening it keeps the puzzle in play.
 pub data App {
@@ -34,15 +34,20 @@ pub fn App.type_digit(edit self, digit: Int) {
 
 pub fn App.delete_digit(edit self) { @number = PuzzleNumber.of((@number else 0) / 10) }
 
-pub fn App.start(edit self) {
-  number = @number.take() else (1 + Random.below(max_random_number))
+pub fn App.open(edit self, puzzle: PuzzleId) {
   @current = if edit @book is some(book) {
-    book.open(PuzzleId { level: @level, number })
+    book.open(puzzle)
   } else {
-    Round.new(@level, number)
+    Round.new(puzzle.level, puzzle.number)
   }
 
+  @level = puzzle.level
+  @number = none
   @is_choosing = false
+}
+
+pub fn App.start(edit self) {
+  @open(PuzzleId { level: @level, number: @number else (1 + Random.below(max_random_number)) })
 }
 
 // Call this once it's known who is playing, with their workbook if they're in a class.

@@ -89,6 +89,7 @@ test "the count of hints goes on, and a hint still counts once" with scenarios {
     expect press(second, "hh\r".repeat(5)).contains("The sheet is restored, with 6 hints.")
     leave(second, "uq")
     expect report() == ["Ani: Pawn 1, solved, 6 hints"]
+    expect not screen(open_window("--pupil Ani")).contains("carry on")
   })
 }
 
@@ -390,5 +391,36 @@ test "a spelling is only fixed once work is kept" with scenarios {
     leave(pawn_1("Ani"), "wq")
     leave(pawn_1("ani"), "n2\rwq")
     expect report() == [1, 2].map(number => "Ani: Pawn {number}, 4 games to go, no hints")
+  })
+}
+
+test "the menu offers to carry on with a puzzle that was worked on" with scenarios {
+  in_class(() => {
+    first = open_window("")
+    expect not press(first, "qnarik 2\r").contains("carry on")
+    expect press(first, "{down_key.repeat(3)}11\rh").contains("Rook puzzle 11")
+    expect press(first, "n{"\x1b[A".repeat(3)}2\r").contains("Pawn puzzle 2")
+    leave(first, "{right_key}q")
+
+    second = open_window("")
+    expect press(second, "Qnarik  2\r").contains("c carry on with Rook 11")
+    expect press(second, "c").contains("qnarik 2  Rook puzzle 11")
+    expect report() == ["qnarik 2: Rook 11, 8 games to go, 1 hint"]
+  })
+}
+
+test "it offers the last one that was never solved" with scenarios {
+  in_class(() => {
+    (keys, offered) = each(
+      ("", 3),
+      ("n2\rh", 2),  // A hint that has counted is work all the same.
+      ("n2\r", 3),
+      ("n1\ru", 1),
+      ("n1\r{"hh\r".repeat(12)}uw", 3),
+    )
+    window = pawn_1("Ani")
+    expect press(window, "wn2\rhn3\rw{keys}n").contains("c carry on with Pawn {offered}")
+    leave(window, "q")
+    expect screen(open_window("--pupil Ani")).contains("c carry on with Pawn {offered}")
   })
 }

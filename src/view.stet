@@ -52,6 +52,7 @@ fn leave(edit state: App, exit: Exit) {
   match exit {
     :quit => ui.quit()
     :new_puzzle => state.start()
+    :carry_on(puzzle) => state.open(puzzle)
   }
 }
 
@@ -61,6 +62,7 @@ fn ask_to_leave(edit state: App, exit: Exit) {
 }
 
 fn menu(edit state: App) {
+  unfinished = state.book?.unfinished()
   pupil = if state.book is some(book) { " · {book.pupil}" } else { "" }
   ui.panel("The Smudged Tournament Sheet{pupil}", height: :fill, gap: 1, padding: (1, 1), () => {
     ui.text(story)
@@ -80,6 +82,7 @@ fn menu(edit state: App) {
     number = if state.number is some(typed) { "{typed}_" } else { "any" }
     ui.label("Puzzle number: {number}", style: strong)
     ui.label("Type a number to get the same puzzle as the rest of the class.")
+    if unfinished is some(puzzle) { ui.label("c carry on with {puzzle.title()}", style: strong) }
   })
 
   notices.show(state.book)
@@ -91,6 +94,7 @@ fn menu(edit state: App) {
 
   if ui.is_pressed(:backspace) { state.delete_digit() }
   if ui.is_pressed(:enter) { ask_to_leave(edit state, :new_puzzle) }
+  if unfinished is some(puzzle) and is_typed("c") { ask_to_leave(edit state, :carry_on(puzzle)) }
   if ui.is_pressed(:escape) { state.is_choosing = false }
 }
 
@@ -104,7 +108,7 @@ fn rules_page(edit state: App) {
 fn exit_dialog(edit state: App, exit: Exit) {
   (question, yes) = match exit {
     :quit => ("Quit, and lose your work on this puzzle?", "quit")
-    :new_puzzle => ("Start a new puzzle, and lose your work?", "new puzzle")
+    :new_puzzle | :carry_on(_) => ("Start a new puzzle, and lose your work?", "new puzzle")
   }
 
   ui.dialog("exit", question, () => {

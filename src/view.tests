@@ -1,10 +1,13 @@
 import random
 import extra/tui
+import ./name { Name }
 import ./outcome { Outcome }
 import ./round { Round }
 import ./sheet { Entry, Sheet }
 import ./tournament { Player, all_games, players }
 import ./wording
+import ./work { Found, PuzzleId, Slot }
+import ./workbook { Workbook }
 
 const down_key = "\x1b[B"
 const escape_key = "\x1b"
@@ -271,6 +274,32 @@ test "whatever is typed, the screen shows every clue, and opposite results for o
       own = drawn_cell(drawn, game.player, game.opponent)
       expect own == cell_for(current.paper.at(game)).char_list()
       expect drawn_cell(drawn, game.opponent, game.player) == own.reversed().map(mirrored)
+    }
+  }
+}
+
+test "the longest name and both notices fit with the largest puzzle, the menu and the rules" {
+  pupil = Name.of("W".repeat(20)) else panic("that's a name")
+  puzzle = PuzzleId { level: :queen, number: each(10, Int.max_value()) }  // 10 has six remarks.
+  var alone = Desk {}, desk = Desk {}
+  desk.state.begin(Workbook.new(pupil, Found { damaged: [Slot { key: pupil.key(), puzzle }] }))
+  alone.state.open(puzzle)
+  _ = desk.press("1\rh")
+  expect desk.state.record_work()
+  desk.state.open(puzzle)
+  for key in ["", "n", "?"] {
+    (usual, drawn) = (alone.press(key), desk.press(key))
+    expect drawn.contains("Some of your saved work couldn't be read. Your work isn't being saved.")
+    if key == "" {
+      expect drawn.contains("{pupil}  Queen puzzle {puzzle.number}")
+    }
+
+    if key == "n" {
+      expect drawn.contains(pupil.spelling) and drawn.contains("c carry on with")
+    }
+
+    for line in usual.lines()[1..] {
+      expect drawn.contains(line) or line.contains("What the children said")
     }
   }
 }

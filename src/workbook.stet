@@ -37,6 +37,11 @@ pub fn Workbook.open(edit self, puzzle: PuzzleId) -> Round {
   fresh
 }
 
+// Of the puzzles that the pupil has never solved, the one that was last worked on.
+pub fn Workbook.unfinished(self) -> PuzzleId? {
+  @pages.values().filter(page => page.progress.solving is none).max_by(page => page.order)?.puzzle
+}
+
 // Call this when the pupil has worked on the puzzle.
 pub fn Workbook.record(edit self, current: Round) {
   puzzle = PuzzleId { level: current.level, number: current.number }
