@@ -424,3 +424,49 @@ test "it offers the last one that was never solved" with scenarios {
     expect screen(open_window("--pupil Ani")).contains("c carry on with Pawn {offered}")
   })
 }
+
+// The squares of Davit's three games.
+fn first_row(drawn: Str) -> List<Text>? {
+  line = try drawn.lines().first_where(row => row.starts_with(" Davit  │"))
+  List.filled_by(3, at => line.char_list()[13 + 4 * at..16 + 4 * at].map(char => "{char}").join(""))
+}
+
+// Replays a window's output, and returns the last row that it showed with no notice.
+fn last_promised(window: HostProcess) -> List<Text>? {
+  var pane = tui.Pane.new(80, 24, 0), promised: List<Text>? = none
+  for frame in window.terminal_output().split_text("\x1b[?2026l") {
+    _ = pane.push(concat([frame, "\x1b[?2026l"]))
+    drawn = pane.frame(0).text()
+    if not drawn.contains(not_saving) { promised = first_row(drawn) else promised }
+  }
+
+  promised
+}
+
+test "whatever fails, two pupils each come back to all that they were shown" with scenarios {
+  set_time_limit(120s)
+  in_class(() => {
+    pupils: List<(Text, Text, Text)> = [("Ani", "w", " 1 "), ("Hayk", "l", " 0 ")]
+    windows = simulate(() => {
+      opened = pupils.map(((pupil, _, _)) => pawn_1(pupil))
+      for step in ["", right_key] {
+        for index, window in opened { window.type_text(step + pupils[index].1) }
+        scenarios.wait(1s)
+      }
+
+      opened
+    })
+
+    scenarios.power_loss()
+    for index, (pupil, _, cell) in pupils {
+      drawn = screen(pawn_1(pupil))
+      expect not drawn.contains(not_read)
+      returned = first_row(drawn) else panic("the puzzle didn't open")
+
+      // A square may be saved and not yet shown. A key may be dropped, if its event panics.
+      for at, promised in last_promised(windows[index]) else [] {
+        expect returned[at] == promised or (promised == "░░░" and at < 2 and returned[at] == cell)
+      }
+    }
+  })
+}
