@@ -1,49 +1,19 @@
 // Types into the built program, PROGRAM, on a terminal of its own, and checks what it draws.
-import exec
-import net
 import settings
-import tasks
-import extra/tui
-
-// Plays the program's output on `screen`, which is a terminal emulator, until that shows `text`.
-fn wait_for(terminal: net.Conn, edit screen: tui.Pane, text: Str) {
-  while not screen.frame(0).text().contains(text) {
-    output = tasks.limit_waits(10s, () => terminal.next()) catch _ { none }
-    _ = screen.push(output else panic("it didn't show {text}, but {screen.frame(0).text()}"))
-  }
-}
+import ./window { Window }
 
 fn main() {
   program = settings.program("PROGRAM") else panic("PROGRAM isn't set")
-  options = exec.Start {
-    input: :terminal,
-    output: :terminal,
-    rows: 24,
-    columns: 80,
-    input_permit: exec.any_input(),
-  }
-
-  :started(child) = exec.start(program, options) else panic("it didn't start")
-  terminal = Exec.stream(child, :input) else panic("it has no terminal")
-  var screen = tui.Pane.new(80, 24, 0)
-  wait_for(terminal, edit screen, "Puzzle number")
+  var game = Window.open(program)
+  game.press("", "Puzzle number")
 
   // This chooses the largest table and the largest number.
-  terminal.add("{"\x1b[B".repeat(4)}{Int.max_value()}\r".bytes)
-  wait_for(terminal, edit screen, "12 games to go")
-  terminal.add("ո".bytes)
-  wait_for(terminal, edit screen, "Switch the keyboard to English.")
-  terminal.add("w".bytes)
-  wait_for(terminal, edit screen, "11 games to go")
+  game.press("{"\x1b[B".repeat(4)}{Int.max_value()}\r", "12 games to go")
+  game.press("ո", "Switch the keyboard to English.")
+  game.press("w", "11 games to go")
 
   // Each game takes two hints at most.
-  terminal.add("hh\r".repeat(24).bytes)
-  wait_for(terminal, edit screen, "Well done!")
-  terminal.add("n7\r".bytes)
-  wait_for(terminal, edit screen, "Queen puzzle 7")
-  terminal.add("q".bytes)
-
-  // Read to the end, since it can't end while the terminal's buffer is full.
-  while tasks.limit_waits(10s, () => terminal.next()) is not none {}
-  if not exec.wait_for_end(child) is :exited(0) { panic("it didn't end cleanly") }
+  game.press("hh\r".repeat(24), "Well done!")
+  game.press("n7\r", "Queen puzzle 7")
+  game.quit()
 }
