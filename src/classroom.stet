@@ -99,6 +99,8 @@ fn save_page(folder: Path, page: Work, was_damaged: Bool) {
 
 // Whatever can't be saved stays unsaved in the workbook, for the screen to say so.
 pub fn save(folder: Path, edit book: Workbook) {
+  claim before Workbook.mark_saved(_, _) { last io.save returned _ }
+
   for page in book.unsaved_work() {
     save_page(folder, page, book.is_damaged(page.puzzle)) catch _ { continue }
     book.mark_saved(page.puzzle)

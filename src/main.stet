@@ -76,6 +76,8 @@ fn run_on_screen(edit app: App, class: Path?) -> ui.Ending {
 }
 
 fn print_report(folder: Path, filter: Filter) -> u8 {
+  claim never uses files except [files.read]
+
   found = classroom.read_all(folder, slot => filter.allows(slot)) catch e {
     return io.report(1, "smudged: can't read the class folder: {e}")
   }

@@ -21,6 +21,8 @@ type Standing = solved | full_but_wrong | to_go(games: Int)
 
 // Also returns the count of hints.
 fn standing(current: Round) -> (Standing, Size) {
+  claim (result.0 is :solved) == (current.first_solving is not none)
+
   if current.first_solving is some(first) { return (:solved, first.hints) }
   games = current.games_left()
   (if games == 0 { :full_but_wrong } else { :to_go(games) }, current.hints_used())

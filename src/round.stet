@@ -62,6 +62,22 @@ pub type Round {
   // No conclusion is counted twice.
   claim every given in @conclusions_given { @conclusions_given.count(other => other == given) == 1 }
 
+  // A solving on record is of the puzzle's answer, even if it came from a file.
+  claim if @first_solving is some(first) {
+    is_answer(first.played, @problem.legible, @problem.clues)
+  }
+
+  // It's recorded only while the sheet shows it, with the count of hints, and then never changes.
+  claim every method {
+    if old @first_solving is some(first) {
+      @first_solving == first
+    } else if @first_solving is some(first) {
+      @paper.shows(first.played) and first.hints == @conclusions_given.size
+    } else {
+      true
+    }
+  }
+
 // A grade and a number always give the same puzzle, so that a class can share one.
 pub fn Round.new(level: Grade, number: PuzzleNumber) -> Round {
   var rng = random.stream(number, Int(level))
@@ -293,6 +309,8 @@ fn Round.is_smudged(self, game: Game) -> Bool {
 
 // Returns none unless these results are the puzzle's answer.
 fn Round.answer_from(self, results: [Outcome]) -> Tournament? {
+  claim if result is some(played) { is_answer(played, @problem.legible, @problem.clues) }
+
   games = all_games(@level.size)
   if results.size != games.size { return none }
   var played = Tournament.all_drawn(@level.size)
@@ -305,6 +323,19 @@ fn Round.answer_from(self, results: [Outcome]) -> Tournament? {
 // The same puzzle, opened again with this progress in place of its own. Returns none if the
 // progress breaks a rule of the sheet.
 pub fn Round.resumed(self, kept: Progress) -> Round? {
+  claim if result is some(opened) {
+    identical(opened.problem, @problem)
+      and opened.hints_used() == kept.conclusions.size
+      and opened.first_solving?.hints == kept.solving?.hints
+  }
+
+  // Only smudged games of this tournament are written on.
+  claim if result is not none {
+    every move in kept.moves {
+      every (game, _) in move { @is_smudged(game) }
+    }
+  }
+
   var found = Round.fresh(@level, @number, @problem, @children)
   for move in kept.moves {
     if not move.all(((game, entry)) => @is_smudged(game) and entry.is_writable()) { return none }
@@ -328,4 +359,11 @@ pub fn Round.resumed(self, kept: Progress) -> Round? {
 
   found.has_new_work = false
   found
+}
+
+pub proof fn coming_back_keeps_the_counts(left: Round, fresh: Round) {
+  claim if fresh.resumed(left.progress()) is some(opened) {
+    opened.hints_used() == left.hints_used()
+      and opened.first_solving?.hints == left.first_solving?.hints
+  }
 }
