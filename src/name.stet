@@ -31,6 +31,6 @@ pub Name is Shown {
 }
 
 pub Name is FromText {
-  misfit = "must be a name: {rule}"
+  misfit = "isn't allowed. {rule}"
   fn read(text: Str) -> Name? { Name.of(text) }
 }
