@@ -51,7 +51,7 @@
 - Work is a change to the sheet, by undo too, or the opening of a hint, even one that has counted. A key that changes nothing, or turns a hint's page, isn't work.
 - "c carry on" may offer the puzzle that's in play, and then opens it again.
 - Work that couldn't be saved is remembered until the program ends, even if its puzzle is left. It's tried again at each change, and once more on quitting.
-- "Some of your saved work couldn't be read." shows on arriving and on opening the damaged puzzle, until the pupil's next work. A file that the system won't read counts as damaged.
+- "Some of your saved work couldn't be read." shows on arriving and on opening the damaged puzzle, until the pupil's next work. Work whose file is whole, but that breaks a rule of the sheet, is only found on opening its puzzle, and by the report. A file that the system won't read counts as damaged.
 - A damaged file stays where it is until the pupil works on that puzzle. Then `.damaged-1`, or the next free number, is added to its name.
 - The report gives a solved puzzle's hints as they were at its first solving, while the screen gives the count so far.
 - A narrowed report only looks at the files that it's about, so other damage doesn't fail it. It ignores any file in the folder that isn't named as a pupil's work.

@@ -37,6 +37,35 @@ The letter keys need the keyboard set to English. Layouts differ, so the program
 | `h` | Say where to look. Press it again for the explanation, and then Enter to write it in |
 | `n` `?` `q` | New puzzle, the rules, quit |
 
+## Running a lesson
+
+Choose a folder that every pupil can write to, and start each pupil's game with it. It's made if it's missing. Without `--class`, nothing is kept.
+
+    tmp/main --class 5b                           # asks "What's your name?"
+    tmp/main --class 5b --grade rook --number 11  # asks, and then opens that puzzle
+    tmp/main --class 5b --pupil Ani               # doesn't ask
+
+A name begins with an English letter, and has at most 20 English letters, digits, hyphens and spaces. Capitals and extra spaces don't matter, so give two Anis different names, such as "Ani K" and "Ani M". A name can be open in one window at a time. There are no passwords.
+
+Every change is saved before it's shown, so pupils can just quit when the bell rings. Opening the puzzle again brings back the sheet, its undo and its count of hints. On the menu, `c` carries on with the last puzzle that was worked on and never solved.
+
+To see how everyone is doing, during the lesson or after it:
+
+    $ tmp/main --class 5b --report
+    Ani: Pawn 1, solved, 6 hints
+    Ani: Rook 11, 8 games to go, 1 hint
+    Hayk: Pawn 1, full but wrong, no hints
+
+`--pupil`, `--grade` and `--number` each narrow it. A solved puzzle stays solved, with the hints that it first took. The report invents each puzzle again to check the work on it. For 3,000 sheets on four cores, that took half a second when the class shared 100 puzzles, and 18 seconds when nearly all were different.
+
+| If you see | Then |
+|-|-|
+| Your work isn't being saved. | The disk is full, or the folder is out of reach. Keep the game open and mend that. The pupil's next change saves everything |
+| Some of your saved work couldn't be read. | That puzzle starts afresh. The report names the file and exits with 1, until you move it or the pupil works on the puzzle. In that case it's kept, with `.damaged-1` added to its name |
+| Ani is already playing. | Quit her other window. A name is freed however its game ends |
+
+The folder has a file such as `ani.rook.11.work` for each pupil and puzzle. Editing one damages it. Each name also has an empty `.lock` file, which mustn't be removed during a lesson.
+
 ## Grades
 
 A puzzle needs its grade's reasoning, and may need any from the rows above.
@@ -70,7 +99,15 @@ A puzzle needs its grade's reasoning, and may need any from the rows above.
 - A hint is one step, of the easiest kind available, from the clues and from what it takes as known. Or else it asks to ink a result that it takes as known.
 - All that it takes as known is true and is implied by the sheet, and steps reach it from the clues without passing through anything else. It can't tell whether you worked that out or guessed. Even a wrong entry may count in part: "won" may be taken as "didn't draw".
 - Whenever writing one in would bring back a result that was ruled out in pencil, the program finds that a warning is due. Showing the warning is only tested.
-- A hint doesn't stay open once an entry that it rests on is rubbed out. The running program doesn't keep the answer, so a hint can't look at it.
+- A hint doesn't stay open once an entry that it rests on is rubbed out. The running program doesn't have the answer until the pupil has found it, and a hint is never given it.
+
+**Kept work**
+
+- A sheet that comes back is of the same puzzle, and all that's proved above holds of it. Work that writes on a legible result, or outside the table, is refused.
+- In play, a solving goes on record only while the sheet shows the answer in pen. It has the count of hints at that time, and nothing changes it afterwards. One that's read from a file has to be the puzzle's answer too.
+- The report classes a puzzle as solved just if it has such a record. Its words are only tested. Someone who knows the answer and the file's checksum could forge one.
+- Work that's taken from a puzzle and put back has the same count of hints, and so has its first solving. That it's accepted, and its way through the file, are only tested.
+- The report changes no file.
 
 **Where the proofs stop.** They're about results and clues, and not about the words or the screen that show them. They take the word of src/clue.stet and src/tournament.stet for what a clue means and how points add up, and that of src/reasoning.stet for what counts as one step of each kind. They cover the calls that return, so they don't rule out a panic.
 
@@ -84,7 +121,11 @@ A puzzle needs its grade's reasoning, and may need any from the rows above.
 - What each kind of clue means, and the English of its remark, on examples.
 - A puzzle has two to six remarks, and needs every one.
 - The search for a puzzle ends. The slowest of about 7,500 took 0.4 seconds.
-- No key but Ctrl-C loses work on an unsolved puzzle without asking first.
+- What the screen has shown with no notice is there on coming back. Two pupils play at once on a simulated machine, with kills, power cuts and disk faults, and each has to get their own sheet back. Thirty play the built program at once, and are killed.
+- Coming back before every one of some random moves changes nothing but the pen and the cursor, on two puzzles.
+- Damaged work is refused and kept. A sample file is refused with any one bit changed, or cut short anywhere.
+- Names, one window for each, the offer to carry on, and the report's lines and their order, on examples. Nothing has been tried on a network disk.
+- Without `--class`, no key but Ctrl-C loses work on an unsolved puzzle without asking first.
 - An Armenian or Russian letter brings up the notice, and does nothing else. Every letter is tried, on screens that are reached by random keys.
 - The count of hints at the end is the number of different conclusions that were given, after random keys on 6 puzzles of each grade.
 - Undo, against a plain model. The keys, and that the screen shows the sheet, the totals and the remarks as they are.
