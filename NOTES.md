@@ -1,8 +1,7 @@
 # Notes
 
 ## Open questions
-- While work isn't being saved, "leaving asks as it does today". Today a solved sheet, or one with only hints opened, is left without a question, so it still is. Should it ask whenever anything is unsaved?
-- Should the report go on naming a damaged file once the pupil has done new work on that puzzle? For now it stops, and the file stays in the folder under another name.
+- "No hint for this game" lasts "until the next key that does something". For now that's read strictly: it stays through a key that changes nothing, such as `w` on a legible result or `u` with nothing to undo, and Esc closes it. Should any key that the screen listens for lift it, as with "Switch the keyboard to English."?
 
 ## Rules that must always hold
 1. When I enter a result, my opponent always gets the opposite one. So it is with pencil marks, rubbing out and undoing.
@@ -15,13 +14,16 @@
 8. A grade and a number give me the same puzzle as the rest of the class, and as they did last term.
 9. An Armenian or Russian letter never changes my sheet, my hint or my place, and never goes unanswered.
 10. A hint never brings back a result that I'd ruled out in pencil without having said so.
-11. Looking at the same hint again never raises my count.
+11. Looking at the same hint again never raises my count, whichever key brought it.
 12. In a class, whatever writing the screen has shown me is there when I come back, however and whenever the program ended, unless it said that it wasn't saving.
 13. Nobody's playing changes another pupil's work.
 14. A sheet that comes back keeps every rule that a new one does.
 15. The report says "solved" only of a puzzle that the pupil solved.
 16. In a class, leaving and coming back never changes a count of hints.
 17. Kept work that's damaged, or that breaks a rule of the sheet, is never shown and never destroyed.
+18. A hint that `t` opens tells me something new about the game that I asked about.
+19. On the same sheet, `h` opens the same hint as it always has.
+20. In a class, `q` never leaves unsaved work behind without asking me.
 
 ## Other rules
 - The screen is in English, and the children have Armenian names.
@@ -33,6 +35,10 @@
 - Of Queen puzzles 1 to 9999, seven need no adding of scores if a pupil chains more comparisons: 688, 1479, 4855, 5324, 6115, 9255 and 9908. They stay, since keeping the numbers matters more (rule 8).
 - No step tries a result to see what follows from it, since that would be guessing.
 - A hint uses the easiest kind of reasoning that's available. Within that kind, it prefers one that corrects a mistake.
+- `t` chooses in the same way, among the hints that tell of the cursor's game from either side. Like `h`, it takes one step, of no harder a kind than the puzzle's grade. So it has no hint for a game that needs another to be worked out first.
+- Asking to ink a lone pencil mark that's been proved is a hint about that game, and comes before any step.
+- `t` leaves the cursor where it is. Its "What can you tell about …?" names the game as it was asked about, even if the cursor then moves. The explanation may tell that game from the other side.
+- `t` explains any open hint that tells of the cursor's game. It closes any other, even if it then has no hint to give. Having none to give isn't counted, and isn't work.
 - A hint may use as much of an entry as the steps bear out, even if the entry was a guess or is wrong, and needn't explain that step first.
 - An explanation recalls each pencil mark that it relies on, as in "You know that Ani didn't lose to Davit". It takes results in ink as read.
 - An open hint underlines each entry that it can't take as known, right or wrong. Its explanation then begins by saying not to count those.
@@ -45,13 +51,14 @@
 - A mistake isn't pointed out until a hint contradicts it, or the sheet is full. Then the clues that it breaks are named.
 - A puzzle is solved only when every result is in pen.
 - "Switch the keyboard to English." also shows in a window that's too small. It stays through keys that the screen doesn't listen for, and through clicks. Other alphabets, punctuation and pasted text don't bring it up.
-- Without `--class`, nothing is saved. Quitting with `q` or starting another puzzle then asks first, if a puzzle has been started and isn't solved. In a class, it asks that only while work isn't being saved. Ctrl-C leaves at once.
+- Without `--class`, nothing is saved. Quitting with `q` or starting another puzzle then asks first, if a puzzle has been started and isn't solved. In a class, starting another puzzle asks that only while work isn't being saved. Ctrl-C leaves at once.
+- In a class, `q` asks "Quit, and lose your unsaved work?" just while any work is unsaved. That includes a solving, an opened hint, and work on a puzzle that was left.
 - Spaces around a name, and repeated ones, are dropped before it's checked or shown. Enter on a name that isn't allowed says what a name may be, and the question stays. It stays too, with the reason, if the folder has stopped working since the program started.
 - A pupil who has no readable work is shown as the name was just typed, in "… is already playing." too.
 - Work is a change to the sheet, by undo too, or the opening of a hint, even one that has counted. A key that changes nothing, or turns a hint's page, isn't work.
 - "c carry on" may offer the puzzle that's in play, and then opens it again.
 - Work that couldn't be saved is remembered until the program ends, even if its puzzle is left. It's tried again at each change, and once more on quitting.
 - "Some of your saved work couldn't be read." shows on arriving and on opening the damaged puzzle, until the pupil's next work. Work whose file is whole, but that breaks a rule of the sheet, is only found on opening its puzzle, and by the report. A file that the system won't read counts as damaged.
-- A damaged file stays where it is until the pupil works on that puzzle. Then `.damaged-1`, or the next free number, is added to its name.
+- A damaged file stays where it is until the pupil works on that puzzle. Then `.damaged-1`, or the next free number, is added to its name, and the report stops naming it.
 - The report gives a solved puzzle's hints as they were at its first solving, while the screen gives the count so far.
 - A narrowed report only looks at the files that it's about, so other damage doesn't fail it. It ignores any file in the folder that isn't named as a pupil's work.
