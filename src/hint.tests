@@ -1,9 +1,13 @@
+import codec
 import random
+import sha256
+import ./explanation
 import ./grade { Grade }
 import ./inventor
 import ./outcome { Outcome }
 import ./pupils { scribble }
 import ./samples { game, grid_of, outcomes, tournament_of }
+import ./wording
 
 // The first player's total gives two results, and only then does the second's give the third.
 fn chain() -> Puzzle {
@@ -88,4 +92,35 @@ test "following the hints finishes any puzzle, from a clean sheet or a scribbled
     expect paper.possible().to_tournament() is some(played)
       and problem.clues.all(said => said.is_true_of(played))
   }
+}
+
+// Every hint on the way through some puzzles, from clean and scribbled sheets, with its reason.
+fn fingerprint(level: Grade) -> Text {
+  var told = ""
+  for seed in 0..6 {
+    var rng = random.new(seed)
+    problem = inventor.invent(level, edit rng)
+    children = wording.choose_children(level.size, edit rng)
+    for attempt in 0..4 {
+      var paper = Sheet.new(problem.legible)
+      if attempt > 0 { scribble(edit paper, edit rng) }
+      while next(problem, paper) is some(found) {
+        told.add("{explanation.explain(found, problem.clues, children)}\n")
+        for finding in found.findings { paper.write(finding.game, entry_for(finding)) }
+      }
+    }
+  }
+
+  codec.hex(sha256.sha256(told)[..8])
+}
+
+test "a sheet gets the hint that it always has" {
+  (level, expected) = each(
+    (Grade.pawn, "c500a2ecc2fd914c"),
+    (Grade.knight, "3d35144225819f80"),
+    (Grade.bishop, "e8ca9264456a1da4"),
+    (Grade.rook, "ce62fe41b9286a46"),
+    (Grade.queen, "2931c747fe1ea9a9"),
+  )
+  expect fingerprint(level) == expected
 }
