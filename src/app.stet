@@ -66,7 +66,12 @@ pub fn App.record_work(edit self) -> Bool {
   true
 }
 
-pub fn App.has_work_to_lose(self) -> Bool {
-  if @book is some(book) and book.is_saved() { return false }
+// In a class, only quitting loses the work that waits to be saved.
+pub fn App.has_work_to_lose(self, exit: Exit) -> Bool {
+  if @book is some(book) {
+    if book.is_saved() { return false }
+    if exit is :quit { return true }
+  }
+
   @current is some(current) and current.is_under_way()
 }

@@ -14,6 +14,7 @@ const down_key = "\x1b[B"
 const right_key = "\x1b[C"
 const question = "What's your name?"
 const not_saving = "Your work isn't being saved."
+const asks_to_quit = "Quit, and lose your unsaved work?"
 const not_read = "Some of your saved work couldn't be read."
 const fresh_row = "Davit  │ × [░░░]░░░│░░░│"
 
@@ -111,7 +112,7 @@ test "play goes on while the disk is full, and a later change saves everything" 
     set_disk_fault(:full)
     drawn = press(first, "{right_key}l")
     expect drawn.contains("Davit  │ × │ 1 [ 0 ]") and drawn.contains(not_saving)
-    expect press(first, "q").contains("Quit, and lose your work")
+    expect press(first, "q").contains(asks_to_quit)
     expect press(first, "n") == drawn
     set_disk_fault(:ok)
     expect not press(first, "{right_key}d").contains(not_saving)
@@ -132,10 +133,47 @@ test "unsaved work is saved by a change to another puzzle, or by quitting" with 
       expect not press(first, "h").contains(not_saving)
       kill(first)
     } else {
-      leave(first, "q")
+      expect press(first, "q").contains(asks_to_quit)
+      leave(first, "y")
     }
 
     expect screen(pawn_1("Ani")).contains("Davit  │ × [ 1 ]")
+  })
+}
+
+test "q asks about an unsaved solving, even from another puzzle" with scenarios {
+  in_class(() => {
+    window = pawn_1("Ani")
+    _ = press(window, "hh\r".repeat(5))
+    set_disk_fault(:full)
+    solved = press(window, "hh\r")
+    expect solved.contains("The sheet is restored") and solved.contains(not_saving)
+    expect press(window, "q").contains(asks_to_quit)
+    expect press(window, "n") == solved
+    expect press(window, "n2\r").contains("Pawn puzzle 2")
+    expect press(window, "q").contains(asks_to_quit)
+    set_disk_fault(:ok)
+    leave(window, "y")
+    expect report() == ["Ani: Pawn 1, solved, 6 hints"]
+  })
+}
+
+test "q asks about any unsaved work on any screen, and Ctrl-C doesn't" with scenarios {
+  in_class(() => {
+    window = pawn_1("Ani")
+    set_disk_fault(:full)
+    expect press(window, each("h", "wu") + each("", "n", "?") + "q").contains(asks_to_quit)
+    window.type_text(each("", "n") + "\x03")
+    expect window.wait_for_exit(1s) == 130
+  })
+}
+
+test "q doesn't ask on a full disk if all the work was saved" with scenarios {
+  in_class(() => {
+    window = pawn_1("Ani")
+    _ = press(window, "wh")
+    set_disk_fault(:full, optional: true)  // There's nothing left to write.
+    leave(window, "hq")
   })
 }
 

@@ -58,7 +58,7 @@ fn leave(edit state: App, exit: Exit) {
 
 // On a keyboard, q is next to w and n is next to h, so either may be a slip.
 fn ask_to_leave(edit state: App, exit: Exit) {
-  if state.has_work_to_lose() { state.exit_to_confirm = exit } else { leave(edit state, exit) }
+  if state.has_work_to_lose(exit) { state.exit_to_confirm = exit } else { leave(edit state, exit) }
 }
 
 fn menu(edit state: App) {
@@ -107,6 +107,7 @@ fn rules_page(edit state: App) {
 
 fn exit_dialog(edit state: App, exit: Exit) {
   (question, yes) = match exit {
+    :quit if state.book is not none => ("Quit, and lose your unsaved work?", "quit")
     :quit => ("Quit, and lose your work on this puzzle?", "quit")
     :new_puzzle | :carry_on(_) => ("Start a new puzzle, and lose your work?", "new puzzle")
   }
