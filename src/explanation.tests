@@ -145,6 +145,27 @@ test "a doubting reader accepts every explanation of an invented puzzle" {
   }
 }
 
+// Such a hint may be of a harder kind while easier steps are still waiting elsewhere.
+test "and every explanation of a hint about one game" {
+  set_time_limit(120s)
+  var rng = random.new(each(0..6))
+  level = each(Grade.all)
+  problem = inventor.invent(level, edit rng)
+  children = wording.choose_children(level.size, edit rng)
+  var paper = Sheet.new(problem.legible)
+  if each(false, true) { scribble(edit paper, edit rng) }
+  loop {
+    met = tournament.all_games(level.size).filter_map(asked => hint.next(problem, paper, asked))
+    for found in met {
+      words = explain(found, problem.clues, children)
+      expect reader.objection(found, words, problem.clues, children) == none
+    }
+
+    followed = rng.choice(met) else break
+    for finding in followed.findings { paper.write(finding.game, hint.entry_for(finding)) }
+  }
+}
+
 // A reader who accepted anything would pass the test above.
 test "the reader objects to a slip" {
   (right, wrong) = each(

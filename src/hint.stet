@@ -24,6 +24,11 @@ pub fn Hint.conclusion(self) -> Grid {
   found
 }
 
+// Whether the findings tell of this game, from either player's side.
+pub fn tell_of(findings: [Finding], game: Game) -> Bool {
+  findings.any(finding => finding.game == game or finding.game == game.reversed())
+}
+
 // Whether the basis is implied by the sheet, is true, and is reached from the clues by steps. It
 // also has to be all of the sheet that can be reached that way.
 pub spec fn is_knowable(basis: Grid, problem: Puzzle, paper: Sheet) -> Bool {
@@ -106,8 +111,14 @@ fn rank(step: Step, paper: Sheet) -> (Bool, Int, Int) {
   (not corrects, length, -step.findings.count(finding => finding.left.single() is not none))
 }
 
-// Returns a step of the easiest kind that's available, or none once the answer is all in ink.
-pub fn next(problem: Puzzle, paper: Sheet) -> Hint? {
+// Whether the findings will do for a pupil who asked about this game, or about none in particular.
+fn will_do(findings: [Finding], asked: Game?) -> Bool {
+  if asked is some(game) { tell_of(findings, game) } else { true }
+}
+
+// Returns a step of the easiest kind that's available, or none once the answer is all in ink. With
+// `asked`, it chooses among the hints that tell of that game, and there may be none.
+pub fn next(problem: Puzzle, paper: Sheet, asked: Game? = none) -> Hint? {
   require paper.legible == problem.legible
   claim terminates
 
@@ -162,11 +173,8 @@ pub fn next(problem: Puzzle, paper: Sheet) -> Hint? {
     }
 
     if basis.is_settled(game) and paper.at(game) is :pencil(_) {
-      return Hint {
-        basis,
-        argument: :one_mark_left,
-        findings: [Finding { game, left: basis.at(game) }],
-      }
+      findings: List<Finding> = [Finding { game, left: basis.at(game) }]
+      if will_do(findings, asked) { return Hint { basis, argument: :one_mark_left, findings } }
     }
   }
 
@@ -183,7 +191,8 @@ pub fn next(problem: Puzzle, paper: Sheet) -> Hint? {
       if Int(tried) < index { is_spent(basis, premises, tried, none) }
     }
 
-    available = deduction.steps(basis, premises, technique)
+    available =
+      deduction.steps(basis, premises, technique).filter(step => will_do(step.findings, asked))
     if available.min_by(step => rank(step, paper)) is some(best) {
       proof step_is_news(problem, paper, basis, technique, best.findings)
       return Hint { basis, argument: :step(technique, best.reason), findings: best.findings }

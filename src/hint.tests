@@ -94,6 +94,68 @@ test "following the hints finishes any puzzle, from a clean sheet or a scribbled
   }
 }
 
+test "a hint about one game is given only once a step reaches it" {
+  var paper = Sheet.new(chain().legible)
+  expect next(chain(), paper, game(2, 0))?.findings == [won(0, 1), won(0, 2)]
+  expect next(chain(), paper, game(1, 2)) is none
+  paper.write(game(0, 1), :ink(:win))
+  expect next(chain(), paper, game(0, 1)) is none
+  expect next(chain(), paper, game(0, 2))?.findings == [won(0, 2)]
+  expect next(chain(), paper, game(2, 1))?.findings == [won(1, 2)]
+}
+
+test "a lone pencil mark is a hint about its own game, and no other" {
+  var paper = Sheet.new(chain().legible)
+  paper.write(game(0, 1), :pencil(outcomes("w")))
+  expect next(chain(), paper, game(1, 0))?.argument == :one_mark_left
+  expect next(chain(), paper, game(0, 2))?.findings == [won(0, 2)]
+}
+
+// Lists every hint that the sheet allows, in the order that `h` would choose them.
+fn hints_in_order(problem: Puzzle, paper: Sheet) -> List<Hint> {
+  basis = knowable(problem, paper)
+  var listed = all_games(basis.size)
+    .filter(marked => basis.is_settled(marked) and paper.at(marked) is :pencil(_))
+    .map(marked => Hint {
+      basis,
+      argument: :one_mark_left,
+      findings: [Finding { game: marked, left: basis.at(marked) }],
+    })
+
+  for technique in Technique.all.filter(kind => Int(kind) <= Int(problem.hardest)) {
+    available = deduction.steps(basis, premise.from_clues(problem.clues), technique)
+    for step in available.sorted_by(step => rank(step, paper)) {
+      listed.push(Hint { basis, argument: :step(technique, step.reason), findings: step.findings })
+    }
+  }
+
+  listed
+}
+
+test "a hint about a game is the first that h would choose of those about it, from either side" {
+  set_time_limit(120s)
+  var rng = random.new(each(0..4))
+  problem = inventor.invent(each(Grade.all), edit rng)
+  var paper = Sheet.new(problem.legible)
+  if each(false, true) { scribble(edit paper, edit rng) }
+  loop {
+    listed = hints_in_order(problem, paper)
+    expect next(problem, paper) == listed.first()
+    var given = List<Hint>()
+    for asked in all_games(problem.legible.size) {
+      expected = listed.first_where(found => found.conclusion().at(asked) != outcomes("?"))
+      expect next(problem, paper, asked) == expected
+      expect next(problem, paper, asked.reversed()) == expected
+      if expected is some(found) { given.push(found) }
+    }
+
+    followed = rng.choice(given) else break
+    for finding in followed.findings { paper.write(finding.game, entry_for(finding)) }
+  }
+
+  expect all_games(problem.legible.size).all(written => paper.at(written) is :ink(_))
+}
+
 // Every hint on the way through some puzzles, from clean and scribbled sheets, with its reason.
 fn fingerprint(level: Grade) -> Text {
   var told = ""
