@@ -38,6 +38,7 @@
 - `t` chooses in the same way, among the hints that tell of the cursor's game from either side. Like `h`, it takes one step, of no harder a kind than the puzzle's grade. So it has no hint for a game that needs another to be worked out first.
 - Asking to ink a lone pencil mark that's been proved is a hint about that game, and comes before any step.
 - `t` leaves the cursor where it is. Its "What can you tell about …?" names the game as it was asked about, even if the cursor then moves. The explanation may tell that game from the other side.
+- Undoing a hint takes the cursor to the square that the hint asked about.
 - `t` explains any open hint that tells of the cursor's game. It closes any other, even if it then has no hint to give. Having none to give isn't counted, and isn't work.
 - A hint may use as much of an entry as the steps bear out, even if the entry was a guess or is wrong, and needn't explain that step first.
 - An explanation recalls each pencil mark that it relies on, as in "You know that Ani didn't lose to Davit". It takes results in ink as read.

@@ -46,6 +46,11 @@ pub fn quota_in(fact: Clue, size: PlayerCount) -> Quota? {
 // Says that a game had one of these outcomes.
 pub data Finding { game: Game, left: Outcomes }
 
+// The same finding, turned round if it tells of this game from the other side.
+pub fn Finding.from_side_of(self, game: Game) -> Finding {
+  if @game == game.reversed() { Finding { game, left: @left.opposite() } } else { self }
+}
+
 pub spec fn all_true(findings: [Finding], played: Tournament) -> Bool {
   every finding in findings { finding.left.has(played.at(finding.game)) }
 }

@@ -16,7 +16,7 @@ fn nudge(current: Round, open: OpenHint) -> List<Run> {
   if open.words.sources.is_empty() { return [Run { text: "Look at your pencil marks." }] }
   [
     Run { text: "Look at {current.clue_names(open.words.sources)}." },
-    Run { text: "What can you tell about {current.game_name(open.found.findings[0].game)}?" },
+    Run { text: "What can you tell about {current.game_name(open.subject)}?" },
   ]
 }
 

@@ -94,6 +94,31 @@ test "the count of hints goes on, and a hint still counts once" with scenarios {
   })
 }
 
+test "a hint that t opens is kept, and doesn't count again for h" with scenarios {
+  in_class(() => {
+    first = pawn_1("Ani")
+    drawn = press(first, "{right_key}{right_key}{down_key}{down_key}T")
+    expect drawn.contains("Look at remark 2.")
+    expect drawn.contains("What can you tell about Narek against Ruben?")
+    expect report() == ["Ani: Pawn 1, 5 games to go, 1 hint"]
+    expect press(first, "t\r").count("w·l") == 10
+    leave(first, "uq")
+    expect press(pawn_1("Ani"), "h").contains("Look at remark 2.")
+    expect report() == ["Ani: Pawn 1, 5 games to go, 1 hint"]
+  })
+}
+
+test "t explains an open hint about its game, and asks afresh on another" with scenarios {
+  in_class(() => {
+    window = pawn_1("Ani")
+    expect press(window, "hh\rh").contains("What can you tell about Ruben against Davit?")
+    expect press(window, "t").contains("→ Ruben beat Davit.")
+    drawn = press(window, "{down_key}t")
+    expect drawn.contains("Look at remark 4.") and drawn.contains("Mariam [w·l] × │")
+    expect report() == ["Ani: Pawn 1, 5 games to go, 3 hints"]
+  })
+}
+
 test "the menu opens a puzzle as it was left, and doesn't ask" with scenarios {
   in_class(() => {
     window = open_window("--pupil Ani")

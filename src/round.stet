@@ -1,5 +1,6 @@
 // One puzzle in play: the sheet, the cursor, and what the pupil can do with them.
 import random
+import ./counting { Finding }
 import ./explanation { Explanation }
 import ./finishing { is_written_in }
 import ./grade { Grade }
@@ -26,8 +27,15 @@ data Change { game: Game, before: Entry, after: Entry }
 
 pub data Solving { played: Tournament, hints: Size }
 
-// Until there's a page, the pupil has only been told where to look.
-pub data OpenHint { found: Hint, words: Explanation, page: Size? = none }
+// Until there's a page, the pupil has only been told where to look, and to think about `subject`.
+pub data OpenHint { found: Hint, subject: Game, words: Explanation, page: Size? = none }
+
+// Undo takes the cursor to a move's first square, so that has to be the subject's own.
+fn OpenHint.findings_to_write(self) -> List<Finding> {
+  findings = @found.findings.map(finding => finding.from_side_of(@subject))
+  findings.filter(finding => finding.game == @subject)
+    + findings.filter(finding => finding.game != @subject)
+}
 
 pub type Round {
   pub readonly level: Grade,
@@ -224,6 +232,14 @@ pub fn Round.undo(edit self) {
   }
 }
 
+// Opens the hint as one about the cursor's game.
+fn Round.open(edit self, take found: Hint) {
+  @conclusions_given.push_unique(found.conclusion())
+  @has_new_work = true
+  words = explanation.explain(found, @problem.clues, @children)
+  @open_hint = OpenHint { found, subject: @cursor, words }
+}
+
 // Opens a hint, or says more about the one that's open.
 pub fn Round.ask_for_hint(edit self) {
   claim @paper == old @paper
@@ -241,9 +257,17 @@ pub fn Round.ask_for_hint(edit self) {
 
   found = hint.next(@problem, @paper) else return
   @cursor = found.findings[0].game
-  @conclusions_given.push_unique(found.conclusion())
-  @has_new_work = true
-  @open_hint = OpenHint { words: explanation.explain(found, @problem.clues, @children), found }
+  @open(found)
+}
+
+// Opens a hint about the cursor's game, or says more if the one that's open is about it.
+pub fn Round.ask_about_game(edit self) {
+  if @open_hint is some(open) and hint.tell_of(open.found.findings, @cursor) {
+    return @ask_for_hint()
+  }
+
+  @close_hint()
+  if hint.next(@problem, @paper, @cursor) is some(found) { @open(found) }
 }
 
 pub fn Round.hints_used(self) -> Size { @conclusions_given.size }
@@ -268,7 +292,7 @@ pub fn Round.follow_hint(edit self) {
 
   open = @open_hint else return
   if open.page is none { return @ask_for_hint() }
-  @write(open.found.findings.map(finding => (finding.game, hint.entry_for(finding))))
+  @write(open.findings_to_write().map(finding => (finding.game, hint.entry_for(finding))))
 }
 
 // Whether the sheet says more about this game than the open hint takes as known.

@@ -41,6 +41,11 @@ fn remarks(current: Round, book: Workbook?) {
   }
 }
 
+// The list of keys on the bottom line has no room for this one.
+fn offer_hint(current: Round) {
+  if not current.paper.legible.is_settled(current.cursor) { ui.text("t  hint for this game") }
+}
+
 fn prompt(current: Round) {
   player = current.children[current.cursor.player].title
   opponent = current.children[current.cursor.opponent].title
@@ -53,6 +58,7 @@ fn prompt(current: Round) {
     ui.text("Write the result:\nw  won   1\nd  drew  ½\nl  lost  0")
   }
 
+  offer_hint(current)
   ui.text("{current.games_left().with_noun("game", "games")} to go", style: faint)
 }
 
@@ -79,6 +85,7 @@ fn status(current: Round) {
     :breaks(broken) => side_panel("Not yet", () => {
       ui.text("The sheet is full, but it doesn't fit {current.clue_names(broken)}.", style: wrong)
       ui.text("Look for the slip, or press h for a hint.")
+      offer_hint(current)
     })
     :solved(played) => side_panel("Solved", () => congratulations(current, played))
   }
@@ -98,6 +105,7 @@ fn handle_keys(edit current: Round) {
   if is_typed("x") or ui.is_pressed(:backspace) or ui.is_pressed(:delete) { current.erase() }
   if is_typed("u") { current.undo() }
   if is_typed("h") { current.ask_for_hint() }
+  if is_typed("t") { current.ask_about_game() }
   if ui.is_pressed(:enter) { current.follow_hint() }
   if ui.is_pressed(:escape) { current.close_hint() }
 }

@@ -10,6 +10,7 @@ import ./tournament { Game, all_games }
 
 const down_key = "\x1b[B"
 const right_key = "\x1b[C"
+const left_key = "\x1b[D"
 
 fn frame_after(edit session: ui.Session, edit current: Round, keys: Str) -> tui.Frame {
   session.send_keys(keys, uses_alt: false)
@@ -137,9 +138,11 @@ test "no hint brings back a result that was ruled out in pencil, unless its firs
   var current = Round.new(each(Grade.all), number), session = ui.Session.new((80, 23))
   var rng = random.new(number)
   scribble_marks(edit current, edit rng)
+  asking = each("hh", "tt")
   while current.verdict() is not :solved(_) {
     before = current.paper
-    said = panel_text(press(edit session, edit current, "hh"))
+    _ = press(edit session, edit current, [down_key, right_key][rng.below(2)])
+    said = panel_text(press(edit session, edit current, asking))
     _ = press(edit session, edit current, "\r")
     var has_widened = false
     for game in all_games(current.level.size) {
@@ -218,7 +221,7 @@ test "a doubting reader accepts each hint of the sheet on the screen, from its f
 }
 
 test "a hint counts once, even after it's closed or undone" {
-  again = each("", "h\x1bh\x1b", "hh\ru", "h\x1bwx")
+  again = each("", "h\x1bh\x1b", "t\x1bh\x1bt\x1b", "hh\ru", "h\x1bwx")
   screen = usual_screen_after(again + "hh\r".repeat(6))
   expect screen.contains("The sheet is restored, with 6 hints.")
 }
@@ -246,7 +249,8 @@ test "whatever is typed, the count is of the different conclusions that hints ha
   number = each(1..=6)
   var current = Round.new(each(Grade.all), number), session = ui.Session.new((80, 23))
   var rng = random.new(number), conclusions = List<Set<(Game, Outcomes)>>()
-  choices: List<Str> = ["h", "h", "\r", "\r", "\x1b", "u", "w", "d", "l", "p", "x", right_key]
+  var choices: List<Str> = ["h", "h", "\r", "\r", "\x1b", "u", "w", "d", "l", "p", "x", right_key]
+  if each(false, true) { choices.extend(["t", "t", "t", down_key]) }
   var typed = 0
   while current.verdict() is not :solved(_) {
     key = if typed < 120 { choices[rng.below(choices.size)] } else { ["h", "h", "\r"][typed % 3] }
@@ -274,4 +278,99 @@ test "the hints solve a puzzle, and every word of each can be read on a small sc
   }
 
   expect press(edit session, edit current, "h").contains("Well done!")
+}
+
+// This makes all five smudged games w·l, and leaves the cursor on Davit against Mariam.
+const first_hint = "hh\r"
+
+fn usual_panel_after(keys: Str) -> Text { panel_text(usual_screen_after(keys)) }
+
+test "t gives a hint about the cursor's game, which is explained and written in like any other" {
+  asked = first_hint + each("t", "T")
+  expect usual_panel_after(asked).contains("Look at remark 4.")
+  expect usual_panel_after(asked).contains("What can you tell about Davit against Mariam?")
+  expect usual_screen_after(asked).contains("Davit  │ × [w·l]w·l│w·l│")
+  expect usual_panel_after(asked + "t").contains("→ Mariam beat Davit.")
+  expect usual_screen_after(asked + "h") == usual_screen_after(asked + "t")
+  expect usual_screen_after(asked + "t\r").contains("Davit  │ × [ 0 ]w·l│w·l│")
+  expect usual_screen_after(asked + "t\x1b") == usual_screen_after(first_hint)
+}
+
+test "t passes over an easier hint for another game, and does nothing on a solved sheet" {
+  before = "{first_hint}tt\r{down_key}{down_key}"
+  expect usual_screen_after(before + "h").contains("Hint: reading a remark")
+  expect usual_screen_after(before + "t").contains("Hint: counting")
+  expect usual_panel_after(before + "t").contains("Look at Mariam's total.")
+  expect usual_panel_after(before + "t").contains("about Ruben against Mariam?")
+  expect usual_panel_after(before + "th").contains("→ Mariam lost to Ruben.")
+  solved = before + "th\r" + "hh\r".repeat(3)
+  expect usual_panel_after(solved).contains("The sheet is restored, with 6 hints.")
+  expect usual_screen_after(solved + "t") == usual_screen_after(solved)
+}
+
+test "t corrects a result in pen, and undo brings it back" {
+  explained = "{first_hint}wtt"
+  expect usual_panel_after(explained).contains("→ Mariam beat Davit.")
+  expect usual_panel_after(explained).contains("You wrote something else")
+  expect usual_screen_after(explained + "\r").contains("Davit  │ × [ 0 ]")
+  expect usual_screen_after(explained + "\ru").contains("Davit  │ × [ 1 ]")
+}
+
+test "undoing a hint takes the cursor back to the square that it asked about" {
+  before = each(down_key.repeat(2), right_key.repeat(2), first_hint)
+  expect usual_screen_after("{before}tt\r{right_key}u") == usual_screen_after(before)
+}
+
+test "t inks the lone pencil mark under the cursor, and no other" {
+  marked = "{first_hint}pw{right_key}{right_key}w"
+  expect usual_screen_after(marked).contains("Davit  │ × │··l│w·l[··l]")
+  expect usual_panel_after(marked + "t").contains("Look at your pencil marks.")
+  expect usual_screen_after(marked + "tt\r").contains("Davit  │ × │··l│w·l[ 0 ]")
+}
+
+test "a hint still names the game that was asked about after the cursor has moved" {
+  expect usual_panel_after("t" + right_key) == usual_panel_after("t")
+}
+
+test "t explains an open hint from any game that it tells of" {
+  expect usual_panel_after(each("h", "t") + each(right_key, left_key) + "t")
+    == usual_panel_after("hh")
+}
+
+test "t turns a hint's pages as h does" {
+  var current = Round.new(:queen, 1), session = ui.Session.new((80, 23))
+  var twin = copy current, twin_session = ui.Session.new((80, 23)), has_turned = false
+  while current.verdict() is :unfinished {
+    for keys in [("h", "h"), ("t", "h"), ("t", "h"), ("t", "h"), ("\r", "\r")] {
+      drawn = press(edit session, edit current, keys.0)
+      expect drawn == press(edit twin_session, edit twin, keys.1)
+      if drawn.contains("more (2/") { has_turned = true }
+    }
+  }
+
+  expect has_turned
+}
+
+test "a hint that t opens is about the cursor's game, and writing it in changes that square" {
+  number = each(1..=4)
+  var current = Round.new(each(Grade.all), number), session = ui.Session.new((80, 23))
+  var rng = random.new(number)
+  if number > 1 { scribble_marks(edit current, edit rng) }
+  while current.verdict() is not :solved(_) {
+    _ = press(edit session, edit current, [down_key, right_key][rng.below(2)])
+    (asked, before) = (current.cursor, current.paper.at(current.cursor))
+    said = panel_text(press(edit session, edit current, "t"))
+    expect current.cursor == asked
+    if current.open_hint is none { continue }
+    expect conclusion_read(current).any(((game, _)) => game == asked)
+    (player, opponent) = (current.children[asked.player], current.children[asked.opponent])
+    _ = press(edit session, edit current, "t\r")
+    after = current.paper.at(asked)
+    if said.contains("Look at your pencil marks.") {
+      expect before is :pencil(_) and after is :ink(_) and after.possible() == before.possible()
+    } else {
+      expect said.contains("What can you tell about {player.title} against {opponent.title}?")
+      expect not after.possible().has_all(before.possible())
+    }
+  }
 }

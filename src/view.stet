@@ -33,6 +33,7 @@ const rules = """
   x or Backspace   rub out
   u                undo
   h                hint: where to look. Press again to hear why.
+  t                hint for this game, the one under the cursor
   n                new puzzle
 
   Use the pencil for what's still possible: wd· means "won or drew".
@@ -99,7 +100,7 @@ fn menu(edit state: App) {
 }
 
 fn rules_page(edit state: App) {
-  ui.panel("How to play", height: :fill, padding: (1, 1), () => ui.text(rules))
+  ui.panel("How to play", height: :fill, padding: (1, 0), () => ui.text(rules))
   notices.show(state.book)
   ui.label(" Esc back", style: faint)
   if ui.is_pressed(:escape) or ui.is_pressed(:enter) { state.is_reading_rules = false }

@@ -42,6 +42,12 @@ test "a visit to the menu or the rules keeps the pupil's work" {
 
 test "the rules fit on the screen" { expect screen_after("?").contains("gets the opposite.") }
 
+test "the puzzle and the rules mention t" {
+  drawn = screen_after(each("1\r", "{down_key.repeat(4)}10\r") + each("", "p"))
+  expect drawn.contains("t  hint for this game") and drawn.contains("games to go")
+  expect screen_after("?").contains("t                hint for this game")
+}
+
 test "q asks first if there's work to lose" {
   (typed, quits) =
     each(("q", true), ("1\rq", true), ("1\rwq", false), ("1\rwqy", true), ("1\rwqny", false))
@@ -256,7 +262,20 @@ fn total_for(current: Round, player: Player) -> Text {
 test "whatever is typed, the screen shows every clue, and opposite results for opponents" {
   var desk = Desk {}, rng = random.new(each(0..4))
   _ = desk.press("{down_key.repeat(each(0..5))}{1 + rng.below(999)}\r")
-  choices: List<Str> = ["w", "d", "l", "p", "x", "u", "h", "\r", escape_key, down_key, "\x1b[C"]
+  choices: List<Str> = [
+    "w",
+    "d",
+    "l",
+    "p",
+    "x",
+    "u",
+    "h",
+    "t",
+    "\r",
+    escape_key,
+    down_key,
+    "\x1b[C",
+  ]
   for _ in 0..150 {
     drawn = desk.press(choices[rng.below(choices.size)])
     current = desk.state.current else panic("a puzzle was started")
