@@ -388,6 +388,17 @@ test "keys that change nothing aren't work" with scenarios {
   })
 }
 
+test "nor is asking about a game that has no hint" with scenarios {
+  in_class(() => {
+    window = pawn_1("Ani")
+    before = press(window, right_key + down_key)
+    expect before.contains("How did Mariam do against Narek?")
+    expect press(window, "t").contains("No hint for this game. Press h for another.")
+    expect report() == ["No work yet."]
+    expect press(window, right_key).contains("How did Mariam do against Ruben?")
+  })
+}
+
 test "the report keeps the hints of the first solving" with scenarios {
   in_class(() => {
     leave(pawn_1("Ani"), "l{right_key}w{right_key}l{down_key}l{down_key}q")

@@ -46,6 +46,7 @@ pub type Round {
   pub readonly cursor: Game,
   pub uses_pencil: Bool = false,
   pub readonly open_hint: OpenHint? = none,
+  pub says_no_hint: Bool = false,  // The cursor's game had none, and nothing has been done since.
   pub readonly first_solving: Solving? = none,
   conclusions_given: List<Grid> = [],
   history: List<List<Change>> = [],
@@ -114,9 +115,15 @@ pub fn Round.move_cursor(edit self, down: Int, right: Int) {
     column = (column + right).floor_mod(@level.size)
     if Game.between(row, column) is some(game) {
       @cursor = game
+      @says_no_hint = false
       return
     }
   }
+}
+
+pub fn Round.change_tool(edit self) {
+  @uses_pencil = not @uses_pencil
+  @says_no_hint = false
 }
 
 pub fn Round.games_left(self) -> Int {
@@ -209,6 +216,7 @@ fn Round.write(edit self, entries: [(Game, Entry)]) {
 
   if changes.is_empty() { return }
   @history.push(changes)
+  @says_no_hint = false
   @has_new_work = true
   if @first_solving is none and @verdict() is :solved(played) {
     @first_solving = Solving { played, hints: @hints_used() }
@@ -224,7 +232,7 @@ pub fn Round.erase(edit self) { @write([(@cursor, :blank)]) }
 
 pub fn Round.undo(edit self) {
   changes = @history.pop() else return
-  @open_hint = none
+  @close_hint()
   @has_new_work = true
   for change in reverse changes {
     @paper.write(change.game, change.before)
@@ -238,6 +246,7 @@ fn Round.open(edit self, take found: Hint) {
   @has_new_work = true
   words = explanation.explain(found, @problem.clues, @children)
   @open_hint = OpenHint { found, subject: @cursor, words }
+  @says_no_hint = false
 }
 
 // Opens a hint, or says more about the one that's open.
@@ -267,12 +276,19 @@ pub fn Round.ask_about_game(edit self) {
   }
 
   @close_hint()
-  if hint.next(@problem, @paper, @cursor) is some(found) { @open(found) }
+  if hint.next(@problem, @paper, @cursor) is some(found) {
+    @open(found)
+  } else {
+    @says_no_hint = @verdict() is not :solved(_)
+  }
 }
 
 pub fn Round.hints_used(self) -> Size { @conclusions_given.size }
 
-pub fn Round.close_hint(edit self) { @open_hint = none }
+pub fn Round.close_hint(edit self) {
+  @open_hint = none
+  @says_no_hint = false
+}
 
 // Writes in what the hint found, once it's been explained.
 pub fn Round.follow_hint(edit self) {

@@ -79,6 +79,10 @@ fn side_panel(title: Str, children: fn()) {
 
 fn status(current: Round) {
   if current.open_hint is some(open) { return hint_panel.show(current, open) }
+  if current.says_no_hint {
+    return side_panel("Hint", () => ui.text("No hint for this game. Press h for another."))
+  }
+
   match current.verdict() {
     :unfinished =>
       side_panel(if current.uses_pencil { "Pencil" } else { "Pen" }, () => prompt(current))
@@ -101,7 +105,7 @@ fn handle_keys(edit current: Round) {
   if is_typed("w1") { current.enter(:win) }
   if is_typed("d=5") { current.enter(:draw) }
   if is_typed("l0") { current.enter(:loss) }
-  if is_typed("p ") { current.uses_pencil = not current.uses_pencil }
+  if is_typed("p ") { current.change_tool() }
   if is_typed("x") or ui.is_pressed(:backspace) or ui.is_pressed(:delete) { current.erase() }
   if is_typed("u") { current.undo() }
   if is_typed("h") { current.ask_for_hint() }

@@ -296,6 +296,26 @@ test "t gives a hint about the cursor's game, which is explained and written in 
   expect usual_screen_after(asked + "t\x1b") == usual_screen_after(first_hint)
 }
 
+const no_hint = "No hint for this game. Press h for another."
+
+test "t has no hint for a game that's done, or that no step reaches yet" {
+  before = each("{first_hint}tt\r", first_hint + right_key)
+  expect usual_panel_after(before + "t").contains(no_hint)
+}
+
+test "t closes a hint about other games, even if it has none to give" {
+  asked = "h{down_key}t"
+  expect usual_panel_after(asked).contains(no_hint)
+  expect usual_screen_after(asked + "\r\r") == usual_screen_after(down_key + "t")
+}
+
+test "t works on a sheet that's full but wrong" {
+  wrong_sheet = all_but_one + "w"
+  expect usual_panel_after(wrong_sheet).contains("t  hint for this game")
+  expect usual_panel_after("{wrong_sheet}{right_key}t").contains(no_hint)
+  expect usual_panel_after(wrong_sheet + "tt\r").contains("restored, with 1 hint.")
+}
+
 test "t passes over an easier hint for another game, and does nothing on a solved sheet" {
   before = "{first_hint}tt\r{down_key}{down_key}"
   expect usual_screen_after(before + "h").contains("Hint: reading a remark")

@@ -128,6 +128,24 @@ fn adds_notice(before: Str, drawn: Str) -> Bool {
   lines[last].trim() == notice and lines[..last] == before.lines()[..last]
 }
 
+const no_hint = "No hint for this game. Press h for another."
+
+test "a key that does something takes away the words that there's no hint, and does its work" {
+  var desk = usual_desk(), twin = usual_desk()
+  before = "hh\rtt\r"
+  expect desk.press(before + "t").contains(no_hint)
+  typed = each(down_key, "w", "x", "p", "u", "h", escape_key, "n\x1b", "??", "qn", "q")
+  expect desk.press(typed) == twin.press(before + typed)
+}
+
+test "a key that does nothing leaves them" {
+  var desk = usual_desk()
+  drawn = desk.press(down_key + "t")
+  expect drawn.contains(no_hint)
+  expect desk.press(each("t", "w", "x", "u", "\r", "z", "\t")) == drawn
+  expect adds_notice(drawn, desk.press("տ"))
+}
+
 test "an Armenian or Russian letter asks for English, until the next key" {
   var desk = usual_desk()
   before = desk.press("")

@@ -12,6 +12,9 @@ fn main() {
   game.press("ո", "Switch the keyboard to English.")
   game.press("w", "11 games to go")
 
+  game.press("t", "╭ Hint")
+  game.press("\x1b", "11 games to go")
+
   // Each game takes two hints at most.
   game.press("hh\r".repeat(24), "Well done!")
   game.press("n7\r", "Queen puzzle 7")
