@@ -23,6 +23,28 @@ pub spec fn is_written_in(findings: [Finding], before: Sheet, after: Sheet) -> B
   }
 }
 
+// It doesn't matter in which order the findings are written, or from which side.
+pub proof fn either_side_writes_the_same(
+  findings: [Finding],
+  side: Game,
+  turned: [Finding],
+  before: Sheet,
+  after: Sheet,
+) {
+  require every finding in findings { turned.has(finding.from_side_of(side)) }
+  require every written in turned {
+    any finding in findings { written == finding.from_side_of(side) }
+  }
+
+  require is_written_in(turned, before, after)
+  claim is_written_in(findings, before, after)
+
+  prove every finding in findings {
+    written = finding.from_side_of(side)
+    if after.at(written.game) == entry_for(written) { after.at(finding.game) == entry_for(finding) }
+  }
+}
+
 // A game is done once it's known and in ink. Until then, it counts for each outcome that's left.
 spec fn work_on(game: Game, basis: Grid, paper: Sheet) -> Int {
   claim 0 <= result <= 3
@@ -36,12 +58,18 @@ spec fn work_left(games: [Game], basis: Grid, paper: Sheet) -> Int {
   games.sum(game => work_on(game, basis, paper))
 }
 
-// Each hint that's written in leaves less work than the one before. So the hints come to an end,
-// and `hint.next` claims that the sheet then shows the answer.
-pub proof fn hints_run_down(problem: Puzzle, before: Sheet, after: Sheet) {
+// Each hint that's written in leaves less work than the one before, whichever games were asked
+// about. So the hints come to an end, and `hint.next` claims that the sheet then shows the answer.
+pub proof fn hints_run_down(
+  problem: Puzzle,
+  before: Sheet,
+  asked: Game?,
+  after: Sheet,
+  asked_next: Game?,
+) {
   require before.legible == problem.legible, after.legible == problem.legible
-  claim if hint.next(problem, before) returns some(found) {
-    if hint.next(problem, after) returns some(following) {
+  claim if hint.next(problem, before, asked) returns some(found) {
+    if hint.next(problem, after, asked_next) returns some(following) {
       games = all_games(problem.legible.size)
       if is_written_in(found.findings, before, after) {
         work_left(games, following.basis, after) < work_left(games, found.basis, before)
@@ -49,8 +77,8 @@ pub proof fn hints_run_down(problem: Puzzle, before: Sheet, after: Sheet) {
     }
   }
 
-  if hint.next(problem, before) returns some(found) {
-    if hint.next(problem, after) returns some(following) {
+  if hint.next(problem, before, asked) returns some(found) {
+    if hint.next(problem, after, asked_next) returns some(following) {
       prove every played: Tournament {
         if is_answer(played, problem.legible, problem.clues)
             and is_written_in(found.findings, before, after) {

@@ -3,9 +3,9 @@ import ./counting { Finding, all_true }
 import ./deduction { Reason, Step, Technique, deduce }
 import ./grid { Grid }
 import ./outcome { Outcome }
-import ./premise
+import ./premise { Premise }
 import ./puzzle { Puzzle, is_answer }
-import ./reasoning { can_rule_out, is_spent, is_stuck, leads_to }
+import ./reasoning { can_rule_out, is_stuck, leads_to }
 import ./sheet { Entry, Sheet }
 import ./tournament { Game, Tournament, all_games }
 
@@ -63,6 +63,32 @@ pub spec fn Hint.adds_to(self, problem: Puzzle, paper: Sheet) -> Bool {
               and can_rule_out(@basis, premise.from_clues(problem.clues), technique, game, ending)
           }
       }
+  }
+}
+
+// Whether the hint rules out an outcome that this square still allows, or inks its one pencil mark.
+pub spec fn Hint.is_news_of(self, game: Game, paper: Sheet) -> Bool {
+  any finding in @findings {
+    before = paper.at(finding.game)
+    finding.game.is_same_as(game)
+      and (not finding.left.has_all(before.possible())
+        or (before == :pencil(finding.left) and finding.left.single() is not none))
+  }
+}
+
+spec fn is_wanted(game: Game, asked: Game?) -> Bool {
+  if asked is some(own) { game.is_same_as(own) } else { true }
+}
+
+// Whether this kind of reasoning can rule out nothing more of the game that was asked about, or of
+// any game if none was.
+spec fn is_spent_on(asked: Game?, known: Grid, premises: [Premise], technique: Technique) -> Bool {
+  every game: Game {
+    every ending: Outcome {
+      not (is_wanted(game, asked)
+        and known.is_open_to(game, ending)
+        and can_rule_out(known, premises, technique, game, ending))
+    }
   }
 }
 
@@ -124,10 +150,31 @@ pub fn next(problem: Puzzle, paper: Sheet, asked: Game? = none) -> Hint? {
 
   // There's a hint until the answer is all in ink, and it adds to the sheet.
   claim every played: Tournament {
-    if is_answer(played, problem.legible, problem.clues) { (result is none) == paper.shows(played) }
+    if is_answer(played, problem.legible, problem.clues)
+        and (asked is none or paper.shows(played)) {
+      (result is none) == paper.shows(played)
+    }
   }
 
   claim if result is some(found) { found.adds_to(problem, paper) }
+
+  // A hint about a game tells something new of that game.
+  claim if asked is some(game) and result is some(found) { found.is_news_of(game, paper) }
+
+  // A game goes without one only if it has no proved mark to ink, and no step says more of it.
+  claim if asked is some(game) and result is none {
+    any basis: Grid {
+      is_knowable(basis, problem, paper)
+        and not (game.is_among(basis.size)
+          and basis.is_settled(game)
+          and paper.at(game) is :pencil(_))
+        and every technique: Technique {
+          if Int(technique) <= Int(problem.hardest) {
+            is_spent_on(asked, basis, premise.from_clues(problem.clues), technique)
+          }
+        }
+    }
+  }
 
   // It doesn't build on a guess that the steps haven't reached.
   claim if result is some(found) { is_knowable(found.basis, problem, paper) }
@@ -136,7 +183,7 @@ pub fn next(problem: Puzzle, paper: Sheet, asked: Game? = none) -> Hint? {
   claim if result is some(found) and found.argument is :step(technique, _) {
     every easier: Technique {
       if Int(easier) < Int(technique) {
-        is_spent(found.basis, premise.from_clues(problem.clues), easier, none)
+        is_spent_on(asked, found.basis, premise.from_clues(problem.clues), easier)
       }
     }
   }
@@ -169,7 +216,7 @@ pub fn next(problem: Puzzle, paper: Sheet, asked: Game? = none) -> Hint? {
   games = all_games(basis.size)
   for index, game in games {
     invariant every done in games[..index] {
-      not (basis.is_settled(done) and paper.at(done) is :pencil(_))
+      not (is_wanted(done, asked) and basis.is_settled(done) and paper.at(done) is :pencil(_))
     }
 
     if basis.is_settled(game) and paper.at(game) is :pencil(_) {
@@ -188,7 +235,7 @@ pub fn next(problem: Puzzle, paper: Sheet, asked: Game? = none) -> Hint? {
   prove any played: Tournament { is_answer(played, problem.legible, problem.clues) }
   for index, technique in problem.hardest.and_easier() {
     invariant every tried: Technique {
-      if Int(tried) < index { is_spent(basis, premises, tried, none) }
+      if Int(tried) < index { is_spent_on(asked, basis, premises, tried) }
     }
 
     available =
@@ -199,8 +246,8 @@ pub fn next(problem: Puzzle, paper: Sheet, asked: Game? = none) -> Hint? {
     }
   }
 
-  prove is_stuck(basis, premises, problem.hardest, none)
-  prove basis.is_complete()
+  prove if asked is none { is_stuck(basis, premises, problem.hardest, none) }
+  prove if asked is none { basis.is_complete() }
   none
 }
 

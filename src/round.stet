@@ -32,6 +32,11 @@ pub data OpenHint { found: Hint, subject: Game, words: Explanation, page: Size? 
 
 // Undo takes the cursor to a move's first square, so that has to be the subject's own.
 fn OpenHint.findings_to_write(self) -> List<Finding> {
+  claim every finding in @found.findings { result.has(finding.from_side_of(@subject)) }
+  claim every written in result {
+    any finding in @found.findings { written == finding.from_side_of(@subject) }
+  }
+
   findings = @found.findings.map(finding => finding.from_side_of(@subject))
   findings.filter(finding => finding.game == @subject)
     + findings.filter(finding => finding.game != @subject)
@@ -67,6 +72,9 @@ pub type Round {
 
   // Nor is it left open once it's no longer news.
   claim if @open_hint is some(open) { open.found.adds_to(@problem, @paper) }
+
+  // It tells something new of the game that it asks the pupil about.
+  claim if @open_hint is some(open) { open.found.is_news_of(open.subject, @paper) }
 
   // No conclusion is counted twice.
   claim every given in @conclusions_given { @conclusions_given.count(other => other == given) == 1 }
@@ -242,6 +250,9 @@ pub fn Round.undo(edit self) {
 
 // Opens the hint as one about the cursor's game.
 fn Round.open(edit self, take found: Hint) {
+  proved require found.adds_to(@problem, @paper) and found.is_news_of(@cursor, @paper)
+  proved require every game: Game { found.basis.at(game).has_all(@paper.at(game).possible()) }
+
   @conclusions_given.push_unique(found.conclusion())
   @has_new_work = true
   words = explanation.explain(found, @problem.clues, @children)
@@ -271,6 +282,21 @@ pub fn Round.ask_for_hint(edit self) {
 
 // Opens a hint about the cursor's game, or says more if the one that's open is about it.
 pub fn Round.ask_about_game(edit self) {
+  claim @paper == old @paper and @cursor == old @cursor
+
+  // Whatever hint is then open tells something new of the cursor's game.
+  claim if @open_hint is some(open) { open.found.is_news_of(@cursor, @paper) }
+  claim if old @open_hint is some(before) and hint.tell_of(before.found.findings, @cursor) {
+    @open_hint.map(open => open.found) == before.found
+  } else {
+    @open_hint.map(open => open.found) == hint.next(@problem, @paper, @cursor)
+  }
+
+  // Having no hint to give isn't counted, and isn't work.
+  claim if @open_hint is none {
+    @conclusions_given == old @conclusions_given and @has_new_work == old @has_new_work
+  }
+
   if @open_hint is some(open) and hint.tell_of(open.found.findings, @cursor) {
     return @ask_for_hint()
   }
@@ -308,7 +334,14 @@ pub fn Round.follow_hint(edit self) {
 
   open = @open_hint else return
   if open.page is none { return @ask_for_hint() }
-  @write(open.findings_to_write().map(finding => (finding.game, hint.entry_for(finding))))
+  findings = open.findings_to_write()
+  spec before = @paper
+  spec told = open.found.findings
+  spec subject = open.subject
+  prove every finding in findings { @paper.accepts(finding.game, hint.entry_for(finding)) }
+  @write(findings.map(finding => (finding.game, hint.entry_for(finding))))
+  prove is_written_in(findings, before, @paper)
+  proof finishing.either_side_writes_the_same(told, subject, findings, before, @paper)
 }
 
 // Whether the sheet says more about this game than the open hint takes as known.
