@@ -38,11 +38,6 @@ pub proof fn either_side_writes_the_same(
 
   require is_written_in(turned, before, after)
   claim is_written_in(findings, before, after)
-
-  prove every finding in findings {
-    written = finding.from_side_of(side)
-    if after.at(written.game) == entry_for(written) { after.at(finding.game) == entry_for(finding) }
-  }
 }
 
 // A game is done once it's known and in ink. Until then, it counts for each outcome that's left.

@@ -338,7 +338,6 @@ pub fn Round.follow_hint(edit self) {
   spec before = @paper
   spec told = open.found.findings
   spec subject = open.subject
-  prove every finding in findings { @paper.accepts(finding.game, hint.entry_for(finding)) }
   @write(findings.map(finding => (finding.game, hint.entry_for(finding))))
   prove is_written_in(findings, before, @paper)
   proof finishing.either_side_writes_the_same(told, subject, findings, before, @paper)
