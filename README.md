@@ -35,6 +35,7 @@ The letter keys need the keyboard set to English. Layouts differ, so the program
 | `x`, Backspace or Delete | Rub out |
 | `u` | Undo |
 | `h` | Say where to look. Press it again for the explanation, and then Enter to write it in |
+| `t` | The same for this game, the one under the cursor. There may be no hint for it until you've worked out another |
 | `n` `?` `q` | New puzzle, the rules, quit |
 
 ## Running a lesson
@@ -60,7 +61,7 @@ To see how everyone is doing, during the lesson or after it:
 
 | If you see | Then |
 |-|-|
-| Your work isn't being saved. | The disk is full, or the folder is out of reach. Keep the game open and mend that. The pupil's next change saves everything |
+| Your work isn't being saved. | The disk is full, or the folder is out of reach. Keep the game open and mend that. The pupil's next change saves everything. Until then `q` asks first, and tries one last save |
 | Some of your saved work couldn't be read. | That puzzle starts afresh. The report names the file and exits with 1, until you move it or the pupil works on the puzzle. In that case it's kept, with `.damaged-1` added to its name |
 | Ani is already playing. | Quit her other window. A name is freed however its game ends |
 
@@ -93,10 +94,11 @@ A puzzle needs its grade's reasoning, and may need any from the rows above.
 
 **The hints,** whatever is on the sheet
 
-- There's a hint until the sheet shows the answer in pen, and the search for it ends.
+- `h` has a hint until the sheet shows the answer in pen, and the search for it ends.
 - The results that a hint finds are true. Each rules out something that the sheet still allows, or inks a lone pencil mark.
-- Writing in one hint after another finishes the puzzle.
-- A hint is one step, of the easiest kind available, from the clues and from what it takes as known. Or else it asks to ink a result that it takes as known.
+- A hint that `t` opens or explains does that for the cursor's game, and the cursor stays where it is. `t` goes without one only if that game has no proved pencil mark to ink, and no step of the puzzle's grade or easier says more of it. Then nothing is counted.
+- Writing in one hint after another finishes the puzzle, whichever key brought each.
+- A hint is one step, of the easiest kind available, from the clues and from what it takes as known. For `t`, that's the easiest kind that tells of its game. Or else it asks to ink a result that it takes as known.
 - All that it takes as known is true and is implied by the sheet, and steps reach it from the clues without passing through anything else. It can't tell whether you worked that out or guessed. Even a wrong entry may count in part: "won" may be taken as "didn't draw".
 - Whenever writing one in would bring back a result that was ruled out in pencil, the program finds that a warning is due. Showing the warning is only tested.
 - A hint doesn't stay open once an entry that it rests on is rubbed out. The running program doesn't have the answer until the pupil has found it, and a hint is never given it.
@@ -115,8 +117,10 @@ A puzzle needs its grade's reasoning, and may need any from the rows above.
 
 **Only tested:**
 
-- The explanations. A doubting reader (src/reader.tests) parses the English of the hints for 30 invented puzzles of each grade, from clean and scribbled sheets. Every sentence and the conclusion have to follow from the results in pen, the pencil marks that are recalled and the clues that are cited. For 4 puzzles of each grade, it takes those results from the screen.
-- A hint's first page warns before it brings back a result that was ruled out in pencil. That's tried on 8 puzzles of each grade, from sheets of random marks.
+- The explanations. A doubting reader (src/reader.tests) parses the English of the hints for 30 invented puzzles of each grade, from clean and scribbled sheets. Every sentence and the conclusion have to follow from the results in pen, the pencil marks that are recalled and the clues that are cited. For 4 puzzles of each grade, it takes those results from the screen. For 6, it reads the hint that `t` gives on every game.
+- A hint's first page warns before it brings back a result that was ruled out in pencil. That's tried with both keys on 8 puzzles of each grade, from sheets of random marks.
+- `h` gives the same hints as before. That's pinned for 6 puzzles of each grade, from clean and scribbled sheets.
+- Within a kind, `t` chooses as `h` does, and from either player's square. That's compared with a plain list of all the hints, on 4 puzzles of each grade. On as many, its question has to name the cursor's game.
 - A grade and a number give the same puzzle as before. That's pinned for 33 numbers of each grade.
 - What each kind of clue means, and the English of its remark, on examples.
 - A puzzle has two to six remarks, and needs every one.
@@ -125,6 +129,7 @@ A puzzle needs its grade's reasoning, and may need any from the rows above.
 - Coming back before every one of some random moves changes nothing but the pen and the cursor, on two puzzles.
 - Damaged work is refused and kept. A sample file is refused with any one bit changed, or cut short anywhere.
 - Names, one window for each, the offer to carry on, and the report's lines and their order, on examples. Nothing has been tried on a network disk.
+- In a class, `q` asks first while any work is unsaved, on examples.
 - Without `--class`, no key but Ctrl-C loses work on an unsolved puzzle without asking first.
 - An Armenian or Russian letter brings up the notice, and does nothing else. Every letter is tried, on screens that are reached by random keys.
 - The count of hints at the end is the number of different conclusions that were given, after random keys on 6 puzzles of each grade.
