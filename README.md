@@ -96,20 +96,23 @@ A puzzle needs its grade's reasoning, and may need any from the rows above.
 
 - `h` has a hint until the sheet shows the answer in pen, and the search for it ends.
 - The results that a hint finds are true. Each rules out something that the sheet still allows, or inks a lone pencil mark.
-- A hint that `t` opens or explains does that for the cursor's game, and the cursor stays where it is. `t` goes without one only if that game has no proved pencil mark to ink, and no step of the puzzle's grade or easier says more of it. Then nothing is counted.
 - Writing in one hint after another finishes the puzzle, whichever key brought each.
-- A hint is one step, of the easiest kind available, from the clues and from what it takes as known. For `t`, that's the easiest kind that tells of its game. Or else it asks to ink a result that it takes as known.
-- All that it takes as known is true and is implied by the sheet, and steps reach it from the clues without passing through anything else. It can't tell whether you worked that out or guessed. Even a wrong entry may count in part: "won" may be taken as "didn't draw".
-- Whenever writing one in would bring back a result that was ruled out in pencil, the program finds that a warning is due. Showing the warning is only tested.
-- A hint doesn't stay open once an entry that it rests on is rubbed out. The running program doesn't have the answer until the pupil has found it, and a hint is never given it.
+- A hint takes as known just the part of your sheet that steps can reach from the clues, using nothing that your sheet doesn't show. All of that is true. A right result may not count yet if it rests on something that you kept in your head. A guess that the steps reach does count, and so may part of a wrong entry: "won" may be taken as "didn't draw".
+- A hint is one step from the clues and what's known, of the easiest kind available. Or else it asks you to ink a known result that's in pencil.
+- A hint from `t` tells something new of the cursor's game, and the cursor stays where it is. Its step is of the easiest kind that tells of that game.
+- `t` has no hint only if that game has no known result to ink, and no step from what's known says more of it. Steps harder than the puzzle's grade aren't tried. Having no hint isn't counted.
+- Whenever writing a hint in would bring back a result that was ruled out in pencil, the program finds that a warning is due. Showing the warning is only tested.
+- A hint doesn't stay open once an entry that it rests on is rubbed out. A hint is never given the answer.
 
 **Kept work**
 
-- A sheet that comes back is of the same puzzle, and all that's proved above holds of it. Work that writes on a legible result, or outside the table, is refused.
-- In play, a solving goes on record only while the sheet shows the answer in pen. It has the count of hints at that time, and nothing changes it afterwards. One that's read from a file has to be the puzzle's answer too.
-- The report classes a puzzle as solved just if it has such a record. Its words are only tested. Someone who knows the answer and the file's checksum could forge one.
-- Work that's taken from a puzzle and put back has the same count of hints, and so has its first solving. That it's accepted, and its way through the file, are only tested.
+- A sheet that comes back keeps all the rules above. Work that writes on a legible result, or outside the table, is refused.
+- A sheet that comes back has the count of hints that was kept, and so has its first solving.
+- In play, a solving goes on record only while the sheet shows the answer in pen, with the count of hints at that time. No later move changes it. One that's read from a file has to be the puzzle's answer too.
+- The report counts a puzzle as solved if it has such a record, and only then. Someone who knows the answer and the file's checksum could forge one.
 - The report changes no file.
+
+Saving work and finding it again are only tested. So it isn't proved that you get back the puzzle, the writing, the count and the solving that you left. A file names its puzzle only by grade and number. REVIEWS.md has cases in which work is lost when files are moved during a lesson.
 
 **Where the proofs stop.** They're about results and clues, and not about the words or the screen that show them. They take the word of src/clue.stet and src/tournament.stet for what a clue means and how points add up, and that of src/reasoning.stet for what counts as one step of each kind. They cover the calls that return, so they don't rule out a panic.
 
