@@ -28,3 +28,32 @@ What it did: Pawn 1 opened blank, with no notice, and `w` wrote over the file. T
 4. **A good file can end up named as damaged.** Cut Ani's solved file short, start her game, and then put the whole file back. The report says "solved" again. Her next `w` moves the file to `.damaged-1`, and the report says "4 games to go", and exits with 0. Should the game read it again first?
 5. **Ctrl-Z, which a child may try for undo, suspends the game and keeps the name.** Starting again gives "Ani is already playing.", and there's no other window to quit. `fg` brings it back, but nothing says so. Should Ctrl-Z be ignored?
 6. **A count of hints is easy to forge,** as README.md warns. The file is plain JSON and its CRC-32. Changing `"hints":6` to 0, with a new checksum, gives "solved, no hints". That matters only if the report is used for marks.
+
+## 2027-01-08, second review, at f71d0ee
+
+The code is as it was for the review above, so its bug and its questions still stand.
+
+### What was tried
+All of it was on the built program.
+- A pupil who keeps every result in pencil and asks only with `t`, on 100 puzzles. What each explanation says a row shows was held against the screen. That found the bug below.
+- The program from before the ticket beside this one, with the same random keys and `h`. All 2,500 screens were the same, on 100 puzzles. Work that the old one saved came back in the new one, and their reports agreed.
+- Every puzzle that the menu can pick, 1 to 9999 of each grade, through the report. All were invented, with no panic. Also the largest number, and one pupil with 9,999 sheets.
+- 691 explanations, paged at 80 by 23 and then resized while open, to as much as 400 by 120 and as little as 1 by 1. No word was lost. Nor was any cut from the panel of 109 full but wrong sheets.
+- A real failure to write, by a limit on file size, and closing the terminal with work unsaved. Pipes, folders and names that aren't UTF-8 in the class folder. Odd options, other terminal types, and the program piped into itself.
+- Still not tried: a network disk, or pupils with separate accounts.
+
+### Bug
+**1. An explanation from `t` relies on pencil marks without recalling them.** It happens when a game is down to one mark. The conclusion is true, and no work is lost.
+
+1. Run `tmp/main --grade pawn --number 1`, and press `h`, `h`, Enter.
+2. Press `p` and `w`. Mariam's row is now `w··`, 0 and `w·l`.
+3. Press right, right, down, `t` and `t`.
+
+The right answer: the explanation recalls the mark, as in "You know that Mariam beat Davit." NOTES.md says "An explanation recalls each pencil mark that it relies on". README.md says that every sentence has to follow from the results in pen, the marks that are recalled and the clues that are cited.
+
+What it did: "Mariam's total is 1. Mariam's row shows 1 point, so her game with Ruben can't add any." The only figure in her row is 0, and nothing mentions the mark. For the pupil who keeps to pencil, 264 of 742 explanations gave a row a count that its results in pen don't make, in 91 of the 100 puzzles. The tests' doubting reader doesn't object.
+
+### For the owner to decide
+1. **After a wrong guess, a hint can say "You know that …" of something that the pupil never worked out.** In Pawn 1, press `d`, `h`, `h`. The panel says "Don't count your underlined entries", and then "You know that Davit didn't beat Mariam." Only the underlined ½ shows that, and the same hint calls the ½ wrong. The real reason is remark 4, which isn't cited. NOTES.md allows this, but a child can't follow it, and it's common: one entry in the first square of Pawn 1 to 80 led to it within three hints in 72 of 240 tries. Should the hint give that earlier step first?
+2. **`t` can confirm a guess without counting a hint.** In Pawn 1, press `h`, `h`, Enter, `l` and `t`. It says "No hint for this game", and the count stays at 1. With `w` in place of `l`, it opens a hint. So where a step reaches a game, no hint means that the guess was right. The ticket asks for this, and it matters only if the count is used for marks.
+3. **A class folder that the game makes can be written only by its maker.** With the usual umask of 022, the folder gets mode 755, and its files and locks 644. README.md says to choose a folder that every pupil can write to, and that it's made if it's missing. I saw only the modes, and didn't try a second account. Do pupils have their own accounts? If so, README.md should say how to set the folder up.
