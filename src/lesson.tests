@@ -166,6 +166,20 @@ test "unsaved work is saved by a change to another puzzle, or by quitting" with 
   })
 }
 
+test "starting a puzzle while saving fails doesn't ask, and loses nothing" with scenarios {
+  in_class(() => {
+    window = pawn_1("Ani")
+    _ = press(window, "w")
+    set_disk_fault(:full)
+    drawn = press(window, "{right_key}ln2\r")
+    expect drawn.contains("Pawn puzzle 2") and drawn.contains(not_saving)
+    set_disk_fault(:ok)
+    _ = press(window, "w")
+    expect report()
+      == ["Ani: Pawn 1, 3 games to go, no hints", "Ani: Pawn 2, 4 games to go, no hints"]
+  })
+}
+
 test "q asks about an unsaved solving, even from another puzzle" with scenarios {
   in_class(() => {
     window = pawn_1("Ani")
