@@ -68,6 +68,8 @@ pub fn App.record_work(edit self) -> Bool {
 
 // In a class, only quitting loses the work that waits to be saved.
 pub fn App.has_work_to_lose(self, exit: Exit) -> Bool {
+  claim if @book is some(book) { result == (exit is :quit and not book.is_saved()) }
+
   if @book is some(book) {
     if book.is_saved() { return false }
     if exit is :quit { return true }

@@ -1,4 +1,5 @@
 // These tests run copies of the real main on a simulated machine, each with a terminal of 80 by 24.
+import random
 import server/scenarios {
   CommandResult, HostProcess, main_host, read_file_bytes, run_command, set_disk_fault,
   start_command, write_file,
@@ -177,6 +178,27 @@ test "starting a puzzle while saving fails doesn't ask, and loses nothing" with 
     _ = press(window, "w")
     expect report()
       == ["Ani: Pawn 1, 3 games to go, no hints", "Ani: Pawn 2, 4 games to go, no hints"]
+  })
+}
+
+// The words on the screen, apart from the notice and the blank row that it takes.
+fn words_of(drawn: Str) -> List<Text> {
+  drawn.replace(not_saving, "").words().filter(word => word != "│").map(word => "{word}")
+}
+
+test "until she quits, a full disk changes nothing for a pupil but the notice" with scenarios {
+  in_class(() => {
+    var rng = random.new(each(0..6))
+    choices: List<Str> = ["w", "l", "u", "hh\r", right_key, "n1\r", "n2\r", "nc"]
+    typed = List.filled_by(15, _ => choices[rng.below(choices.size)])
+    usual = start_command("--class other --pupil Ani -g pawn -n 1", has_terminal: true)
+    window = pawn_1("Ani")
+    expected = (["w"] + typed).map(keys => words_of(press(usual, keys)))
+    set_disk_fault(:full)
+    expect (["w"] + typed).map(keys => words_of(press(window, keys))) == expected
+    set_disk_fault(:ok)
+    leave(window, "qy")
+    expect run_command("--class class --report") == run_command("--class other --report")
   })
 }
 
