@@ -52,7 +52,7 @@
 - A mistake isn't pointed out until a hint contradicts it, or the sheet is full. Then the clues that it breaks are named.
 - A puzzle is solved only when every result is in pen.
 - "Switch the keyboard to English." also shows in a window that's too small. It stays through keys that the screen doesn't listen for, and through clicks. Other alphabets, punctuation and pasted text don't bring it up.
-- Without `--class`, nothing is saved. Quitting with `q` or starting another puzzle then asks first, if a puzzle has been started and isn't solved. In a class, starting another puzzle asks that only while work isn't being saved. Ctrl-C leaves at once.
+- Without `--class`, nothing is saved. Quitting with `q` or starting another puzzle then asks first, if a puzzle has been started and isn't solved. In a class, starting or carrying on with a puzzle never asks. Ctrl-C leaves at once.
 - In a class, `q` asks "Quit, and lose your unsaved work?" just while any work is unsaved. That includes a solving, an opened hint, and work on a puzzle that was left.
 - Spaces around a name, and repeated ones, are dropped before it's checked or shown. Enter on a name that isn't allowed says what a name may be, and the question stays. It stays too, with the reason, if the folder has stopped working since the program started.
 - A pupil who has no readable work is shown as the name was just typed, in "… is already playing." too.

@@ -70,10 +70,6 @@ pub fn App.record_work(edit self) -> Bool {
 pub fn App.has_work_to_lose(self, exit: Exit) -> Bool {
   claim if @book is some(book) { result == (exit is :quit and not book.is_saved()) }
 
-  if @book is some(book) {
-    if book.is_saved() { return false }
-    if exit is :quit { return true }
-  }
-
+  if @book is some(book) { return exit is :quit and not book.is_saved() }
   @current is some(current) and current.is_under_way()
 }

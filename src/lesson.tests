@@ -152,8 +152,8 @@ test "unsaved work is saved by a change to another puzzle, or by quitting" with 
     first = pawn_1("Ani")
     set_disk_fault(:full)
     expect press(first, "w?").contains(not_saving) and press(first, "?n").contains(not_saving)
-    expect press(first, "2\r").contains("lose your work")
-    expect press(first, "y").contains(not_saving)
+    drawn = press(first, "2\r")
+    expect drawn.contains("Pawn puzzle 2") and drawn.contains(not_saving)
     set_disk_fault(:ok)
     if each(true, false) {
       expect not press(first, "h").contains(not_saving)
