@@ -13,6 +13,8 @@ import ./work { Slot, Work }
 
 const down_key = "\x1b[B"
 const right_key = "\x1b[C"
+const ctrl_z = "\x1a"
+const leaves_screen = "\x1b[?1049l"
 const question = "What's your name?"
 const not_saving = "Your work isn't being saved."
 const asks_to_quit = "Quit, and lose your unsaved work?"
@@ -235,6 +237,16 @@ test "q doesn't ask on a full disk if all the work was saved" with scenarios {
     _ = press(window, "wh")
     set_disk_fault(:full, optional: true)  // There's nothing left to write.
     leave(window, "hq")
+  })
+}
+
+test "Ctrl-Z leaves the game running, and its screen as it was" with scenarios {
+  in_class(() => {
+    window = pawn_1("Ani")
+    before = press(window, "w")
+    expect press(window, ctrl_z) == before
+    expect not window.terminal_output().contains(leaves_screen)
+    expect press(window, "u").contains(fresh_row)
   })
 }
 
