@@ -250,6 +250,48 @@ test "Ctrl-Z leaves the game running, and its screen as it was" with scenarios {
   })
 }
 
+// A window on each of the game's screens in turn, in a class and alone.
+fn on_each_screen() -> HostProcess {
+  (options, keys) = each(
+    ("--class class", "An"),
+    ("--class class", "Ani\r"),
+    ("--class class", "Ani\r1\rwhh"),
+    ("", "1"),
+    ("", "?"),
+    ("", "1\rh"),
+    ("", "1\r{down_key}t"),
+    ("", "1\rո"),
+    ("", "1\rwq"),
+    ("", "1\rwn\r"),
+  )
+  window = start_command(options, has_terminal: true)
+  scenarios.wait(1s)
+  _ = press(window, keys)
+  (columns, rows) = each((80, 24), (40, 10), (1, 1))
+  window.resize(columns, rows)
+  scenarios.wait(1s)
+  window
+}
+
+test "on any screen, Ctrl-Z does nothing, and no control key suspends the game" with scenarios {
+  in_class(() => {
+    window = on_each_screen()
+    before = screen(window)
+
+    // Some terminals send the key's code, and a number for the keys that are held with it.
+    spellings = List.filled_by(4, held => "\x1b[122;{5 + held}u") + [ctrl_z, "\x1b{ctrl_z}"]
+    for typed in spellings { expect press(window, typed) == before }
+
+    for code in 0..32 {
+      if code is 3 | 27 { continue }  // Ctrl-C quits, and Esc may.
+      window.type_bytes([u8(code), 27, u8(code)])
+    }
+
+    expect window.wait_for_exit(1s) is none
+    expect not window.terminal_output().contains(leaves_screen)
+  })
+}
+
 test "a bad name is refused, and so is a name with no class" with scenarios {
   in_class(() => {
     for pupil in ["../Ani", "Անի", "7", "a".repeat(21)] {
