@@ -24,6 +24,7 @@
 18. A hint that `t` opens tells me something new about the game that I asked about.
 19. On the same sheet, `h` opens the same hint as it always has.
 20. In a class, `q` never leaves unsaved work behind without asking me.
+21. No key suspends the game.
 
 ## Other rules
 - The screen is in English, and the children have Armenian names.
@@ -52,7 +53,7 @@
 - A mistake isn't pointed out until a hint contradicts it, or the sheet is full. Then the clues that it breaks are named.
 - A puzzle is solved only when every result is in pen.
 - "Switch the keyboard to English." also shows in a window that's too small. It stays through keys that the screen doesn't listen for, and through clicks. Other alphabets, punctuation and pasted text don't bring it up.
-- Without `--class`, nothing is saved. Quitting with `q` or starting another puzzle then asks first, if a puzzle has been started and isn't solved. In a class, starting or carrying on with a puzzle never asks. Ctrl-C leaves at once.
+- Without `--class`, nothing is saved. Quitting with `q` or starting another puzzle then asks first, if a puzzle has been started and isn't solved. In a class, starting or carrying on with a puzzle never asks. Ctrl-C leaves at once, and Ctrl-Z does nothing.
 - In a class, `q` asks "Quit, and lose your unsaved work?" just while any work is unsaved. That includes a solving, an opened hint, and work on a puzzle that was left.
 - Spaces around a name, and repeated ones, are dropped before it's checked or shown. Enter on a name that isn't allowed says what a name may be, and the question stays. It stays too, with the reason, if the folder has stopped working since the program started.
 - A pupil who has no readable work is shown as the name was just typed, in "… is already playing." too.

@@ -1,5 +1,11 @@
 import extra/term_ui as ui
 
+// The library would suspend the game, which would keep hold of its pupil's name. Call this before
+// anything else sees the key.
+pub fn ignore_ctrl_z() {
+  ui.intercept_keys(event => event is :key(:char('z' | 'Z'), held) and held.has_ctrl)
+}
+
 // Whether any of these characters was typed. Letters work in either case, so that Caps Lock does no
 // harm.
 pub fn is_typed(chars: Str) -> Bool {

@@ -5,6 +5,7 @@
 import cli
 import io
 import screen_io { ScreenIo }
+import sockets
 import system
 import terminal
 import extra/term_ui as ui
@@ -132,5 +133,6 @@ fn main() -> u8 {
     return print_report(folder.path(), filter)
   }
 
-  play(options)
+  // Ctrl-Z comes as a signal while the game is starting, and during its last save.
+  sockets.receive_signals([:tstp], _ => play(options))
 }

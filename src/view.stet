@@ -140,6 +140,7 @@ fn screen(edit state: App) {
 }
 
 pub fn show(edit state: App) {
+  keys.ignore_ctrl_z()
   keyboard.watch(edit state.keyboard_notice)
   ui.with_size((columns, rows) => {
     if columns >= min_columns and rows >= min_rows {
