@@ -447,6 +447,84 @@ test "nor is a whole file that couldn't be read when the pupil arrived" with sce
   })
 }
 
+const anis_path = "class/ani.pawn.1.work"
+const solved_line = "Ani: Pawn 1, solved, 6 hints"
+
+// Ani's file from another folder, where she pressed these keys.
+fn from_elsewhere(keys: Str) -> List<u8> {
+  window = start_command("--class other --pupil Ani -g pawn -n 1", has_terminal: true)
+  leave(window, "{keys}q")
+  contents = read_file_bytes("other/{anis_file}") else panic("she has worked")
+  scenarios.remove_file("other/{anis_file}")
+  contents
+}
+
+fn solved_file() -> List<u8> { from_elsewhere("hh\r".repeat(6)) }
+
+// What has been added to the name of each file that was set aside, with its contents.
+fn set_aside() -> List<(Text, List<u8>)> {
+  files().sorted().filter_map(path => {
+    ("{try path.strip_prefix("{anis_path}.")}", try read_file_bytes(path))
+  })
+}
+
+test "a puzzle opens with work that was put in the folder during the lesson" with scenarios {
+  in_class(() => {
+    window = open_window("--pupil Ani")
+    opening = each("1\r", "c")
+    if opening == "c" { _ = press(window, "1\rwn") }
+    write_file(anis_path, solved_file())
+    expect press(window, opening).contains("The sheet is restored, with 6 hints.")
+    expect press(window, "u").contains("1 game to go")
+    expect report() == [solved_line] and set_aside().is_empty()
+  })
+}
+
+test "work that arrives during play is kept whole, and her own sheet stays" with scenarios {
+  in_class(() => {
+    (solved, first) = (solved_file(), pawn_1("Ani"))
+    _ = press(first, "w")
+    write_file(anis_path, solved)
+    expect press(first, "{right_key}l").contains("Davit  │ × │ 1 [ 0 ]░░░│")
+    expect report() == [solved_line] and set_aside() == [("replaced-1", solved)]
+
+    var window = first
+    if each(false, true) {
+      kill(first)
+      window = pawn_1("Ani")
+      expect screen(window).contains("Davit  │ × [ 1 ] 0 │░░░│")
+    }
+
+    _ = press(window, "d")
+    expect report() == [solved_line] and set_aside() == [("replaced-1", solved)]
+    write_file(anis_path, solved)
+    _ = press(window, "x")
+    expect set_aside() == [("replaced-1", solved), ("replaced-2", solved)]
+  })
+}
+
+test "a damaged file that's put back whole is no longer called damaged" with scenarios {
+  in_class(() => {
+    solved = solved_file()
+    write_file(anis_path, solved[..solved.size / 2])
+    window = pawn_1("Ani")
+    expect screen(window).contains(fresh_row)
+    write_file(anis_path, solved)
+    _ = press(window, "w")
+    expect report() == [solved_line] and set_aside() == [("replaced-1", solved)]
+  })
+}
+
+test "the hints of work that's replaced still count, each once" with scenarios {
+  in_class(() => {
+    window = pawn_1("Ani")
+    _ = press(window, "h\x1b")
+    write_file(anis_path, from_elsewhere("hh\rh"))
+    _ = press(window, "w")
+    expect report() == ["Ani: Pawn 1, 4 games to go, 2 hints"]
+  })
+}
+
 test "the report is in order, can be narrowed, and changes nothing" with scenarios {
   in_class(() => {
     leave(pawn_1("Hayk"), "l{right_key}w{right_key}l{down_key}l{down_key}lq")
