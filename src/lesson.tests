@@ -1,5 +1,6 @@
 // These tests run copies of the real main on a simulated machine, each with a terminal of 80 by 24.
 import random
+import sim
 import server/scenarios {
   CommandResult, HostProcess, main_host, read_file_bytes, run_command, set_disk_fault,
   start_command, write_file,
@@ -8,7 +9,7 @@ import extra/tui
 import ./main
 import ./outcome { Outcome }
 import ./progress { KeptSolving }
-import ./samples { game }
+import ./samples { game, outcomes }
 import ./work { Slot, Work }
 
 const down_key = "\x1b[B"
@@ -362,11 +363,15 @@ test "of three windows that ask for a name at once, one gets it" with scenarios 
 
 const anis_file = "ani.pawn.1.work"
 
-// Ani's file as someone might alter it who knew about the checksum.
-fn forged(alter: fn(edit Work)) -> List<u8> {
+fn anis_work() -> Work {
   slot = Slot.of(anis_file) else panic("that's a file of work")
   contents = read_file_bytes("class/{anis_file}") else panic("she has worked")
-  var kept = slot.decode(contents) else panic("it's whole")
+  slot.decode(contents) else panic("it's whole")
+}
+
+// Ani's file as someone might alter it who knew about the checksum.
+fn forged(alter: fn(edit Work)) -> List<u8> {
+  var kept = anis_work()
   alter(edit kept)
   kept.encode()
 }
@@ -522,6 +527,121 @@ test "the hints of work that's replaced still count, each once" with scenarios {
     write_file(anis_path, from_elsewhere("hh\rh"))
     _ = press(window, "w")
     expect report() == ["Ani: Pawn 1, 4 games to go, 2 hints"]
+  })
+}
+
+// Puts one of the files in Ani's place, perhaps damaged, and made unlike any other by `turn`.
+// Returns the word that it should be set aside with, and its contents.
+fn put_in_folder(contents: [u8], turn: Int, edit rng: random.Rng) -> (Text, List<u8>) {
+  write_file(anis_path, contents)
+  harm = rng.below(5)
+  var changed = forged(kept => {
+    for index in 0..=turn {
+      kept.progress.moves.push([(game(2, 3), :pencil(outcomes(["d", "wd"][index % 2])))])
+    }
+
+    if harm == 0 { kept.progress.moves.push([(game(1, 2), :ink(:win))]) }
+  })
+
+  if harm == 1 { changed.truncate(changed.size - 1) }
+  write_file(anis_path, changed)
+  (if harm < 2 { "damaged" } else { "replaced" }, changed)
+}
+
+fn is_reported_solved() -> Bool {
+  run_command("--class class --report --number 1").stdout.contains("solved")
+}
+
+test "whatever arrives, and whenever, saving loses no file, solving or hint" with scenarios {
+  set_time_limit(120s)
+  in_class(() => {
+    var rng = random.new(each(0..12))
+    others = [solved_file(), from_elsewhere("hh\rh"), from_elsewhere("dh")]
+    choices: List<Str> = ["w", "l", "u", "h", right_key, "n1\r", "n1\r", "n2\r"]
+    window = pawn_1("Ani")
+    _ = press(window, "w")
+    var unseen: (Text, List<u8>)? = none, expected = List<(Text, List<u8>)>()
+    for turn in 0..30 {
+      if rng.below(3) == 0 { unseen = put_in_folder(others[rng.below(3)], turn, edit rng) }
+      set_disk_fault(if rng.below(4) == 0 { :full } else { :ok }, optional: true)
+      was_solved = is_reported_solved()
+      was_good = unseen?.0 != "damaged" and files().has(anis_path)
+      hints = if was_good { anis_work().progress.conclusions } else { [] }
+
+      typed = choices[rng.below(choices.size)]
+      if typed == "n1\r" and was_good and not screen(window).contains(not_saving) { unseen = none }
+      _ = press(window, typed)
+      if unseen is some(arrived) and read_file_bytes(anis_path) != arrived.1 {
+        expected.push(arrived)
+        unseen = none
+      }
+
+      kept = set_aside().map(((ending, contents)) => ("{ending.cut('-').0}", contents))
+      expect kept.sorted() == expected.sorted()
+      if was_solved { expect is_reported_solved() }
+      for given in hints { expect anis_work().progress.conclusions.has(given) }
+    }
+  })
+}
+
+const most_operations = 80
+
+// Has Ani make a change, and runs `interrupt` before one of its file operations, if it has so many.
+fn change_interrupted(window: HostProcess, operation: Int, interrupt: concurrent fn()) -> Bool {
+  (_, ran) = sim.pause_at_file_operation(
+    operation,
+    1m,
+    () => press(window, "l"),
+    _ => {
+      interrupt()
+      true
+    },
+  )
+
+  expect operation < most_operations or ran is none
+  ran is not none
+}
+
+test "a solving stays in the report wherever the save that replaces it stops" with scenarios {
+  set_time_limit(120s)
+  in_class(() => {
+    (solved, window) = (solved_file(), pawn_1("Ani"))
+    write_file(anis_path, solved)
+    is_killed = each(true, false)
+    _ = change_interrupted(window, each(1..=most_operations), () => {
+      if is_killed { window.signal(:kill) } else { set_disk_fault(:error, optional: true) }
+    })
+
+    set_disk_fault(:ok)
+    expect report() == [solved_line]
+    if is_killed { return }
+    expect not press(window, "d").contains(not_saving) and report() == [solved_line]
+
+    // A copy that couldn't be synced is made again, since a power cut might take it.
+    copies: List<(Text, List<u8>)> = [("replaced-1", solved), ("replaced-2", solved)]
+    expect set_aside() == copies[..1] or set_aside() == copies
+  })
+}
+
+test "work that arrives in the middle of a save is kept, up to its last look" with scenarios {
+  set_time_limit(120s)
+  in_class(() => {
+    solved = solved_file()
+    var lost_at = List<Int>()
+    for operation in 1..=most_operations {
+      window = pawn_1("Ani")
+      _ = press(window, "w")
+      if not change_interrupted(window, operation, () => write_file(anis_path, solved)) { break }
+      leave(window, "dq")
+      if set_aside() != [("replaced-1", solved)] or report() != [solved_line] {
+        lost_at.push(operation)
+      }
+
+      for path in files() { scenarios.remove_file(path) }
+    }
+
+    // The system can't look at a file and replace it in one step, and the library takes five.
+    expect lost_at.size <= 5
   })
 }
 
