@@ -2,6 +2,8 @@
 
 ## Open questions
 - "No hint for this game" lasts "until the next key that does something". For now that's read strictly: it stays through a key that changes nothing, such as `w` on a legible result or `u` with nothing to undo, and Esc closes it. Should any key that the screen listens for lift it, as with "Switch the keyboard to English."?
+- If a file is put over a pupil's saved work, and she quits or opens the puzzle again before her next change, she gets that file's sheet, and her own is gone. For now rules 12 and 16 are taken not to cover work that someone else has replaced, since opening has to bring back what the folder has. Should leaving a puzzle look at its file, as a change does?
+- Rule 22 has a gap. A save looks at the file for the last time just before it renames the new one into place, and a file that arrives between the two is lost. That's under a millisecond on a local disk. Swapping the files would close it there, but network disks can't swap. Is that worth a second way of saving?
 
 ## Rules that must always hold
 1. When I enter a result, my opponent always gets the opposite one. So it is with pencil marks, rubbing out and undoing.
@@ -25,6 +27,7 @@
 19. On the same sheet, `h` opens the same hint as it always has.
 20. In a class, `q` never leaves unsaved work behind without asking me.
 21. No key suspends the game.
+22. Saving never destroys work that was put in the folder since my game last looked, and never makes a solved puzzle unsolved in the report.
 
 ## Other rules
 - The screen is in English, and the children have Armenian names.
@@ -60,7 +63,10 @@
 - Work is a change to the sheet, by undo too, or the opening of a hint, even one that has counted. A key that changes nothing, or turns a hint's page, isn't work.
 - "c carry on" may offer the puzzle that's in play, and then opens it again.
 - Work that couldn't be saved is remembered until the program ends, even if its puzzle is left. It's tried again at each change, and once more on quitting.
-- "Some of your saved work couldn't be read." shows on arriving and on opening the damaged puzzle, until the pupil's next work. Work whose file is whole, but that breaks a rule of the sheet, is only found on opening its puzzle, and by the report. A file that the system won't read counts as damaged.
+- Opening a puzzle brings back the good work that the folder has for it then, unless this window has unsaved work on it. If the file has gone, is damaged or is out of reach, it brings back what this window last had.
+- If different good work arrives while a puzzle is open or unsaved, the pupil's own sheet stays. Its next save first copies the other file whole, with `.replaced-1`, or the next free number, added to its name. That file's hints still count, each once, and its solving stands if she has none. Work is different if its moves, its hints or its solving are.
+- If a file arrives in the middle of a save, that save fails, and is tried again like any other.
+- "Some of your saved work couldn't be read." shows on arriving and on opening the damaged puzzle, until the pupil's next work, or until the last damaged puzzle opens whole. Work whose file is whole, but that breaks a rule of the sheet, is only found on opening its puzzle, and by the report. A file that the system won't read counts as damaged.
 - A damaged file stays where it is until the pupil works on that puzzle. Then `.damaged-1`, or the next free number, is added to its name, and the report stops naming it.
 - The report gives a solved puzzle's hints as they were at its first solving, while the screen gives the count so far.
 - A narrowed report only looks at the files that it's about, so other damage doesn't fail it. It ignores any file in the folder that isn't named as a pupil's work.

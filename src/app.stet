@@ -17,6 +17,7 @@ pub data App {
   level: Grade = :pawn,
   number: PuzzleNumber? = none,
   current: Round? = none,
+  to_open: PuzzleId? = none,  // This waits for main to look in the class folder.
   is_choosing: Bool = false,
   is_reading_rules: Bool = false,
   exit_to_confirm: Exit? = none,
@@ -35,12 +36,7 @@ pub fn App.type_digit(edit self, digit: Int) {
 pub fn App.delete_digit(edit self) { @number = PuzzleNumber.of((@number else 0) / 10) }
 
 pub fn App.open(edit self, puzzle: PuzzleId) {
-  @current = if edit @book is some(book) {
-    book.open(puzzle)
-  } else {
-    Round.new(puzzle.level, puzzle.number)
-  }
-
+  if @book is none { @current = Round.new(puzzle.level, puzzle.number) } else { @to_open = puzzle }
   @level = puzzle.level
   @number = none
   @is_choosing = false

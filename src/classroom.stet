@@ -1,7 +1,9 @@
 // The class folder, which has a file for each pupil's work on each puzzle.
+import file_changes { Snapshot }
 import io
 import ./name { Name }
-import ./work { Found, Slot, Work }
+import ./round { Round }
+import ./work { Found, PuzzleId, Slot }
 import ./workbook { Workbook }
 
 // A program that has just been killed may take a moment to let go of its name.
@@ -40,7 +42,9 @@ pub fn read_all(folder: Path, is_wanted: fn(Slot) -> Bool) -> Found {
   var found = Found {}
   for slot in slots(folder).filter(is_wanted) {
     contents = io.read(path_of(folder, slot)) catch e {
-      if e.reason is not :missing { found.damaged.push(slot) }
+      if e.reason is :missing { continue }
+      found.damaged.push(slot)
+      found.unreadable.push(slot)
       continue
     }
 
@@ -70,19 +74,19 @@ pub fn sign_in(folder: Path, pupil: Name) -> Workbook {
   book
 }
 
-fn holds_damage(folder: Path, slot: Slot) -> Bool {
-  contents = io.read(path_of(folder, slot)) catch io.Error { reason: :missing, .. } { return false }
-  slot.decode(contents) is none
+// Play goes on while the folder is out of reach, from what the workbook has. Saving looks again.
+pub fn open(folder: Path, edit book: Workbook, puzzle: PuzzleId) -> Round {
+  wanted = Slot { key: book.pupil.key(), puzzle }
+  found = read_all(folder, slot => slot == wanted) catch _ { Found {} }
+  book.open(puzzle, found)
 }
 
-// Gives the file a name that nothing reads or replaces.
-fn set_aside(folder: Path, slot: Slot) {
+// Has `create` make the first free one of FILE.WORD-1, FILE.WORD-2 and so on. Nothing reads or
+// replaces those.
+fn put_aside(folder: Path, slot: Slot, word: Str, create: fn(Path) fails io.Error) {
   var number = 1
   loop {
-    aside: Path = "{folder}/{slot.file_name()}.damaged-{number}"
-    io.rename_new(path_of(folder, slot), aside) catch e {
-      if e.reason is :missing { return }
-      if e.reason is not :exists { fail e }
+    create("{folder}/{slot.file_name()}.{word}-{number}") catch io.Error { reason: :exists, .. } {
       number += 1
       continue
     }
@@ -91,18 +95,57 @@ fn set_aside(folder: Path, slot: Slot) {
   }
 }
 
-// The file is looked at again, since it may have been damaged while the pupil played.
-fn save_page(folder: Path, page: Work, was_damaged: Bool) {
-  if was_damaged or holds_damage(folder, page.slot()) { set_aside(folder, page.slot()) }
-  io.save(path_of(folder, page.slot()), page.encode())
+// Returns what's left in the file's place, which is nothing.
+fn move_damage_aside(folder: Path, slot: Slot) -> Snapshot {
+  put_aside(folder, slot, "damaged", aside => {
+    io.rename_new(path_of(folder, slot), aside) catch io.Error { reason: :missing, .. } {}
+  })
+
+  Snapshot { bytes: none }
+}
+
+// Keeps whatever has been put in the slot since this window last looked, and returns what may now
+// be written over.
+fn make_way(folder: Path, slot: Slot, edit book: Workbook, edit in_play: Round?) -> Snapshot {
+  seen = file_changes.snapshot(path_of(folder, slot)) catch e {
+    if not book.was_unreadable(slot.puzzle) { fail e }
+    return move_damage_aside(folder, slot)
+  }
+
+  contents = seen.bytes else return seen
+  held = slot.decode(contents) else return move_damage_aside(folder, slot)
+  if not book.knows(held) {
+    other = Round.new(slot.puzzle.level, slot.puzzle.number).resumed(held.progress)
+      else return move_damage_aside(folder, slot)
+
+    // It's copied and not moved, so that the report keeps its solving if the save then fails.
+    put_aside(folder, slot, "replaced", aside => io.save_new(aside, contents))
+    book.credit(other)
+    if edit in_play is some(current) and PuzzleId.of(current) == slot.puzzle {
+      current = current.credited_with(other)
+    }
+  }
+
+  book.mark_seen(held)
+  seen
 }
 
 // Whatever can't be saved stays unsaved in the workbook, for the screen to say so.
-pub fn save(folder: Path, edit book: Workbook) {
-  claim before Workbook.mark_saved(_, _) { last io.save returned _ }
+pub fn save(folder: Path, edit book: Workbook, edit in_play: Round?) {
+  claim before Workbook.mark_saved(_, _) { last Snapshot.replace_if_unchanged returned _ }
 
-  for page in book.unsaved_work() {
-    save_page(folder, page, book.is_damaged(page.puzzle)) catch _ { continue }
-    book.mark_saved(page.puzzle)
+  // None of these removes a file, or replaces one without a look at it.
+  claim never uses files except [
+    files.read,
+    io.rename_new,
+    io.save_new,
+    Snapshot.replace_if_unchanged,
+  ]
+
+  for slot in book.unsaved_slots() {
+    seen = make_way(folder, slot, edit book, edit in_play) catch _ { continue }
+    page = book.begin_save(slot.puzzle)
+    seen.replace_if_unchanged(path_of(folder, slot), page.encode()) catch _ { continue }
+    book.mark_saved(slot.puzzle)
   }
 }

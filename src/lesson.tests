@@ -1,4 +1,5 @@
 // These tests run copies of the real main on a simulated machine, each with a terminal of 80 by 24.
+import file_details
 import random
 import sim
 import server/scenarios {
@@ -448,7 +449,7 @@ test "nor is a whole file that couldn't be read when the pupil arrived" with sce
     expect screen(window).contains(not_read)
     main_host().edit_disk(disk => disk.denied = [])
     leave(window, "lq")
-    expect read_file_bytes("class/{anis_file}.damaged-1") == whole
+    expect set_aside() == [("replaced-1", whole else [])]
   })
 }
 
@@ -530,6 +531,76 @@ test "the hints of work that's replaced still count, each once" with scenarios {
   })
 }
 
+test "unsaved work stays when its puzzle is opened again, or is left" with scenarios {
+  in_class(() => {
+    (solved, window) = (solved_file(), pawn_1("Ani"))
+    set_disk_fault(:full)
+    _ = press(window, "wn")
+    write_file(anis_path, solved)
+    expect press(window, "1\r").contains("Davit  │ × [ 1 ]░░░│░░░│")
+    set_disk_fault(:ok)
+    _ = press(window, "n2\rw")
+    expect report() == [solved_line, "Ani: Pawn 2, 4 games to go, no hints"]
+    expect press(window, "n1\r").contains("Davit  │ × [ 1 ]░░░│░░░│")
+    expect set_aside() == [("replaced-1", solved)]
+  })
+}
+
+test "her own solving stands, while the screen counts the hints of both" with scenarios {
+  in_class(() => {
+    window = pawn_1("Ani")
+    _ = press(window, "l{right_key}w{right_key}l{down_key}l{down_key}")
+    write_file(anis_path, solved_file())
+    expect press(window, "w").contains("The sheet is restored, with 6 hints.")
+    expect report() == ["Ani: Pawn 1, solved, no hints"]
+  })
+}
+
+test "a puzzle whose file has gone or been damaged opens as this window left it" with scenarios {
+  in_class(() => {
+    window = pawn_1("Ani")
+    before = press(window, "w")
+    if each(true, false) { scenarios.remove_file(anis_path) } else { _ = damage_anis_work() }
+    expect press(window, "n1\r") == before
+  })
+}
+
+test "the notice of damage goes when the mended puzzle is opened" with scenarios {
+  in_class(() => {
+    write_file(anis_path, "nonsense")
+    window = open_window("--pupil Ani")
+    expect screen(window).contains(not_read)
+    write_file(anis_path, solved_file())
+    drawn = press(window, "1\r")
+    expect drawn.contains("The sheet is restored") and not drawn.contains(not_read)
+  })
+}
+
+fn set_anis_mode(mode: Int) {
+  main_host().run_function(() => {
+    file_details.chmod("class/ani.pawn.1.work", mode) catch e { panic("{e}") }
+  })
+}
+
+test "a file is set aside unread only if it couldn't be read on opening either" with scenarios {
+  in_class(() => {
+    (solved, was_unreadable) = (solved_file(), each(true, false))
+    write_file(anis_path, if was_unreadable { solved[..] } else { solved[1..] })
+    if was_unreadable { set_anis_mode(0) }
+    window = pawn_1("Ani")
+    expect screen(window).contains(not_read)
+    if not was_unreadable {
+      write_file(anis_path, solved)
+      set_anis_mode(0)
+      expect press(window, "l").contains(not_saving)
+      set_anis_mode(0o644)
+    }
+
+    leave(window, "wq")
+    expect set_aside() == [(if was_unreadable { "damaged-1" } else { "replaced-1" }, solved)]
+  })
+}
+
 // Puts one of the files in Ani's place, perhaps damaged, and made unlike any other by `turn`.
 // Returns the word that it should be set aside with, and its contents.
 fn put_in_folder(contents: [u8], turn: Int, edit rng: random.Rng) -> (Text, List<u8>) {
@@ -552,6 +623,17 @@ fn is_reported_solved() -> Bool {
   run_command("--class class --report --number 1").stdout.contains("solved")
 }
 
+// Whether the key opened a hint in Pawn 1, or changed its sheet.
+fn worked_on_pawn_1(typed: Str, before: Str, after: Str) -> Bool {
+  if not before.contains("Pawn puzzle 1") { return false }
+  if typed == "h" {
+    return after.contains("╭ Hint") and not before.contains("╭ Hint")
+  }
+
+  sheets = [before, after].map(drawn => drawn.lines()[3..10].map(row => copy row.char_list()[..25]))
+  typed is "w" | "l" | "u" and sheets[0] != sheets[1]
+}
+
 test "whatever arrives, and whenever, saving loses no file, solving or hint" with scenarios {
   set_time_limit(120s)
   in_class(() => {
@@ -561,6 +643,7 @@ test "whatever arrives, and whenever, saving loses no file, solving or hint" wit
     window = pawn_1("Ani")
     _ = press(window, "w")
     var unseen: (Text, List<u8>)? = none, expected = List<(Text, List<u8>)>()
+    var is_unsaved = false
     for turn in 0..30 {
       if rng.below(3) == 0 { unseen = put_in_folder(others[rng.below(3)], turn, edit rng) }
       set_disk_fault(if rng.below(4) == 0 { :full } else { :ok }, optional: true)
@@ -569,8 +652,10 @@ test "whatever arrives, and whenever, saving loses no file, solving or hint" wit
       hints = if was_good { anis_work().progress.conclusions } else { [] }
 
       typed = choices[rng.below(choices.size)]
-      if typed == "n1\r" and was_good and not screen(window).contains(not_saving) { unseen = none }
-      _ = press(window, typed)
+      if typed == "n1\r" and was_good and not is_unsaved { unseen = none }
+      (before, after) = (screen(window), press(window, typed))
+      is_unsaved =
+        after.contains(not_saving) and (is_unsaved or worked_on_pawn_1(typed, before, after))
       if unseen is some(arrived) and read_file_bytes(anis_path) != arrived.1 {
         expected.push(arrived)
         unseen = none

@@ -35,7 +35,13 @@ Options is cli.Cli {
 const time_to_stop = 5s
 
 fn save(folder: Path, edit app: App) {
-  if edit app.book is some(book) { classroom.save(folder, edit book) }
+  if edit app.book is some(book) { classroom.save(folder, edit book, edit app.current) }
+}
+
+fn open_chosen_puzzle(folder: Path, edit app: App) {
+  edit book = app.book else return
+  puzzle = app.to_open.take() else return
+  app.current = classroom.open(folder, edit book, puzzle)
 }
 
 fn try_typed_name(folder: Path, edit app: App) {
@@ -64,6 +70,7 @@ fn run_on_screen(edit app: App, class: Path?) -> ui.Ending {
       if class is some(folder) {
         try_typed_name(folder, edit draft)
         if draft.record_work() { save(folder, edit draft) }
+        open_chosen_puzzle(folder, edit draft)
       }
     })
   })
@@ -96,6 +103,7 @@ fn join_class(folder: Path, pupil: Name?, edit app: App) {
   classroom.prepare(folder)
   if pupil is some(given) {
     app.begin(classroom.sign_in(folder, given))
+    open_chosen_puzzle(folder, edit app)
   } else {
     app.name_question = Question {}
   }

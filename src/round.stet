@@ -433,6 +433,21 @@ pub fn Round.resumed(self, kept: Progress) -> Round? {
   found
 }
 
+// This sheet, with the hints and any solving of another sheet of the same puzzle on its record.
+pub fn Round.credited_with(self, other: Round) -> Round {
+  require other.problem.legible == @problem.legible, other.problem.clues == @problem.clues
+  claim result.paper == @paper and result.history == @history
+  claim result.first_solving == (@first_solving else other.first_solving)
+  claim every given: Grid {
+    result.conclusions_given.has(given)
+      == (@conclusions_given.has(given) or other.conclusions_given.has(given))
+  }
+
+  var conclusions_given = copy @conclusions_given
+  for given in other.conclusions_given { conclusions_given.push_unique(given) }
+  Round { ..copy self, conclusions_given, first_solving: @first_solving else other.first_solving }
+}
+
 pub proof fn coming_back_keeps_the_counts(left: Round, fresh: Round) {
   claim if fresh.resumed(left.progress()) is some(opened) {
     opened.hints_used() == left.hints_used()

@@ -315,15 +315,23 @@ test "whatever is typed, the screen shows every clue, and opposite results for o
   }
 }
 
+// Opens a puzzle as main does in a class, when the folder has nothing new.
+fn Desk.open_in_class(edit self, puzzle: PuzzleId) {
+  edit book = @state.book else panic("the pupil is in a class")
+  @state.current = book.open(puzzle, Found {})
+  @state.level = puzzle.level
+}
+
 test "the longest name and both notices fit with the largest puzzle, the menu and the rules" {
   pupil = Name.of("W".repeat(20)) else panic("that's a name")
   puzzle = PuzzleId { level: :queen, number: each(10, Int.max_value()) }  // 10 has six remarks.
   var alone = Desk {}, desk = Desk {}
   desk.state.begin(Workbook.new(pupil, Found { damaged: [Slot { key: pupil.key(), puzzle }] }))
   alone.state.open(puzzle)
-  _ = desk.press("1\rh")
+  desk.open_in_class(PuzzleId { level: :pawn, number: 1 })
+  _ = desk.press("h")
   expect desk.state.record_work()
-  desk.state.open(puzzle)
+  desk.open_in_class(puzzle)
   for key in ["", "n", "?"] {
     (usual, drawn) = (alone.press(key), desk.press(key))
     expect drawn.contains("Some of your saved work couldn't be read. Your work isn't being saved.")

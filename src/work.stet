@@ -4,9 +4,13 @@ import json { Json }
 import ./grade { Grade }
 import ./name { Name }
 import ./progress { Progress }
-import ./round { PuzzleNumber }
+import ./round { PuzzleNumber, Round }
 
 pub data PuzzleId { level: Grade, number: PuzzleNumber }
+
+pub fn PuzzleId.of(current: Round) -> PuzzleId {
+  PuzzleId { level: current.level, number: current.number }
+}
 
 pub fn PuzzleId.title(self) -> Text { "{@level.title} {@number}" }
 
@@ -19,8 +23,8 @@ pub Work is Json { is_saved = true }
 // Whose work a file is meant to hold, and on what.
 pub data Slot { key: Text, puzzle: PuzzleId }
 
-// What was read from a folder. A file that couldn't be read counts as damaged.
-pub data Found { kept: List<Work> = [], damaged: List<Slot> = [] }
+// What was read from a folder. A file that couldn't be read counts as damaged too.
+pub data Found { kept: List<Work> = [], damaged: List<Slot> = [], unreadable: List<Slot> = [] }
 
 pub fn Work.slot(self) -> Slot { Slot { key: @pupil.key(), puzzle: @puzzle } }
 
