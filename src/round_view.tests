@@ -348,6 +348,13 @@ test "t inks the lone pencil mark under the cursor, and no other" {
   expect usual_screen_after(marked + "tt\r").contains("Davit  │ × │··l│w·l[ 0 ]")
 }
 
+test "an explanation recalls a lone pencil mark that it counts, but not a result in pen" {
+  written = each("pw", "l")
+  words = usual_panel_after("{first_hint}{written}{right_key}{right_key}{down_key}tt")
+  expect words.contains("→ Mariam lost to Ruben.")
+  expect words.contains("You know that Mariam beat Davit.") == (written == "pw")
+}
+
 test "a hint still names the game that was asked about after the cursor has moved" {
   expect usual_panel_after("t" + right_key) == usual_panel_after("t")
 }
