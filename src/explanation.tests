@@ -2,7 +2,7 @@ import random { Rng }
 import ./deduction { Technique }
 import ./grade { Grade }
 import ./inventor
-import ./pupils { scribble }
+import ./pupils { jot, scribble, tidy_sheet, without_underlined }
 import ./puzzle { Puzzle }
 import ./reader
 import ./sheet { Sheet }
@@ -107,6 +107,11 @@ test "children with the same alibi share a line" {
       + "So it was Hayk."
 }
 
+fn objection(found: Hint, paper: Sheet, problem: Puzzle, children: [Child]) -> Text? {
+  words = explain(found, problem.clues, children)
+  reader.objection(found, without_underlined(paper, found), words, problem.clues, children)
+}
+
 // The hint, and every other that could have been given in its place.
 fn alternatives(problem: Puzzle, found: Hint) -> List<Hint> {
   :step(technique, _) = found.argument else return [found]
@@ -114,9 +119,9 @@ fn alternatives(problem: Puzzle, found: Hint) -> List<Hint> {
     .map(step => Hint { ..found, argument: :step(technique, step.reason), findings: step.findings })
 }
 
-// The hints that are met on some random ways through the puzzle.
-fn hints_met(problem: Puzzle, edit rng: Rng) -> List<Hint> {
-  var met = List<Hint>()
+// The hints that are met on some random ways through the puzzle, each with its sheet.
+fn hints_met(problem: Puzzle, edit rng: Rng) -> List<(Hint, Sheet)> {
+  var met = List<(Hint, Sheet)>()
   for attempt in 0..4 {
     var paper = Sheet.new(problem.legible)
     if attempt > 1 { scribble(edit paper, edit rng) }
@@ -126,7 +131,7 @@ fn hints_met(problem: Puzzle, edit rng: Rng) -> List<Hint> {
         paper.write(finding.game, hint.entry_for(finding))
       }
 
-      for choice in choices { met.push_unique(choice) }
+      for choice in choices { met.push_unique((choice, paper)) }
     }
   }
 
@@ -139,9 +144,8 @@ test "a doubting reader accepts every explanation of an invented puzzle" {
   level = each(Grade.all)
   problem = inventor.invent(level, edit rng)
   children = wording.choose_children(level.size, edit rng)
-  for found in hints_met(problem, edit rng) {
-    words = explain(found, problem.clues, children)
-    expect reader.objection(found, words, problem.clues, children) == none
+  for (found, paper) in hints_met(problem, edit rng) {
+    expect objection(found, paper, problem, children) == none
   }
 }
 
@@ -154,15 +158,18 @@ test "and every explanation of a hint about one game" {
   children = wording.choose_children(level.size, edit rng)
   var paper = Sheet.new(problem.legible)
   if each(false, true) { scribble(edit paper, edit rng) }
+  is_tidy = each(true, false)
   loop {
     met = tournament.all_games(level.size).filter_map(asked => hint.next(problem, paper, asked))
-    for found in met {
-      words = explain(found, problem.clues, children)
-      expect reader.objection(found, words, problem.clues, children) == none
-    }
-
+    for found in met { expect objection(found, paper, problem, children) == none }
     followed = rng.choice(met) else break
-    for finding in followed.findings { paper.write(finding.game, hint.entry_for(finding)) }
+    for finding in followed.findings {
+      if is_tidy {
+        paper.write(finding.game, hint.entry_for(finding))
+      } else {
+        jot(edit paper, finding, edit rng)
+      }
+    }
   }
 }
 
@@ -185,14 +192,14 @@ test "the reader objects to a slip" {
   children: List<Child> = [:ani, :davit, :elen, :hayk]
   found = first_hint("? w ? / ? ? / ?", clues, :pooling)
   words = explain(found, clues, children)
-  expect reader.objection(found, words, clues, children) == none
+  expect reader.objection(found, tidy_sheet(found.basis), words, clues, children) == none
   slipped = Explanation {
     ..words,
     paragraphs: words.paragraphs.map(paragraph => paragraph.replace(right, wrong)),
     conclusion: words.conclusion.replace(right, wrong),
   }
 
-  expect reader.objection(found, slipped, clues, children) != none
+  expect reader.objection(found, tidy_sheet(found.basis), slipped, clues, children) != none
 }
 
 test "the reader objects if a clue that's picked out is missing" {
@@ -200,7 +207,7 @@ test "the reader objects if a clue that's picked out is missing" {
   children: List<Child> = [:ani, :davit, :elen, :hayk]
   found = first_hint("? ? ? / ? ? / ?", clues, :naming)
   var words = explain(found, clues, children)
-  expect reader.objection(found, words, clues, children) == none
+  expect reader.objection(found, tidy_sheet(found.basis), words, clues, children) == none
   _ = words.sources.remove(each(0..4))
-  expect reader.objection(found, words, clues, children) != none
+  expect reader.objection(found, tidy_sheet(found.basis), words, clues, children) != none
 }

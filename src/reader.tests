@@ -7,6 +7,7 @@ import ./explanation { Explanation }
 import ./grid { Grid }
 import ./hint { Hint }
 import ./outcome { Outcome, Outcomes }
+import ./sheet { Sheet }
 import ./tournament { Game, Player, all_games, games_of, players }
 import ./wording { Child }
 
@@ -148,15 +149,15 @@ fn Reader.read_remark(edit self, number: Str, phrase: Str) {
   }
 }
 
-// Checks what's left of the latest sum once the results in ink are taken away.
+// Checks what's left of the latest sum once the known results are taken away.
 fn Reader.subtract(edit self, games: [Game], shown: Str, rest: Str) {
   insist(games.size == @sum.games.size and games.all(game => @sum.games.has(game)), "other games")
   so_far = english.amount(shown)
-  inked = games.filter_map(game => @basis.at(game).single())
+  settled = games.filter_map(game => @known.at(game).single())
   insist(so_far.counted == @sum.counted, "it counts something else")
   insist(
-    so_far.size == inked.sum(ending => worth(ending, @sum.counted)),
-    "the ink doesn't show that",
+    so_far.size == settled.sum(ending => worth(ending, @sum.counted)),
+    "I can't see that",
   )
 
   (subject, counted, range) = if gaps(rest, "_ must add _") is [subject, demand] {
@@ -171,7 +172,7 @@ fn Reader.subtract(edit self, games: [Game], shown: Str, rest: Str) {
     insist(range.has(left) == @sum.range.has(so_far.size + left), "that isn't what's left")
   }
 
-  open = games.filter(game => not @basis.is_settled(game))
+  open = games.filter(game => not @known.is_settled(game))
   if gaps(subject, "the _ open _") is [count, _] {
     insist(english.number(count) == open.size, "that isn't how many are open")
   } else {
@@ -210,8 +211,8 @@ fn Reader.take_out_shared(edit self, points: Str) {
 fn Reader.check_parity(self, is_odd: Bool, shown: Str) {
   insist(@sum.range == Range.exactly(@sum.range.least), "there's no total")
   insist(is_odd == (@sum.range.least % 2 == 1), "the total doesn't end that way")
-  draws = @sum.games.count(game => @basis.at(game).single() == :draw)
-  insist(english.range(shown) == (:draw, Range.exactly(draws)), "the ink doesn't show that")
+  draws = @sum.games.count(game => @known.at(game).single() == :draw)
+  insist(english.range(shown) == (:draw, Range.exactly(draws)), "I can't see that")
 }
 
 // A score in an alibi is a total, or else a limit that's read from the row.
@@ -314,7 +315,7 @@ fn Reader.read(edit self, sources: [Size], sentence: Str) {
   ) is [_, shown] {
     @check_parity(false, shown)
   } else if sentence == "Only one more game could be a draw" {
-    open = @sum.games.filter(game => not @basis.is_settled(game))
+    open = @sum.games.filter(game => not @known.is_settled(game))
     insist(open.count(game => @known.at(game).draw) == 1, "it isn't one")
   } else if gaps(sentence, "Who came _") is [place] {
     @asked = place_named(place)
@@ -352,11 +353,12 @@ fn Reader.check_conclusion(self, found: Hint, conclusion: Str) {
   }
 }
 
-// Returns the first sentence that the reader doesn't accept, and why.
-pub fn objection(found: Hint, words: Explanation, clues: [Clue], children: [Child]) -> Text? {
+// Returns the first sentence that the reader doesn't accept, and why. `paper` has only the entries
+// that aren't underlined.
+pub fn objection(found: Hint, paper: Sheet, words: Explanation, clues: [Clue], children: [Child]) -> Text? {
   var inked = Grid.blank(found.basis.size)
   for game in all_games(inked.size) {
-    if found.basis.is_settled(game) { inked.set(game, found.basis.at(game)) }
+    if paper.at(game) is :ink(ending) { inked.set(game, Outcomes.only(ending)) }
   }
 
   var reader = Reader { children, clues, basis: found.basis, known: inked }

@@ -3,10 +3,11 @@ import random
 import ./english
 import ./grade { Grade }
 import ./grid { Grid }
-import ./hint { Hint }
 import ./outcome { Outcome, Outcomes }
 import ./reader
-import ./tournament { Game, all_games }
+import ./samples { outcomes }
+import ./sheet { Entry, Sheet }
+import ./tournament { Game, PlayerCount, all_games }
 
 const down_key = "\x1b[B"
 const right_key = "\x1b[C"
@@ -167,32 +168,26 @@ test "a hint that leaves out some of a row says so on its first page" {
   expect screen.contains("underlined")
 }
 
-// The result that a pupil would count in this square. They leave out one that's underlined only if
+// The entry that a pupil would count in this square. They leave out one that's underlined only if
 // the screen says something about that.
-fn counted_result(frame: tui.Frame, game: Game) -> Outcome? {
+fn counted_entry(frame: tui.Frame, game: Game) -> Entry {
   line = frame.runs()[3 + 2 * game.player]
   cells = line.flat_map(run => run.text.char_list().map(char => (char, run.style.underline)))
-  (figure, is_underlined) = cells[10 + 4 * game.opponent]
-  if is_underlined and frame.text().contains("underlined") { return none }
-  match figure {
-    '1' => :win
-    '½' => :draw
-    '0' => :loss
-    else => none
+  square = cells[9 + 4 * game.opponent..12 + 4 * game.opponent]
+  if square[1].1 and frame.text().contains("underlined") { return :blank }
+  match square[1].0 {
+    '1' => :ink(:win)
+    '½' => :ink(:draw)
+    '0' => :ink(:loss)
+    else => Entry.marked(outcomes(square.map(((char, _)) => "{char}").join("")))
   }
 }
 
-// The results that are on the screen, and the hint's own pencil marks for the other games.
-fn grid_on_screen(frame: tui.Frame, basis: Grid) -> Grid {
-  var seen = Grid.blank(basis.size)
-  for game in all_games(basis.size) {
-    ending = counted_result(frame, game)
-    expect counted_result(frame, game.reversed()) == ending.map(own => own.opposite())
-    if ending is some(own) {
-      seen.set(game, Outcomes.only(own))
-    } else if not basis.is_settled(game) {
-      seen.set(game, basis.at(game))
-    }
+fn sheet_on_screen(frame: tui.Frame, size: PlayerCount) -> Sheet {
+  var seen = Sheet.new(Grid.blank(size))
+  for game in all_games(size) {
+    seen.write(game, counted_entry(frame, game))
+    expect counted_entry(frame, game.reversed()) == seen.at(game.reversed())
   }
 
   seen
@@ -206,16 +201,14 @@ test "a doubting reader accepts each hint of the sheet on the screen, from its f
     _ = press(edit session, edit current, ["w", "d", "l", "p", down_key, right_key][rng.below(6)])
   }
 
+  asking = each("hh", "{down_key}{right_key}tt")
   while current.verdict() is not :solved(_) {
-    frame = frame_after(edit session, edit current, "hh")
+    var frame = frame_after(edit session, edit current, asking)
+    if current.open_hint is none { frame = frame_after(edit session, edit current, "hh") }
     open = current.open_hint else panic("an unsolved sheet has a hint")
-    as_seen = Hint { ..open.found, basis: grid_on_screen(frame, open.found.basis) }
-
-    // The other kind only asks for a pencil mark to be inked, and counts nothing.
-    if open.found.argument is :step(_, _) {
-      expect reader.objection(as_seen, open.words, current.problem.clues, current.children) == none
-    }
-
+    seen = sheet_on_screen(frame, current.level.size)
+    expect reader.objection(open.found, seen, open.words, current.problem.clues, current.children)
+      == none
     _ = press(edit session, edit current, "\r")
   }
 }
