@@ -45,7 +45,7 @@
 - Undoing a hint takes the cursor to the square that the hint asked about.
 - `t` explains any open hint that tells of the cursor's game. It closes any other, even if it then has no hint to give. Having none to give isn't counted, and isn't work.
 - A hint may use as much of an entry as the steps bear out, even if the entry was a guess or is wrong, and needn't explain that step first.
-- An explanation recalls each pencil mark that it relies on, as in "You know that Ani didn't lose to Davit". It takes results in ink as read.
+- An explanation recalls each pencil mark that it relies on, as in "You know that Ani didn't lose to Davit". That includes a lone mark, even in the hint that asks to ink it. It takes results in ink as read.
 - An open hint underlines each entry that it can't take as known, right or wrong. Its explanation then begins by saying not to count those.
 - A hint may only narrow a game down, and then it's written in as pencil marks. It reads a pupil's marks as "nothing else is possible".
 - Writing a hint in replaces what was in those squares, even a mark that was right but couldn't be deduced yet, so that a wrong mark never looks like the hint's own.

@@ -1,4 +1,4 @@
-// Puts a hint into words. It reads the clues and the hint's own basis, and nothing else.
+// Puts a hint into words. It reads the clues, the hint's own basis and the sheet, and nothing else.
 import ./clue { Clue }
 import ./comparing { Bound, Link }
 import ./counting { Finding, Quota, Side }
@@ -9,6 +9,7 @@ import ./outcome { Outcome, any_outcome }
 import ./pooling { Pool }
 import ./premise { Premise }
 import ./deduction { Reason }
+import ./sheet { Sheet }
 import ./tournament { Game, Player, games_of }
 import ./wording { Child, points, series }
 
@@ -19,7 +20,7 @@ pub data Explanation {
   conclusion: Text,
 }
 
-type Narrator { clues: [Clue], children: [Child], known: Grid }
+type Narrator { clues: [Clue], children: [Child], known: Grid, paper: Sheet }
 
 fn Narrator.name(self, player: Player) -> Text { @children[player].title }
 
@@ -60,14 +61,30 @@ fn Narrator.results(self, findings: [Finding]) -> Text {
   by_player.map((player, own) => "{@name(player)} {@deeds(own)}").join("; ")
 }
 
+// Whether anything is known of the game that isn't a result in pen.
 fn Narrator.is_marked(self, game: Game) -> Bool {
-  not @known.is_settled(game) and @known.at(game) != any_outcome
+  if @known.is_settled(game) {
+    @paper.at(game) is :pencil(_)
+  } else {
+    @known.at(game) != any_outcome
+  }
 }
 
 // Recalls the pencil marks on these games, as a sentence with a space before it.
 fn Narrator.marks(self, games: [Game]) -> Text {
   if games.is_empty() { return "" }
   " You know that {@results(games.map(game => Finding { game, left: @known.at(game) }))}."
+}
+
+// Adds the marks to a sentence about what the sheet shows. That counts a lone mark as a result, and
+// would look false if it came first.
+fn Narrator.with_marks(self, sentence: Str, games: [Game]) -> Text {
+  marks = @marks(games)
+  if games.any(game => @known.is_settled(game)) {
+    "{marks.trim_start()} {sentence}"
+  } else {
+    sentence + marks
+  }
 }
 
 // Those of the games whose pencil marks an argument needs. `is_enough` says whether it still works
@@ -85,7 +102,7 @@ fn Narrator.marks_needed(self, games: [Game], is_enough: fn(Grid) -> Bool) -> Li
 
 fn Narrator.marks_for_quota(self, quota: Quota) -> List<Game> {
   findings = quota.findings(@known)
-  @marks_needed(quota.games, fewer => {
+  @marks_needed(quota.games.filter(game => not @known.is_settled(game)), fewer => {
     still_found = quota.findings(fewer)
     findings.all(finding => still_found.has(finding))
   })
@@ -129,7 +146,8 @@ fn Narrator.remainder(self, lead: Str, quota: Quota, describe: fn([Game]) -> Tex
   }
 
   demand = if rest == 0 { "can't add any" } else { "must add {qualifier(quota.side)} {needed}" }
-  "{lead} {shown}, so {describe(open)} {demand}.{@marks(@marks_for_quota(quota))}"
+  lone = quota.games.filter(game => @known.is_settled(game) and @is_marked(game))
+  @with_marks("{lead} {shown}, so {describe(open)} {demand}.", lone + @marks_for_quota(quota))
 }
 
 fn open_games(games: [Game]) -> Text { "the {games.size.with_noun("open game", "open games")}" }
@@ -183,8 +201,8 @@ fn Narrator.half_point(self, given: Premise) -> Text {
   }
 
   row = "{@children[player].possessive} row shows {counted(draws, :draw)}"
-  marks = @marks(games.filter(game => @is_marked(game)))
-  "{parity}, and {row}.{marks} Only one more game could be a draw."
+  shown = @with_marks("{parity}, and {row}.", games.filter(game => @is_marked(game)))
+  "{shown} Only one more game could be a draw."
 }
 
 fn Narrator.pool(self, pool: Pool) -> List<Text> {
@@ -275,12 +293,15 @@ fn premises_of_naming(found: Naming) -> List<Premise> {
   })
 }
 
-pub fn explain(found: Hint, clues: [Clue], children: [Child]) -> Explanation {
-  narrator = Narrator { clues, children, known: found.basis }
+pub fn explain(found: Hint, paper: Sheet, clues: [Clue], children: [Child]) -> Explanation {
+  narrator = Narrator { clues, children, known: found.basis, paper }
   conclusion = "{narrator.results(found.findings)}."
-  :step(_, reason) = found.argument else return Explanation {
-    paragraphs: ["One of your games has only one pencil mark left."],
-    conclusion,
+  :step(_, reason) = found.argument else {
+    mark = narrator.marks(found.findings.map(finding => finding.game))
+    return Explanation {
+      paragraphs: ["One of your games has only one pencil mark left.{mark}"],
+      conclusion,
+    }
   }
 
   used = premises_of_reason(reason)

@@ -5,7 +5,7 @@ import ./inventor
 import ./pupils { jot, scribble, tidy_sheet, without_underlined }
 import ./puzzle { Puzzle }
 import ./reader
-import ./sheet { Sheet }
+import ./sheet { Entry }
 import ./samples { game, grid_of, outcomes }
 
 fn first_hint(rows: Str, clues: [Clue], technique: Technique) -> Hint {
@@ -14,9 +14,17 @@ fn first_hint(rows: Str, clues: [Clue], technique: Technique) -> Hint {
   Hint { basis, argument: :step(technique, step.reason), findings: step.findings }
 }
 
-// Explains the first step of this kind, with the conclusion last.
-fn told(rows: Str, clues: [Clue], technique: Technique) -> List<Text> {
-  words = explain(first_hint(rows, clues, technique), clues, [:ani, :davit, :elen, :hayk])
+// Explains the first step of this kind, with the conclusion last. The sheet shows just what's
+// known, apart from these entries.
+fn told(
+  rows: Str,
+  clues: [Clue],
+  technique: Technique,
+  entries: [(Game, Entry)] = [],
+) -> List<Text> {
+  var paper = tidy_sheet(grid_of(rows))
+  for (written, entry) in entries { paper.write(written, entry) }
+  words = explain(first_hint(rows, clues, technique), paper, clues, [:ani, :davit, :elen, :hayk])
   words.paragraphs + [words.conclusion]
 }
 
@@ -107,8 +115,22 @@ test "children with the same alibi share a line" {
       + "So it was Hayk."
 }
 
+test "a lone mark is recalled before it's counted, even if it adds nothing" {
+  expect told("l dl wd / ? ? / ?", [:total(0, 3)], :counting, [
+    (game(0, 1), :pencil(outcomes("l"))),
+  ])[1]
+    == "You know that Ani lost to Davit, and didn't beat Elen. Ani's row shows 0 points, so her games with"
+      + " Elen and Hayk must add exactly 1½ points."
+}
+
+test "a lone mark that isn't needed isn't recalled" {
+  lone: List<(Game, Entry)> = [(game(0, 1), :pencil(outcomes("w")))]
+  expect told("w ? / ?", [:tally(0, :draw, 0)], :reading, lone)[0]
+    == "By remark 1, Ani had no draws."
+}
+
 fn objection(found: Hint, paper: Sheet, problem: Puzzle, children: [Child]) -> Text? {
-  words = explain(found, problem.clues, children)
+  words = explain(found, paper, problem.clues, children)
   reader.objection(found, without_underlined(paper, found), words, problem.clues, children)
 }
 
@@ -191,7 +213,7 @@ test "the reader objects to a slip" {
   clues: List<Clue> = [:margin(0, 1, 0), :total(0, 5)]
   children: List<Child> = [:ani, :davit, :elen, :hayk]
   found = first_hint("? w ? / ? ? / ?", clues, :pooling)
-  words = explain(found, clues, children)
+  words = explain(found, tidy_sheet(found.basis), clues, children)
   expect reader.objection(found, tidy_sheet(found.basis), words, clues, children) == none
   slipped = Explanation {
     ..words,
@@ -206,7 +228,7 @@ test "the reader objects if a clue that's picked out is missing" {
   clues: List<Clue> = [:ahead(2, 0), :place_game(2, :first, :win), :total(1, 2), :total(2, 3)]
   children: List<Child> = [:ani, :davit, :elen, :hayk]
   found = first_hint("? ? ? / ? ? / ?", clues, :naming)
-  var words = explain(found, clues, children)
+  var words = explain(found, tidy_sheet(found.basis), clues, children)
   expect reader.objection(found, tidy_sheet(found.basis), words, clues, children) == none
   _ = words.sources.remove(each(0..4))
   expect reader.objection(found, tidy_sheet(found.basis), words, clues, children) != none

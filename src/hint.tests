@@ -5,7 +5,7 @@ import ./explanation
 import ./grade { Grade }
 import ./inventor
 import ./outcome { Outcome }
-import ./pupils { scribble }
+import ./pupils { scribble, tidy_sheet }
 import ./samples { game, grid_of, outcomes, tournament_of }
 import ./wording
 
@@ -167,7 +167,14 @@ fn fingerprint(level: Grade) -> Text {
       var paper = Sheet.new(problem.legible)
       if attempt > 0 { scribble(edit paper, edit rng) }
       while next(problem, paper) is some(found) {
-        told.add("{explanation.explain(found, problem.clues, children)}\n")
+        // What's recalled depends on how the sheet was written, which these pins leave out.
+        var words = explanation.explain(found, tidy_sheet(found.basis), problem.clues, children)
+        if found.argument is :one_mark_left {
+          words.paragraphs =
+            words.paragraphs.map(text => text.replace(" You know that {words.conclusion}", ""))
+        }
+
+        told.add("{words}\n")
         for finding in found.findings { paper.write(finding.game, entry_for(finding)) }
       }
     }

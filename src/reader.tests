@@ -155,10 +155,7 @@ fn Reader.subtract(edit self, games: [Game], shown: Str, rest: Str) {
   so_far = english.amount(shown)
   settled = games.filter_map(game => @known.at(game).single())
   insist(so_far.counted == @sum.counted, "it counts something else")
-  insist(
-    so_far.size == settled.sum(ending => worth(ending, @sum.counted)),
-    "I can't see that",
-  )
+  insist(so_far.size == settled.sum(ending => worth(ending, @sum.counted)), "I can't see that")
 
   (subject, counted, range) = if gaps(rest, "_ must add _") is [subject, demand] {
     (counted, range) = english.range(demand)
@@ -355,7 +352,13 @@ fn Reader.check_conclusion(self, found: Hint, conclusion: Str) {
 
 // Returns the first sentence that the reader doesn't accept, and why. `paper` has only the entries
 // that aren't underlined.
-pub fn objection(found: Hint, paper: Sheet, words: Explanation, clues: [Clue], children: [Child]) -> Text? {
+pub fn objection(
+  found: Hint,
+  paper: Sheet,
+  words: Explanation,
+  clues: [Clue],
+  children: [Child],
+) -> Text? {
   var inked = Grid.blank(found.basis.size)
   for game in all_games(inked.size) {
     if paper.at(game) is :ink(ending) { inked.set(game, Outcomes.only(ending)) }

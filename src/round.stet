@@ -255,7 +255,7 @@ fn Round.open(edit self, take found: Hint) {
 
   @conclusions_given.push_unique(found.conclusion())
   @has_new_work = true
-  words = explanation.explain(found, @problem.clues, @children)
+  words = explanation.explain(found, @paper, @problem.clues, @children)
   @open_hint = OpenHint { found, subject: @cursor, words }
   @says_no_hint = false
 }
