@@ -348,6 +348,20 @@ test "an explanation recalls a lone pencil mark that it counts, but not a result
   expect words.contains("You know that Mariam beat Davit.") == (written == "pw")
 }
 
+test "a hint that uses part of an underlined entry names that part's clues" {
+  expect usual_panel_after("dh").contains("Look at remark 2 and remark 4.")
+  words = usual_panel_after("dhh")
+  expect words.contains("From remark 4, you can work out that Davit didn't beat Mariam.")
+  expect not words.contains("You know that")
+  expect usual_screen_after("dhh\r").contains("Davit  │ × [ 0 ]w·l│w·l│")
+}
+
+test "so does a hint from t" {
+  words = usual_panel_after("{right_key}{right_key}{each("w", "pw")}tt")
+  expect words.contains("From remark 2, you can work out that Ruben didn't draw with Davit.")
+  expect words.contains("→ Ruben beat Davit.")
+}
+
 test "a hint still names the game that was asked about after the cursor has moved" {
   expect usual_panel_after("t" + right_key) == usual_panel_after("t")
 }
