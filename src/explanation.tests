@@ -149,11 +149,10 @@ fn hints_met(problem: Puzzle, edit rng: Rng) -> List<(Hint, Sheet)> {
     if attempt > 1 { scribble(edit paper, edit rng) }
     while hint.next(problem, paper) is some(found) {
       choices = alternatives(problem, found)
+      for choice in choices { met.push_unique((choice, paper)) }
       for finding in choices[rng.below(choices.size)].findings {
         paper.write(finding.game, hint.entry_for(finding))
       }
-
-      for choice in choices { met.push_unique((choice, paper)) }
     }
   }
 

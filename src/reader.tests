@@ -17,7 +17,8 @@ data Sum { games: List<Game> = [], counted: Outcome? = none, range: Range = Rang
 type Reader {
   children: [Child],
   clues: [Clue],
-  basis: Grid,
+  paper: Sheet,
+  on_sheet: Grid,     // The results in ink, and the pencil marks that have been recalled.
   known: Grid,        // The results in ink, and those that have been told so far.
   sum: Sum = Sum {},  // The latest sum, which is what a conclusion is drawn from.
   scores: List<(Player, Range)> = [],
@@ -50,7 +51,7 @@ fn Sum.is_possible(self, known: Grid) -> Bool {
 
 fn Reader.player(self, name: Str) -> Player { english.player(@children, name) }
 
-fn Reader.row(self, player: Player) -> List<Game> { games_of(player, @basis.size) }
+fn Reader.row(self, player: Player) -> List<Game> { games_of(player, @known.size) }
 
 fn Reader.holder(self, place: Place) -> Player? {
   @holders.first_where(((held, _)) => held == place).map(((_, player)) => player)
@@ -138,7 +139,7 @@ fn Reader.read_remark(edit self, number: Str, phrase: Str) {
     }
 
     insist(said == meant and (counted == :draw or not is_whole), "the remark doesn't say so")
-    games = if is_whole { all_games(@basis.size) } else { @row(@player(name)) }
+    games = if is_whole { all_games(@known.size) } else { @row(@player(name)) }
     @sum = Sum { games, counted, range }
     return
   }
@@ -266,6 +267,86 @@ fn Reader.check_alibi(edit self, sources: [Size], player: Player, alibi: Str) {
   @cleared.push(player)
 }
 
+fn span(known: Grid, games: [Game], counted: Outcome?) -> Range {
+  values = totals(known, games, counted)
+  Range { least: values[0], most: values[values.size - 1] }
+}
+
+// Returns false only if no way to fill in the grid makes the clue true. `scores` are the rows'
+// spans.
+fn may_hold(said: Clue, known: Grid, scores: [Range]) -> Bool {
+  match said {
+    :total(player, halves) => scores[player].has(halves)
+    :game(game, possible) => not known.at(game).intersection(possible).is_empty()
+    :tally(player, ending, count) => span(known, games_of(player, known.size), ending).has(count)
+    :draws(count) => span(known, all_games(known.size), :draw).has(count)
+    :margin(leader, trailer, gap) => scores[leader].least - scores[trailer].most
+      <= gap
+      <= scores[leader].most - scores[trailer].least
+    :ahead(leader, trailer) => scores[leader].most > scores[trailer].least
+    :placed(player, place) => players(known.size).all(other => {
+      order = if place == :first { Clue.ahead(player, other) } else { Clue.ahead(other, player) }
+      other == player or may_hold(order, known, scores)
+    })
+    :place_tally(place, _, _) | :place_game(_, place, _) => players(known.size).any(holder => {
+      may_hold(:placed(holder, place), known, scores)
+        and with_holder(said, holder) is some(named)
+        and may_hold(named, known, scores)
+    })
+  }
+}
+
+// Tries every way to fill in these games, giving up on one as soon as it breaks a clue.
+fn can_be_filled(known: Grid, games: [Game], clues: [Clue]) -> Bool {
+  scores = players(known.size).map(player => span(known, games_of(player, known.size), none))
+  if not clues.all(said => may_hold(said, known, scores)) { return false }
+  game = games.first() else return true
+  Outcome.all.filter(ending => known.at(game).has(ending)).any(ending => {
+    var supposed = known
+    supposed.set(game, Outcomes.only(ending))
+    can_be_filled(supposed, games[1..], clues)
+  })
+}
+
+fn depends_on(said: Clue, game: Game) -> Bool {
+  both = [game.player, game.opponent]
+  match said {
+    :total(player, _) | :tally(player, _, _) => both.has(player)
+    :game(told, _) => both.has(told.player) and both.has(told.opponent)
+    :margin(one, other, _) | :ahead(one, other) => both.has(one) or both.has(other)
+    else => true
+  }
+}
+
+// The steps aren't spelled out, so the reader looks for a tournament in which it's false.
+fn Reader.work_out(edit self, sources: [Size], names: Str, phrase: Str) {
+  var named = List<Clue>()
+  for name in names.replace(" and ", ", ").split_text(", ") {
+    if gaps(name, "remark _") is [number] {
+      named.push(@cite(number))
+      continue
+    }
+
+    player = @player(name.trim_suffix("'s total"))
+    source = sources.first_where(source => @clues[source] is :total(owner, _) and owner == player)
+      else fail Objection { why: "that total isn't picked out" }
+    @used.add(source)
+    named.push(@clues[source])
+  }
+
+  games = all_games(@known.size).filter(game => named.any(said => depends_on(said, game)))
+  for (game, possible) in english.results(@children, phrase) {
+    insist(@paper.at(game) == :blank, "that's on my sheet")
+    for ending in Outcome.all.filter(other => not possible.has(other)) {
+      var supposed = copy @on_sheet
+      supposed.set(game, Outcomes.only(ending))
+      insist(not can_be_filled(supposed, games, named), "a {ending.name} is still possible")
+    }
+
+    @known.set(game, @known.at(game).intersection(possible))
+  }
+}
+
 fn place_named(word: Str) -> Place {
   Place.from_name(word) else fail Objection { why: "{word} isn't a place" }
 }
@@ -273,9 +354,12 @@ fn place_named(word: Str) -> Place {
 fn Reader.read(edit self, sources: [Size], sentence: Str) {
   if gaps(sentence, "You know that _") is [phrase] {
     for (game, possible) in english.results(@children, phrase) {
-      insist(@basis.at(game) == possible, "I don't know that")
+      insist(@paper.at(game) == :pencil(possible), "I don't know that")
+      @on_sheet.set(game, possible)
       @known.set(game, @known.at(game).intersection(possible))
     }
+  } else if gaps(sentence, "From _, you can work out that _") is [names, phrase] {
+    @work_out(sources, names, phrase)
   } else if gaps(sentence, "_'s total is _") is [name, total] {
     (player, halves) = (@player(name), english.halves(total))
     @find_clue(sources, said => said == :total(player, halves))
@@ -297,7 +381,7 @@ fn Reader.read(edit self, sources: [Size], sentence: Str) {
   } else if gaps(sentence, "_'s row shows _, so _") is [name, shown, rest] {
     @subtract(@row(@player(name)), shown, rest)
   } else if gaps(sentence, "Counting each game once, the sheet shows _, so _") is [shown, rest] {
-    @subtract(all_games(@basis.size), shown, rest)
+    @subtract(all_games(@known.size), shown, rest)
   } else if gaps(sentence, "Against the rest, their rows show _, so _") is [shown, rest] {
     @subtract(@outside_games(), shown, rest)
   } else if gaps(sentence, "Together, _ scored _") is [names, limit] {
@@ -321,7 +405,7 @@ fn Reader.read(edit self, sources: [Size], sentence: Str) {
     for player in english.players(@children, names) { @check_alibi(sources, player, alibi) }
   } else if gaps(sentence, "So it was _") is [name] {
     holder = @player(name)
-    insist(players(@basis.size).all(other => @cleared.has(other) == (other != holder)), "why?")
+    insist(players(@known.size).all(other => @cleared.has(other) == (other != holder)), "why?")
 
     // Only a remark about the place says that it wasn't shared.
     mentions = sources.filter(source => @clues[source].unnamed_place() == @asked)
@@ -364,7 +448,7 @@ pub fn objection(
     if paper.at(game) is :ink(ending) { inked.set(game, Outcomes.only(ending)) }
   }
 
-  var reader = Reader { children, clues, basis: found.basis, known: inked }
+  var reader = Reader { children, clues, paper, on_sheet: inked, known: inked }
   for sentence in words.paragraphs.flat_map(paragraph => english.sentences(paragraph)) {
     reader.read(words.sources, sentence) catch e { return "{sentence}: {e.why}" }
   }
