@@ -28,6 +28,7 @@
 20. In a class, `q` never leaves unsaved work behind without asking me.
 21. No key suspends the game.
 22. Saving never destroys work that was put in the folder since my game last looked, and never makes a solved puzzle unsolved in the report.
+23. Everything in an explanation follows from the clues that it names, the pencil marks that it recalls and the results in pen, without counting any underlined entry.
 
 ## Other rules
 - The screen is in English, and the children have Armenian names.
@@ -45,6 +46,7 @@
 - Undoing a hint takes the cursor to the square that the hint asked about.
 - `t` explains any open hint that tells of the cursor's game. It closes any other, even if it then has no hint to give. Having none to give isn't counted, and isn't work.
 - A hint may use as much of an entry as the steps bear out, even if the entry was a guess or is wrong, and needn't explain that step first.
+- When an explanation uses part of an underlined entry, it names that part's clues, as in "From remark 4, you can work out that Davit didn't beat Mariam", and "Look at …" lists them too. They're the fewest that will do, by the easiest kind of step that reaches it from the entries that aren't underlined. Any pencil mark that those steps need is recalled first.
 - An explanation recalls each pencil mark that it relies on, as in "You know that Ani didn't lose to Davit". That includes a lone mark, even in the hint that asks to ink it. It takes results in ink as read.
 - An open hint underlines each entry that it can't take as known, right or wrong. Its explanation then begins by saying not to count those.
 - A hint may only narrow a game down, and then it's written in as pencil marks. It reads a pupil's marks as "nothing else is possible".

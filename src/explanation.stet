@@ -3,6 +3,7 @@ import ./clue { Clue }
 import ./comparing { Bound, Link }
 import ./counting { Finding, Quota, Side }
 import ./grid { Grid }
+import ./grounds { is_underlined }
 import ./hint { Hint }
 import ./naming { Alibi, Naming }
 import ./outcome { Outcome, any_outcome }
@@ -20,7 +21,13 @@ pub data Explanation {
   conclusion: Text,
 }
 
-type Narrator { clues: [Clue], children: [Child], known: Grid, paper: Sheet }
+type Narrator {
+  clues: [Clue],
+  children: [Child],
+  known: Grid,
+  paper: Sheet,
+  grounds_cited: List<Premise> = [],  // The clues named so far in place of underlined entries.
+}
 
 fn Narrator.name(self, player: Player) -> Text { @children[player].title }
 
@@ -70,15 +77,41 @@ fn Narrator.is_marked(self, game: Game) -> Bool {
   }
 }
 
-// Recalls the pencil marks on these games, as a sentence with a space before it.
-fn Narrator.marks(self, games: [Game]) -> Text {
-  if games.is_empty() { return "" }
-  " You know that {@results(games.map(game => Finding { game, left: @known.at(game) }))}."
+fn Narrator.known_of(self, games: [Game]) -> Text {
+  @results(games.map(game => Finding { game, left: @known.at(game) }))
+}
+
+// Keeps the first mention of each game, from either side.
+fn once_each(games: [Game]) -> List<Game> {
+  var found = List<Game>()
+  for game in games {
+    if not found.has(game.reversed()) { found.push_unique(game) }
+  }
+
+  found
+}
+
+// Recalls the pencil marks on these games, and says how to work out what's known of any that are
+// underlined. Each sentence has a space before it.
+fn Narrator.marks(edit self, games: [Game]) -> Text {
+  traced = once_each(games)
+    .filter(game => is_underlined(@known, @paper, game))
+    .map(game => (game, grounds.find(@known, @paper, @clues, game)))
+  shown = games.filter(game => not is_underlined(@known, @paper, game))
+  recalled = once_each(shown + traced.flat_map(((_, found)) => found.marks))
+  var said = if recalled.is_empty() { "" } else { " You know that {@known_of(recalled)}." }
+  for premises, alike in traced.group_by(((_, found)) => found.premises) {
+    names = series(premises.map(given => @cite(given)))
+    said.add(" From {names}, you can work out that {@known_of(alike.map(((game, _)) => game))}.")
+    @grounds_cited.extend(premises)
+  }
+
+  said
 }
 
 // Adds the marks to a sentence about what the sheet shows. That counts a lone mark as a result, and
 // would look false if it came first.
-fn Narrator.with_marks(self, sentence: Str, games: [Game]) -> Text {
+fn Narrator.with_marks(edit self, sentence: Str, games: [Game]) -> Text {
   marks = @marks(games)
   if games.any(game => @known.is_settled(game)) {
     "{marks.trim_start()} {sentence}"
@@ -133,10 +166,13 @@ fn Narrator.marks_read_with(self, fact: Clue) -> List<Game> {
   if fact is :game(game, possible) and not @known.at(game).has_all(possible) { [game] } else { [] }
 }
 
+fn Narrator.open_in(self, quota: Quota) -> List<Game> {
+  quota.games.filter(game => not @known.is_settled(game))
+}
+
 // Takes the settled games away from a quota, and says what's left for the open ones. `lead` begins
-// the sentence, and `describe` names those games.
-fn Narrator.remainder(self, lead: Str, quota: Quota, describe: fn([Game]) -> Text) -> Text {
-  open = quota.games.filter(game => not @known.is_settled(game))
+// the sentence, and `open` names those games.
+fn Narrator.remainder(edit self, lead: Str, quota: Quota, open: Str) -> Text {
   settled = quota.games.filter_map(game => @known.at(game).single())
   so_far = settled.sum(ending => quota.measure.value(ending))
   rest = quota.amount - so_far
@@ -147,17 +183,19 @@ fn Narrator.remainder(self, lead: Str, quota: Quota, describe: fn([Game]) -> Tex
 
   demand = if rest == 0 { "can't add any" } else { "must add {qualifier(quota.side)} {needed}" }
   lone = quota.games.filter(game => @known.is_settled(game) and @is_marked(game))
-  @with_marks("{lead} {shown}, so {describe(open)} {demand}.", lone + @marks_for_quota(quota))
+  @with_marks("{lead} {shown}, so {open} {demand}.", lone + @marks_for_quota(quota))
 }
 
-fn open_games(games: [Game]) -> Text { "the {games.size.with_noun("open game", "open games")}" }
+fn Narrator.open_games(self, quota: Quota) -> Text {
+  "the {@open_in(quota).size.with_noun("open game", "open games")}"
+}
 
-fn Narrator.row_remainder(self, quota: Quota) -> Text {
+fn Narrator.row_remainder(edit self, quota: Quota) -> Text {
   child = @children[quota.games[0].player]
-  @remainder("{child.title}'s row shows", quota, open => {
-    noun = if open.size == 1 { "game" } else { "games" }
-    "{child.possessive} {noun} with {series(open.map(game => @name(game.opponent)))}"
-  })
+  opponents = @open_in(quota).map(game => @name(game.opponent))
+  noun = if opponents.size == 1 { "game" } else { "games" }
+  open = "{child.possessive} {noun} with {series(opponents)}"
+  @remainder("{child.title}'s row shows", quota, open)
 }
 
 fn Narrator.statement(self, given: Premise) -> Text {
@@ -172,7 +210,7 @@ fn Narrator.statement(self, given: Premise) -> Text {
   "By {@cite(given)}, {fact}."
 }
 
-fn Narrator.link(self, link: Link, side: Side) -> Text {
+fn Narrator.link(edit self, link: Link, side: Side) -> Text {
   limit = "{@name(link.player)} scored {qualifier(side)} {points(link.halves)}"
   given = link.given else {
     marks = @marks(@marks_for_limit(link, side))
@@ -186,11 +224,11 @@ fn Narrator.link(self, link: Link, side: Side) -> Text {
   }
 }
 
-fn Narrator.bound(self, bound: Bound) -> Text {
+fn Narrator.bound(edit self, bound: Bound) -> Text {
   bound.links().map(link => @link(link, bound.side)).join(" ")
 }
 
-fn Narrator.half_point(self, given: Premise) -> Text {
+fn Narrator.half_point(edit self, given: Premise) -> Text {
   :total(player, halves) = given.fact else panic("half points are read from a total")
   games = games_of(player, @known.size)
   draws = games.count(game => @known.at(game).single() == :draw)
@@ -205,7 +243,7 @@ fn Narrator.half_point(self, given: Premise) -> Text {
   "{shown} Only one more game could be a draw."
 }
 
-fn Narrator.pool(self, pool: Pool) -> List<Text> {
+fn Narrator.pool(edit self, pool: Pool) -> List<Text> {
   names = series(pool.members.map(bound => @name(bound.last.player)))
   halves = pool.members.sum(bound => bound.last.halves)
   together = "Together, {names} scored {qualifier(pool.quota.side)} {points(halves)}."
@@ -217,16 +255,16 @@ fn Narrator.pool(self, pool: Pool) -> List<Text> {
   [
     argued.map(bound => @bound(bound)).join(" "),
     "{together} Playing each other gave them {among}, whatever the results.",
-    @remainder("Against the rest, their rows show", pool.quota, open_games),
+    @remainder("Against the rest, their rows show", pool.quota, @open_games(pool.quota)),
   ]
 }
 
-fn Narrator.reason(self, reason: Reason) -> List<Text> {
+fn Narrator.reason(edit self, reason: Reason) -> List<Text> {
   match reason {
     :stated(given) => [@statement(given) + @marks(@marks_read_with(given.fact))]
     :counted(given, quota) if given.fact is :draws(_) => [
       @statement(given),
-      @remainder("Counting each game once, the sheet shows", quota, open_games),
+      @remainder("Counting each game once, the sheet shows", quota, @open_games(quota)),
     ]
     :counted(given, quota) => [@statement(given), @row_remainder(quota)]
     :half_point(given) => [@statement(given), @half_point(given)]
@@ -259,17 +297,13 @@ fn Narrator.alibi(self, player: Player, alibi: Alibi) -> Text {
   }
 }
 
-fn Narrator.naming(self, found: Naming) -> Text {
+fn Narrator.naming(edit self, found: Naming) -> Text {
   by_words = found.alibis.group_by(((player, alibi)) => @alibi(player, alibi))
   lines = by_words.map((words, alike) => {
     "Not {series(alike.map(((player, _)) => @name(player)), "or")}: {words}.\n"
   })
 
-  var marked = List<Game>()
-  for game in found.alibis.flat_map(((player, alibi)) => @marks_for_alibi(player, alibi)) {
-    if not marked.has(game.reversed()) { marked.push_unique(game) }
-  }
-
+  marked = found.alibis.flat_map(((player, alibi)) => @marks_for_alibi(player, alibi))
   "Who came {found.place.name}?{@marks(marked)}\n{lines.join("")}So it was {@name(found.player)}."
 }
 
@@ -294,7 +328,7 @@ fn premises_of_naming(found: Naming) -> List<Premise> {
 }
 
 pub fn explain(found: Hint, paper: Sheet, clues: [Clue], children: [Child]) -> Explanation {
-  narrator = Narrator { clues, children, known: found.basis, paper }
+  var narrator = Narrator { clues, children, known: found.basis, paper }
   conclusion = "{narrator.results(found.findings)}."
   :step(_, reason) = found.argument else {
     mark = narrator.marks(found.findings.map(finding => finding.game))
@@ -307,8 +341,9 @@ pub fn explain(found: Hint, paper: Sheet, clues: [Clue], children: [Child]) -> E
   used = premises_of_reason(reason)
   names = naming.namings(found.basis, premise.from_clues(clues))
     .filter(name => used.any(given => given.named == name.place))
-  var sources = (used + names.flat_map(premises_of_naming)).map(given => given.source).sorted()
-  sources.dedup()
   paragraphs = names.map(name => narrator.naming(name)) + narrator.reason(reason)
+  cited = used + names.flat_map(premises_of_naming) + narrator.grounds_cited
+  var sources = cited.map(given => given.source).sorted()
+  sources.dedup()
   Explanation { sources, paragraphs, conclusion }
 }

@@ -129,6 +129,28 @@ test "a lone mark that isn't needed isn't recalled" {
     == "By remark 1, Ani had no draws."
 }
 
+test "an underlined entry's clues are named, with any pencil mark that they need" {
+  clues: List<Clue> = [:game(game(1, 0), outcomes("dl")), :tally(3, :win, 1), :total(0, 2)]
+  guess = each(Entry.ink(:draw), Entry.ink(:loss), Entry.pencil(outcomes("d")))
+  expect told("dl wd ? / ? ? / ?", clues, :reading, [(game(0, 1), guess)]) == [
+    "By remark 1, Davit didn't beat Ani. You know that Ani didn't lose to Elen."
+      + " From Ani's total, you can work out that Davit didn't lose to Ani.",
+    "Davit drew with Ani.",
+  ]
+}
+
+test "so are the clues of another underlined entry that it rests on" {
+  clues: List<Clue> = [
+    :game(game(1, 0), outcomes("dl")),
+    :game(game(0, 2), outcomes("wd")),
+    :total(0, 2),
+  ]
+  guesses: List<(Game, Entry)> = [(game(0, 1), :ink(:loss)), (game(0, 2), :ink(:win))]
+  expect told("dl wd ? / ? ? / ?", clues, :reading, guesses)[0]
+    == "By remark 1, Davit didn't beat Ani."
+      + " From remark 2 and Ani's total, you can work out that Davit didn't lose to Ani."
+}
+
 fn objection(found: Hint, paper: Sheet, problem: Puzzle, children: [Child]) -> Text? {
   words = explain(found, paper, problem.clues, children)
   reader.objection(found, without_underlined(paper, found), words, problem.clues, children)
@@ -231,4 +253,23 @@ test "the reader objects if a clue that's picked out is missing" {
   expect reader.objection(found, tidy_sheet(found.basis), words, clues, children) == none
   _ = words.sources.remove(each(0..4))
   expect reader.objection(found, tidy_sheet(found.basis), words, clues, children) != none
+}
+
+test "the reader objects if the clues named for an underlined entry aren't enough" {
+  (right, wrong) = each(
+    (" You know that Ani didn't lose to Elen.", ""),
+    ("From Ani's total", "From remark 1"),
+    ("From Ani's total, you can work out", "You know"),
+  )
+
+  clues: List<Clue> = [:game(game(1, 0), outcomes("dl")), :total(0, 2)]
+  children: List<Child> = [:ani, :davit, :elen, :hayk]
+  found = first_hint("dl wd ? / ? ? / ?", clues, :reading)
+  var paper = tidy_sheet(found.basis)
+  paper.write(game(0, 1), :ink(:loss))
+  (words, seen) = (explain(found, paper, clues, children), without_underlined(paper, found))
+  expect reader.objection(found, seen, words, clues, children) == none
+  slipped = Explanation { ..words, paragraphs: [words.paragraphs[0].replace(right, wrong)] }
+  expect reader.objection(found, seen, slipped, clues, children) is some(why)
+    and why.contains("Davit didn't lose to Ani: ")
 }

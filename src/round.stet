@@ -5,6 +5,7 @@ import ./explanation { Explanation }
 import ./finishing { is_written_in }
 import ./grade { Grade }
 import ./grid { Grid }
+import ./grounds
 import ./hint { Hint }
 import ./inventor
 import ./outcome { Outcome, any_outcome }
@@ -345,7 +346,7 @@ pub fn Round.follow_hint(edit self) {
 
 // Whether the sheet says more about this game than the open hint takes as known.
 pub fn Round.is_set_aside(self, game: Game) -> Bool {
-  @open_hint is some(open) and open.found.basis.at(game) != @paper.at(game).possible()
+  @open_hint is some(open) and grounds.is_underlined(open.found.basis, @paper, game)
 }
 
 pub fn Round.clue_names(self, sources: [Size]) -> Text {
