@@ -1,7 +1,6 @@
 # Notes
 
 ## Open questions
-- "No hint for this game" lasts "until the next key that does something". For now that's read strictly: it stays through a key that changes nothing, such as `w` on a legible result or `u` with nothing to undo, and Esc closes it. Should any key that the screen listens for lift it, as with "Switch the keyboard to English."?
 - If a file is put over a pupil's saved work, and she quits or opens the puzzle again before her next change, she gets that file's sheet, and her own is gone. For now rules 12 and 16 are taken not to cover work that someone else has replaced, since opening has to bring back what the folder has. Should leaving a puzzle look at its file, as a change does?
 - Rule 22 has a gap. A save looks at the file for the last time just before it renames the new one into place, and a file that arrives between the two is lost. That's under a millisecond on a local disk. Swapping the files would close it there, but network disks can't swap. Is that worth a second way of saving?
 
@@ -45,7 +44,8 @@
 - `t` leaves the cursor where it is. Its "What can you tell about …?" names the game as it was asked about, even if the cursor then moves. The explanation may tell that game from the other side.
 - Undoing a hint takes the cursor to the square that the hint asked about.
 - `t` explains any open hint that tells of the cursor's game. It closes any other, even if it then has no hint to give. Having none to give isn't counted, and isn't work.
-- A hint may use as much of an entry as the steps bear out, even if the entry was a guess or is wrong, and needn't explain that step first.
+- "No hint for this game" stays through a key that changes nothing, such as `w` on a legible result or `u` with nothing to undo. Esc closes it.
+- A hint may use as much of an entry as the steps bear out, even if the entry was a guess or is wrong, and needn't spell out those steps.
 - When an explanation uses part of an underlined entry, it names that part's clues, as in "From remark 4, you can work out that Davit didn't beat Mariam", and "Look at …" lists them too. They're the fewest that will do, by the easiest kind of step that reaches it from the entries that aren't underlined. Any pencil mark that those steps need is recalled first.
 - An explanation recalls each pencil mark that it relies on, as in "You know that Ani didn't lose to Davit". That includes a lone mark, even in the hint that asks to ink it. It takes results in ink as read.
 - An open hint underlines each entry that it can't take as known, right or wrong. Its explanation then begins by saying not to count those.

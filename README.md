@@ -38,6 +38,8 @@ The letter keys need the keyboard set to English. Layouts differ, so the program
 | `t` | The same for this game, the one under the cursor. There may be no hint for it until you've worked out another |
 | `n` `?` `q` | New puzzle, the rules, quit |
 
+Ctrl-C leaves at once, and Ctrl-Z does nothing.
+
 ## Running a lesson
 
 Choose a folder that every pupil can write to, and start each pupil's game with it. It's made if it's missing. Without `--class`, nothing is kept.
@@ -66,6 +68,15 @@ To see how everyone is doing, during the lesson or after it:
 | Ani is already playing. | Quit her other window. A name is freed however its game ends |
 
 The folder has a file such as `ani.rook.11.work` for each pupil and puzzle. Editing one damages it. Each name also has an empty `.lock` file, which mustn't be removed during a lesson.
+
+You can put a pupil's file in the folder during a lesson, and she gets it when she next opens that puzzle. If she's playing it, or has unsaved work on it, her own sheet stays. Her next save then keeps your file whole, with `.replaced-1` or the next free number added to its name. Its hints still count, each once, and its solving stands if she has none.
+
+**Limits**
+
+- Don't rename or replace the folder during a lesson. Saved work goes with it, and a name can then be open twice.
+- The count of hints isn't fit for marks, since it can be forged, and `t` can confirm a guess.
+- The folder is meant for pupils who share one account. Separate accounts are untried.
+- A file that arrives in the instant between a save's last look and its rename is lost. So copy a file in, and don't move it, if its pupil is writing on that puzzle.
 
 ## Grades
 
@@ -103,16 +114,18 @@ A puzzle needs its grade's reasoning, and may need any from the rows above.
 - `t` has no hint only if that game has no known result to ink, and no step from what's known says more of it. Steps harder than the puzzle's grade aren't tried. Having no hint isn't counted.
 - Whenever writing a hint in would bring back a result that was ruled out in pencil, the program finds that a warning is due. Showing the warning is only tested.
 - A hint doesn't stay open once an entry that it rests on is rubbed out. A hint is never given the answer.
+- The clues and pencil marks that are found for part of an underlined entry are enough, with the results in pen that aren't underlined. That some are always found, and that the words name them, is only tested.
 
 **Kept work**
 
 - A sheet that comes back keeps all the rules above. Work that writes on a legible result, or outside the table, is refused.
 - A sheet that comes back has the count of hints that was kept, and so has its first solving.
 - In play, a solving goes on record only while the sheet shows the answer in pen, with the count of hints at that time. No later move changes it. One that's read from a file has to be the puzzle's answer too.
+- Adding another sheet's record leaves your sheet and its undo alone. The hints are then those of both, each once, and the solving is yours, or else the other's.
 - The report counts a puzzle as solved if it has such a record, and only then. Someone who knows the answer and the file's checksum could forge one.
 - The report changes no file.
 
-Saving work and finding it again are only tested. So it isn't proved that you get back the puzzle, the writing, the count and the solving that you left. A file names its puzzle only by grade and number. REVIEWS.md has cases in which work is lost when files are moved during a lesson.
+Saving work and finding it again are only tested. So it isn't proved that you get back the puzzle, the writing, the count and the solving that you left. A file names its puzzle only by grade and number.
 
 **Where the proofs stop.** They're about results and clues, and not about the words or the screen that show them. They take the word of src/clue.stet and src/tournament.stet for what a clue means and how points add up, and that of src/reasoning.stet for what counts as one step of each kind. They cover the calls that return, so they don't rule out a panic.
 
@@ -120,7 +133,7 @@ Saving work and finding it again are only tested. So it isn't proved that you ge
 
 **Only tested:**
 
-- The explanations. A doubting reader (src/reader.tests) parses the English of the hints for 30 invented puzzles of each grade, from clean and scribbled sheets. Every sentence and the conclusion have to follow from the results in pen, the pencil marks that are recalled and the clues that are cited. For 4 puzzles of each grade, it takes those results from the screen. For 6, it reads the hint that `t` gives on every game.
+- The explanations. A doubting reader (src/reader.tests) parses the English of the hints for 30 invented puzzles of each grade, from clean and scribbled sheets. Every sentence and the conclusion have to follow from the results in pen, the pencil marks that are recalled and the clues that are cited, without any underlined entry. For 4 puzzles of each grade, it takes the sheet from the screen. For 6, it reads the hint that `t` gives on every game, for a pupil who guesses and uses pencil too.
 - A hint's first page warns before it brings back a result that was ruled out in pencil. That's tried with both keys on 8 puzzles of each grade, from sheets of random marks.
 - `h` gives the same hints as before. That's pinned for 6 puzzles of each grade, from clean and scribbled sheets.
 - Within a kind, `t` chooses as `h` does, and from either player's square. That's compared with a plain list of all the hints, on 4 puzzles of each grade. On as many, its question has to name the cursor's game.
@@ -129,10 +142,12 @@ Saving work and finding it again are only tested. So it isn't proved that you ge
 - A puzzle has two to six remarks, and needs every one.
 - The search for a puzzle ends. The slowest of about 7,500 took 0.4 seconds.
 - What the screen has shown with no notice is there on coming back. Two pupils play at once on a simulated machine, with kills, power cuts and disk faults, and each has to get their own sheet back. Thirty play the built program at once, and are killed.
+- Work that's put in the folder during a lesson is opened or kept, and no save takes a solving or a hint out of the report. That's tried in 12 random lessons, and with a kill, a disk error or an arriving file at each file operation of a save, apart from the instant under Limits.
 - Coming back before every one of some random moves changes nothing but the pen and the cursor, on two puzzles.
 - Damaged work is refused and kept. A sample file is refused with any one bit changed, or cut short anywhere.
 - Names, one window for each, the offer to carry on, and the report's lines and their order, on examples. Nothing has been tried on a network disk.
-- In a class, `q` asks first while any work is unsaved, on examples.
+- In a class, `q` asks first while any work is unsaved, on examples. Starting a puzzle never asks, after random keys on a full disk.
+- Ctrl-Z does nothing, and no control key suspends the game, on each screen at three sizes.
 - Without `--class`, no key but Ctrl-C loses work on an unsolved puzzle without asking first.
 - An Armenian or Russian letter brings up the notice, and does nothing else. Every letter is tried, on screens that are reached by random keys.
 - The count of hints at the end is the number of different conclusions that were given, after random keys on 6 puzzles of each grade.

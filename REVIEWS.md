@@ -1,5 +1,7 @@
 # Reviews
 
+The bugs in both reviews have since been fixed, and the owner has settled their questions. NOTES.md and README.md say what holds now.
+
 ## 2027-01-08, at dbf2ceb
 
 ### What was tried
