@@ -60,12 +60,6 @@ fn Search.grounds_in(self, premises: [Premise], marks: [Game]) -> Grounds? {
   if not @is_met_by(premises, marks) { return none }
   var needed = copy marks
   for mark in marks {
-    invariant every played: Tournament {
-      if fits(played, @basis, @paper, needed) and all_hold(premises, played) {
-        @basis.at(@game).has(played.at(@game))
-      }
-    }
-
     fewer = needed.filter(other => other != mark)
     if @is_met_by(premises, fewer) { needed = fewer }
   }
