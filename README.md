@@ -76,6 +76,7 @@ You can put a pupil's file in the folder during a lesson, and she gets it when s
 - Don't rename or replace the folder during a lesson. Saved work goes with it, and a name can then be open twice.
 - The count of hints isn't fit for marks, since it can be forged, and `t` can confirm a guess.
 - The folder is meant for pupils who share one account. Separate accounts are untried.
+- Copying a file over a pupil's saved work loses her own sheet, if she quits or opens the puzzle again before her next change.
 - A file that arrives in the instant between a save's last look and its rename is lost. So copy a file in, and don't move it, if its pupil is writing on that puzzle.
 
 ## Grades
