@@ -1,5 +1,6 @@
 // These tests run copies of the real main on a simulated machine, each with a terminal of 80 by 24.
 import file_details
+import io
 import random
 import sim
 import server/scenarios {
@@ -915,5 +916,56 @@ test "whatever fails, two pupils each come back to all that they were shown" wit
         expect returned[at] == promised or (promised == "░░░" and at < 2 and returned[at] == cell)
       }
     }
+  })
+}
+
+const first_file = """
+  \{"pupil":"Ani","puzzle":\{"level":"pawn","number":1},"order":1,"progress":\{"moves":[[[\{"player":0,"opponent":1},\{"ink":"win"}]]],"conclusions":[]}}
+  ad232438
+
+  """
+
+test "a file of work is a line of JSON and its checksum" with scenarios {
+  in_class(() => {
+    leave(pawn_1("Ani"), "wq")
+    expect read_file_bytes(anis_path) == first_file.bytes
+  })
+}
+
+test "those bytes are her work in any class folder" with scenarios {
+  in_class(() => {
+    write_file(anis_path, first_file)
+    expect report() == ["Ani: Pawn 1, 4 games to go, no hints"]
+    window = pawn_1("Ani")
+    expect screen(window).contains("Davit  │ × [ 1 ]░░░│░░░│")
+    expect press(window, "u").contains(fresh_row)
+  })
+}
+
+test "the question of the name stays while the folder can't be used" with scenarios {
+  in_class(() => {
+    window = open_window("")
+    main_host().run_function(() => io.remove("class") catch e { panic("{e}") })
+    write_file("class", "a plain file")
+    drawn = press(window, "Ani\r")
+    expect drawn.contains(question) and drawn.contains("The class folder can't be used: \"class/")
+    scenarios.remove_file("class")
+    main_host().run_function(() => io.make_folders("class") catch e { panic("{e}") })
+    expect press(window, "\r").contains("Sheet · Ani")
+  })
+}
+
+test "a file that's removed is made again, and quitting leaves one that has arrived"
+    with scenarios {
+  in_class(() => {
+    (solved, window) = (solved_file(), pawn_1("Ani"))
+    _ = press(window, "w")
+    scenarios.remove_file(anis_path)
+    _ = press(window, "{right_key}l")
+    expect report() == ["Ani: Pawn 1, 3 games to go, no hints"] and set_aside().is_empty()
+    write_file(anis_path, solved)
+    leave(window, "q")
+    expect report() == [solved_line] and set_aside().is_empty()
+    expect read_file_bytes(anis_path) == solved
   })
 }

@@ -408,3 +408,25 @@ test "a hint that t opens is about the cursor's game, and writing it in changes 
     }
   }
 }
+
+test "a solved sheet says who gets the prize" {
+  (number, hints, winners) = each((1, 6, "Narek and Ruben"), (2, 5, "Sona"))
+  var current = Round.new(:pawn, number), session = ui.Session.new((80, 24))
+  words = panel_text(press(edit session, edit current, "hh\r".repeat(hints)))
+  expect words.contains("Apres! Well done!")
+    and words.contains("Now the prize can go to {winners}.")
+}
+
+test "Space changes between pen and pencil, and left and up jump over the diagonal" {
+  screen = usual_screen_after(" w ")
+  expect screen.contains("Davit  │ × [w··]") and screen.contains("╭ Pen ─")
+  expect usual_panel_after(" w {left_key}").contains("How did Davit do against Ruben?")
+  expect usual_panel_after(" w {left_key}\x1b[A").contains("How did Narek do against Ruben?")
+}
+
+test "h goes round the pages of a long explanation" {
+  var current = Round.new(:rook, 11), session = ui.Session.new((80, 24))
+  expect press(edit session, edit current, "hh\r".repeat(5) + "hh").contains("│ h more (1/2)")
+  expect press(edit session, edit current, "h").contains("│ h more (2/2)")
+  expect press(edit session, edit current, "h").contains("│ h more (1/2)")
+}

@@ -348,3 +348,24 @@ test "the longest name and both notices fit with the largest puzzle, the menu an
     }
   }
 }
+
+test "Enter explains a hint, then writes it in, and also closes the rules" {
+  var desk = usual_desk()
+  explained = desk.press("h\r")
+  expect explained.contains("→ Davit didn't draw")
+    and explained.contains("Davit  │ × [░░░]░░░│░░░│")
+  written = desk.press("\r")
+  expect written.contains("Davit  │ × [w·l]w·l│w·l│")
+  expect desk.press("?").contains("How to play")
+  expect desk.press("\r") == written
+}
+
+test "a small window takes no writing, and q still asks there" {
+  var desk = usual_desk()
+  _ = desk.press("w")
+  desk.session.resize((60, 10))
+  expect desk.press("lq").contains("Quit, and lose your work on this puzzle?")
+  _ = desk.press("n")
+  desk.session.resize((80, 24))
+  expect desk.press("").contains("Davit  │ × [ 1 ]░░░│░░░│")
+}
