@@ -3,7 +3,7 @@ import file_changes { Snapshot }
 import io
 import ./name { Name }
 import ./round { Round }
-import ./work { Found, PuzzleId, Slot }
+import ./work { Contents, Found, PuzzleId, Slot }
 import ./workbook { Workbook }
 
 // A program that has just been killed may take a moment to let go of its name.
@@ -38,20 +38,21 @@ fn slots(folder: Path) -> List<Slot> { io.list_names(folder).filter_map(file => 
 pub fn path_of(folder: Path, slot: Slot) -> Path { "{folder}/{slot.file_name()}" }
 
 // Saves replace a whole file at once, so this needs no lock.
+fn read_slot(folder: Path, slot: Slot) -> Contents {
+  bytes = io.read(path_of(folder, slot)) catch e {
+    return if e.reason is :missing { :missing } else { :unreadable }
+  }
+
+  if slot.decode(bytes) is some(kept) { :whole(kept) } else { :garbled }
+}
+
 pub fn read_all(folder: Path, is_wanted: fn(Slot) -> Bool) -> Found {
   var found = Found {}
   for slot in slots(folder).filter(is_wanted) {
-    contents = io.read(path_of(folder, slot)) catch e {
-      if e.reason is :missing { continue }
-      found.damaged.push(slot)
-      found.unreadable.push(slot)
-      continue
-    }
-
-    if slot.decode(contents) is some(kept) {
-      found.kept.push(kept)
-    } else {
-      found.damaged.push(slot)
+    match take read_slot(folder, slot) {
+      :missing => {}
+      :whole(kept) => found.kept.push(kept)
+      :garbled | :unreadable => found.damaged.push(slot)
     }
   }
 
@@ -75,10 +76,11 @@ pub fn sign_in(folder: Path, pupil: Name) -> Workbook {
 }
 
 // Play goes on while the folder is out of reach, from what the workbook has. Saving looks again.
+// The folder is listed first, since a read alone would take such a folder for an unreadable file.
 pub fn open(folder: Path, edit book: Workbook, puzzle: PuzzleId) -> Round {
-  wanted = Slot { key: book.pupil.key(), puzzle }
-  found = read_all(folder, slot => slot == wanted) catch _ { Found {} }
-  book.open(puzzle, found)
+  slot = Slot { key: book.pupil.key(), puzzle }
+  is_listed = slots(folder).has(slot) catch _ { false }
+  book.open(puzzle, if is_listed { read_slot(folder, slot) } else { :missing })
 }
 
 // Has `create` make the first free one of FILE.WORD-1, FILE.WORD-2 and so on. Nothing reads or

@@ -318,7 +318,7 @@ test "whatever is typed, the screen shows every clue, and opposite results for o
 // Opens a puzzle as main does in a class, when the folder has nothing new.
 fn Desk.open_in_class(edit self, puzzle: PuzzleId) {
   edit book = @state.book else panic("the pupil is in a class")
-  @state.current = book.open(puzzle, Found {})
+  @state.current = book.open(puzzle, :missing)
   @state.level = puzzle.level
 }
 

@@ -23,8 +23,11 @@ pub Work is Json { is_saved = true }
 // Whose work a file is meant to hold, and on what.
 pub data Slot { key: Text, puzzle: PuzzleId }
 
-// What was read from a folder. A file that couldn't be read counts as damaged too.
-pub data Found { kept: List<Work> = [], damaged: List<Slot> = [], unreadable: List<Slot> = [] }
+// What was read from one file. Work that's whole may still break a rule of the sheet.
+pub type Contents = missing | whole(Work) | garbled | unreadable
+
+// What was read from a folder. The damaged files are those that were garbled or unreadable.
+pub data Found { kept: List<Work> = [], damaged: List<Slot> = [] }
 
 pub fn Work.slot(self) -> Slot { Slot { key: @pupil.key(), puzzle: @puzzle } }
 
