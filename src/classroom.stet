@@ -3,7 +3,7 @@ import file_changes { Snapshot }
 import io
 import ./name { Name }
 import ./round { Round }
-import ./work { Contents, Found, PuzzleId, Slot }
+import ./work { Contents, Found, PuzzleId, Slot, Work }
 import ./workbook { Workbook }
 
 // A program that has just been killed may take a moment to let go of its name.
@@ -97,39 +97,68 @@ fn put_aside(folder: Path, slot: Slot, word: Str, create: fn(Path) fails io.Erro
   }
 }
 
-// Returns what's left in the file's place, which is nothing.
-fn move_damage_aside(folder: Path, slot: Slot) -> Snapshot {
-  put_aside(folder, slot, "damaged", aside => {
-    io.rename_new(path_of(folder, slot), aside) catch io.Error { reason: :missing, .. } {}
-  })
+const no_file = Snapshot { bytes: none }
 
-  Snapshot { bytes: none }
+// What a save finds in the file that it's about to write over.
+type Occupant =
+  | nothing
+  | damage
+  | known(Work)           // This window made it, or has already taken it in.
+  | arrived(Work, Round)  // It's good work from elsewhere, and this is its sheet.
+
+fn judge(slot: Slot, seen: Snapshot, book: Workbook) -> Occupant {
+  bytes = seen.bytes else return :nothing
+  held = slot.decode(bytes) else return :damage
+  if book.knows(held) { return :known(held) }
+  other =
+    Round.new(slot.puzzle.level, slot.puzzle.number).resumed(held.progress) else return :damage
+  :arrived(held, other)
 }
 
-// Keeps whatever has been put in the slot since this window last looked, and returns what may now
-// be written over.
-fn make_way(folder: Path, slot: Slot, edit book: Workbook, edit in_play: Round?) -> Snapshot {
+// Fails if the file can't be read now but could on opening, since that may pass.
+fn look(folder: Path, slot: Slot, book: Workbook) -> (Snapshot, Occupant) {
   seen = file_changes.snapshot(path_of(folder, slot)) catch e {
     if not book.was_unreadable(slot.puzzle) { fail e }
-    return move_damage_aside(folder, slot)
+    return (no_file, :damage)
   }
 
-  contents = seen.bytes else return seen
-  held = slot.decode(contents) else return move_damage_aside(folder, slot)
-  if not book.knows(held) {
-    other = Round.new(slot.puzzle.level, slot.puzzle.number).resumed(held.progress)
-      else return move_damage_aside(folder, slot)
+  occupant = judge(slot, seen, book)
+  (seen, occupant)
+}
+
+// Sets aside whatever a save would destroy, and returns what's then left to be written over.
+fn make_way(folder: Path, slot: Slot, take seen: Snapshot, occupant: Occupant) -> Snapshot {
+  match occupant {
+    :nothing | :known(_) => seen
+    :damage => {
+      put_aside(folder, slot, "damaged", aside => {
+        io.rename_new(path_of(folder, slot), aside) catch io.Error { reason: :missing, .. } {}
+      })
+
+      no_file
+    }
 
     // It's copied and not moved, so that the report keeps its solving if the save then fails.
-    put_aside(folder, slot, "replaced", aside => io.save_new(aside, contents))
-    book.credit(other)
-    if edit in_play is some(current) and PuzzleId.of(current) == slot.puzzle {
-      current = current.credited_with(other)
+    :arrived(_, _) => {
+      bytes = seen.bytes else panic("the work was read from these")
+      put_aside(folder, slot, "replaced", aside => io.save_new(aside, bytes))
+      seen
     }
   }
+}
 
-  book.mark_seen(held)
-  seen
+// Call this once way has been made, so that a save which is tried again sets nothing aside twice.
+fn take_in(occupant: Occupant, edit book: Workbook, edit in_play: Round?) {
+  if occupant is :known(held) | :arrived(held, _) { book.mark_seen(held) }
+  :arrived(held, other) = occupant else return
+
+  // The workbook needs the other sheet's hints and solving, since its page is what's about to be
+  // saved, and the puzzle may have been left. A round that's still in play needs them too, since
+  // her next change makes a new page from that alone.
+  book.credit(other)
+  if edit in_play is some(current) and PuzzleId.of(current) == held.puzzle {
+    current = current.credited_with(other)
+  }
 }
 
 // Whatever can't be saved stays unsaved in the workbook, for the screen to say so.
@@ -145,9 +174,11 @@ pub fn save(folder: Path, edit book: Workbook, edit in_play: Round?) {
   ]
 
   for slot in book.unsaved_slots() {
-    seen = make_way(folder, slot, edit book, edit in_play) catch _ { continue }
+    (seen, occupant) = look(folder, slot, book) catch _ { continue }
+    left = make_way(folder, slot, seen, occupant) catch _ { continue }
+    take_in(occupant, edit book, edit in_play)
     page = book.begin_save(slot.puzzle)
-    seen.replace_if_unchanged(path_of(folder, slot), page.encode()) catch _ { continue }
+    left.replace_if_unchanged(path_of(folder, slot), page.encode()) catch _ { continue }
     book.mark_saved(slot.puzzle)
   }
 }
