@@ -3,6 +3,8 @@ import ./grade { Grade }
 import ./keyboard
 import ./question { Question }
 import ./round { PuzzleNumber, Round }
+import ./sheet { Sheet }
+import ./tournament { Game }
 import ./work { PuzzleId }
 import ./workbook { Workbook }
 
@@ -68,4 +70,21 @@ pub fn App.has_work_to_lose(self, exit: Exit) -> Bool {
 
   if @book is some(book) { return exit is :quit and not book.is_saved() }
   @current is some(current) and current.is_under_way()
+}
+
+// What a pupil has in front of her at a puzzle, apart from the hint panel.
+pub data Situation { paper: Sheet, cursor: Game, uses_pencil: Bool }
+
+// Returns none while she's away from the puzzle, or is being asked a question.
+pub fn App.situation(self) -> Situation? {
+  if @is_choosing or @is_reading_rules or @exit_to_confirm is not none { return none }
+  current = try @current
+  Situation { paper: current.paper, cursor: current.cursor, uses_pencil: current.uses_pencil }
+}
+
+// "No hint for this game" stays only through keys that change nothing.
+pub fn App.dismiss_no_hint_if_changed(edit self, before: Situation?) {
+  has_changed = @situation() != before
+  edit current = @current else return
+  if has_changed and current.hint_panel is :no_hint { current.close_hint() }
 }

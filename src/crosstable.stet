@@ -50,7 +50,8 @@ fn cell(current: Round, game: Game) -> Run {
     }
   }
 
-  if current.open_hint is some(open) and open.found.findings.any(finding => finding.game == game) {
+  if current.hint_panel is :open(open)
+      and open.found.findings.any(finding => finding.game == game) {
     run.style = hinted
   }
 
@@ -61,7 +62,7 @@ fn cell(current: Round, game: Game) -> Run {
 
 // How to pick out a clue that the open hint uses, or that a full sheet breaks.
 pub fn highlight(current: Round, verdict: Verdict, source: Size) -> Style? {
-  if current.open_hint is some(open) {
+  if current.hint_panel is :open(open) {
     if open.words.sources.has(source) { hinted } else { none }
   } else if verdict is :breaks(broken) and broken.has(source) {
     wrong

@@ -43,6 +43,13 @@ fn OpenHint.findings_to_write(self) -> List<Finding> {
     + findings.filter(finding => finding.game != @subject)
 }
 
+// With `no_hint`, the panel says that the cursor's game has none.
+pub type HintPanel = closed | open(OpenHint) | no_hint
+
+spec fn HintPanel.found(self) -> Hint? {
+  if self is :open(open) { open.found } else { none }
+}
+
 pub type Round {
   pub readonly level: Grade,
   pub readonly number: PuzzleNumber,
@@ -51,8 +58,7 @@ pub type Round {
   pub readonly paper: Sheet,
   pub readonly cursor: Game,
   pub uses_pencil: Bool = false,
-  pub readonly open_hint: OpenHint? = none,
-  pub says_no_hint: Bool = false,  // The cursor's game had none, and nothing has been done since.
+  pub readonly hint_panel: HintPanel = :closed,
   pub readonly first_solving: Solving? = none,
   conclusions_given: List<Grid> = [],
   history: List<List<Change>> = [],
@@ -65,17 +71,17 @@ pub type Round {
   claim @problem.hardest == @level.technique
 
   // A hint is never left open after something that it rests on has been taken off the sheet.
-  claim if @open_hint is some(open) {
+  claim if @hint_panel is :open(open) {
     every game: Game {
       open.found.basis.at(game).has_all(@paper.at(game).possible())
     }
   }
 
   // Nor is it left open once it's no longer news.
-  claim if @open_hint is some(open) { open.found.adds_to(@problem, @paper) }
+  claim if @hint_panel is :open(open) { open.found.adds_to(@problem, @paper) }
 
   // It tells something new of the game that it asks the pupil about.
-  claim if @open_hint is some(open) { open.found.is_news_of(open.subject, @paper) }
+  claim if @hint_panel is :open(open) { open.found.is_news_of(open.subject, @paper) }
 
   // No conclusion is counted twice.
   claim every given in @conclusions_given { @conclusions_given.count(other => other == given) == 1 }
@@ -124,16 +130,12 @@ pub fn Round.move_cursor(edit self, down: Int, right: Int) {
     column = (column + right).floor_mod(@level.size)
     if Game.between(row, column) is some(game) {
       @cursor = game
-      @says_no_hint = false
       return
     }
   }
 }
 
-pub fn Round.change_tool(edit self) {
-  @uses_pencil = not @uses_pencil
-  @says_no_hint = false
-}
+pub fn Round.change_tool(edit self) { @uses_pencil = not @uses_pencil }
 
 pub fn Round.games_left(self) -> Int {
   claim (result == 0) == @paper.is_full()
@@ -192,7 +194,7 @@ pub fn Round.verdict(self) -> Verdict {
 
 // Writes the entries as one move, which one undo takes back.
 fn Round.write(edit self, entries: [(Game, Entry)]) {
-  claim @open_hint is none and @paper.legible == (old @paper).legible
+  claim @hint_panel is not :open(_) and @paper.legible == (old @paper).legible
   claim if every (game, entry) in entries { @paper.accepts(game, entry) } {
     every game: Game {
       if any (written, _) in entries { written.is_same_as(game) } {
@@ -203,7 +205,7 @@ fn Round.write(edit self, entries: [(Game, Entry)]) {
     }
   }
 
-  @open_hint = none
+  if @hint_panel is :open(_) { @close_hint() }
   var changes = List<Change>()
   for index, (game, entry) in entries {
     invariant if every (written, each) in entries { @paper.accepts(written, each) } {
@@ -225,7 +227,6 @@ fn Round.write(edit self, entries: [(Game, Entry)]) {
 
   if changes.is_empty() { return }
   @history.push(changes)
-  @says_no_hint = false
   @has_new_work = true
   if @first_solving is none and @verdict() is :solved(played) {
     @first_solving = Solving { played, hints: @hints_used() }
@@ -257,21 +258,18 @@ fn Round.open(edit self, take found: Hint) {
   @conclusions_given.push_unique(found.conclusion())
   @has_new_work = true
   words = explanation.explain(found, @paper, @problem.clues, @children)
-  @open_hint = OpenHint { found, subject: @cursor, words }
-  @says_no_hint = false
+  @hint_panel = :open(OpenHint { found, subject: @cursor, words })
 }
 
 // Opens a hint, or says more about the one that's open.
 pub fn Round.ask_for_hint(edit self) {
   claim @paper == old @paper
-  claim if old @open_hint is none {
-    @open_hint.map(open => open.found) == hint.next(@problem, @paper)
-  }
+  claim if old @hint_panel is not :open(_) { @hint_panel.found() == hint.next(@problem, @paper) }
 
   // Turning a page doesn't change the hint, so what's written in is what `hint.next` found.
-  claim if old @open_hint is some(before) { @open_hint.map(open => open.found) == before.found }
+  claim if old @hint_panel is :open(before) { @hint_panel.found() == before.found }
 
-  if edit @open_hint is some(open) {
+  if edit @hint_panel is :open(open) {
     open.page = if open.page is some(page) { page + 1 } else { 0 }
     return
   }
@@ -286,54 +284,51 @@ pub fn Round.ask_about_game(edit self) {
   claim @paper == old @paper and @cursor == old @cursor
 
   // Whatever hint is then open tells something new of the cursor's game.
-  claim if @open_hint is some(open) { open.found.is_news_of(@cursor, @paper) }
-  claim if old @open_hint is some(before) and hint.tell_of(before.found.findings, @cursor) {
-    @open_hint.map(open => open.found) == before.found
+  claim if @hint_panel is :open(open) { open.found.is_news_of(@cursor, @paper) }
+  claim if old @hint_panel is :open(before) and hint.tell_of(before.found.findings, @cursor) {
+    @hint_panel.found() == before.found
   } else {
-    @open_hint.map(open => open.found) == hint.next(@problem, @paper, @cursor)
+    @hint_panel.found() == hint.next(@problem, @paper, @cursor)
   }
 
   // Having no hint to give isn't counted, and isn't work.
-  claim if @open_hint is none {
+  claim if @hint_panel is not :open(_) {
     @conclusions_given == old @conclusions_given and @has_new_work == old @has_new_work
   }
 
-  if @open_hint is some(open) and hint.tell_of(open.found.findings, @cursor) {
+  if @hint_panel is :open(open) and hint.tell_of(open.found.findings, @cursor) {
     return @ask_for_hint()
   }
 
   @close_hint()
   if hint.next(@problem, @paper, @cursor) is some(found) {
     @open(found)
-  } else {
-    @says_no_hint = @verdict() is not :solved(_)
+  } else if @verdict() is not :solved(_) {
+    @hint_panel = :no_hint
   }
 }
 
 pub fn Round.hints_used(self) -> Size { @conclusions_given.size }
 
-pub fn Round.close_hint(edit self) {
-  @open_hint = none
-  @says_no_hint = false
-}
+pub fn Round.close_hint(edit self) { @hint_panel = :closed }
 
 // Writes in what the hint found, once it's been explained.
 pub fn Round.follow_hint(edit self) {
-  claim if old @open_hint is some(open) and open.page is not none {
+  claim if old @hint_panel is :open(open) and open.page is not none {
     is_written_in(open.found.findings, old @paper, @paper)
   }
 
   // A result that was ruled out in pencil only comes back in the two ways that a hint warns of.
   claim every game: Game {
     if (old @paper).at(game) is :pencil(marks) and not marks.has_all(@paper.at(game).possible()) {
-      old @open_hint is some(open) and any finding in open.found.findings {
+      old @hint_panel is :open(open) and any finding in open.found.findings {
         finding.game.is_same_as(game)
           and (hint.widens_marks(old @paper, finding) or hint.contradicts(old @paper, finding))
       }
     }
   }
 
-  open = @open_hint else return
+  :open(open) = @hint_panel else return
   if open.page is none { return @ask_for_hint() }
   findings = open.findings_to_write()
   spec before = @paper
@@ -346,7 +341,7 @@ pub fn Round.follow_hint(edit self) {
 
 // Whether the sheet says more about this game than the open hint takes as known.
 pub fn Round.is_set_aside(self, game: Game) -> Bool {
-  @open_hint is some(open) and grounds.is_underlined(open.found.basis, @paper, game)
+  @hint_panel is :open(open) and grounds.is_underlined(open.found.basis, @paper, game)
 }
 
 pub fn Round.clue_names(self, sources: [Size]) -> Text {

@@ -112,8 +112,10 @@ test "any moves leave the same sheet as on a plain table with a pile of old copi
       }
       :take_hint => {
         current.ask_for_hint()
-        for finding in current.open_hint?.found.findings else [] {
-          write_both(edit squares, finding.game, hint.entry_for(finding))
+        if current.hint_panel is :open(open) {
+          for finding in open.found.findings {
+            write_both(edit squares, finding.game, hint.entry_for(finding))
+          }
         }
 
         current.ask_for_hint()
@@ -157,7 +159,7 @@ test "leaving and coming back before every move only resets the pen and the curs
     (returned.cursor, returned.uses_pencil) = (stayed.cursor, stayed.uses_pencil)
     expect returned.paper == stayed.paper and returned.history == stayed.history
     expect returned.conclusions_given == stayed.conclusions_given
-    expect returned.first_solving == stayed.first_solving and returned.open_hint is none
+    expect returned.first_solving == stayed.first_solving and returned.hint_panel is :closed
   }
 }
 

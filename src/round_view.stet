@@ -78,11 +78,6 @@ fn side_panel(title: Str, children: fn()) {
 }
 
 fn status(current: Round) {
-  if current.open_hint is some(open) { return hint_panel.show(current, open) }
-  if current.says_no_hint {
-    return side_panel("Hint", () => ui.text("No hint for this game. Press h for another."))
-  }
-
   match current.verdict() {
     :unfinished =>
       side_panel(if current.uses_pencil { "Pencil" } else { "Pen" }, () => prompt(current))
@@ -92,6 +87,14 @@ fn status(current: Round) {
       offer_hint(current)
     })
     :solved(played) => side_panel("Solved", () => congratulations(current, played))
+  }
+}
+
+fn side(current: Round) {
+  match current.hint_panel {
+    :closed => status(current)
+    :open(open) => hint_panel.show(current, open)
+    :no_hint => side_panel("Hint", () => ui.text("No hint for this game. Press h for another."))
   }
 }
 
@@ -119,7 +122,7 @@ pub fn show(edit current: Round, book: Workbook? = none) {
     heading(current, book)
     ui.row(height: :fill, () => {
       crosstable.show(current)
-      status(current)
+      side(current)
     })
 
     remarks(current, book)

@@ -204,8 +204,8 @@ test "a doubting reader accepts each hint of the sheet on the screen, from its f
   asking = each("hh", "{down_key}{right_key}tt")
   while current.verdict() is not :solved(_) {
     var frame = frame_after(edit session, edit current, asking)
-    if current.open_hint is none { frame = frame_after(edit session, edit current, "hh") }
-    open = current.open_hint else panic("an unsolved sheet has a hint")
+    if current.hint_panel is not :open(_) { frame = frame_after(edit session, edit current, "hh") }
+    :open(open) = current.hint_panel else panic("an unsolved sheet has a hint")
     seen = sheet_on_screen(frame, current.level.size)
     expect reader.objection(open.found, seen, open.words, current.problem.clues, current.children)
       == none
@@ -233,8 +233,8 @@ test "a hint counts from its first press" {
 
 // What the open hint's words conclude, whatever their order and whichever side tells each game.
 fn conclusion_read(current: Round) -> Set<(Game, Outcomes)> {
-  words = current.open_hint?.words else panic("a hint is open")
-  told = english.results(current.children, words.conclusion.trim_suffix("."))
+  :open(open) = current.hint_panel else panic("a hint is open")
+  told = english.results(current.children, open.words.conclusion.trim_suffix("."))
   Set.of(told.flat_map(((game, left)) => [(game, left), (game.reversed(), left.opposite())]))
 }
 
@@ -249,7 +249,7 @@ test "whatever is typed, the count is of the different conclusions that hints ha
     key = if typed < 120 { choices[rng.below(choices.size)] } else { ["h", "h", "\r"][typed % 3] }
     _ = press(edit session, edit current, key)
     typed += 1
-    if current.open_hint is not none { conclusions.push_unique(conclusion_read(current)) }
+    if current.hint_panel is :open(_) { conclusions.push_unique(conclusion_read(current)) }
   }
 
   expect panel_text(press(edit session, edit current, "")).contains("with {conclusions.size} hint")
@@ -262,8 +262,8 @@ test "the hints solve a puzzle, and every word of each can be read on a small sc
   while current.verdict() is :unfinished {
     var seen = ""
     for _ in 0..6 { seen.add(press(edit session, edit current, "h")) }
-    words = current.open_hint?.words else panic("an unfinished sheet has a hint")
-    for word in (words.paragraphs + [words.conclusion]).join(" ").words() {
+    :open(open) = current.hint_panel else panic("an unfinished sheet has a hint")
+    for word in (open.words.paragraphs + [open.words.conclusion]).join(" ").words() {
       expect seen.contains(word)
     }
 
@@ -395,7 +395,7 @@ test "a hint that t opens is about the cursor's game, and writing it in changes 
     (asked, before) = (current.cursor, current.paper.at(current.cursor))
     said = panel_text(press(edit session, edit current, "t"))
     expect current.cursor == asked
-    if current.open_hint is none { continue }
+    if current.hint_panel is not :open(_) { continue }
     expect conclusion_read(current).any(((game, _)) => game == asked)
     (player, opponent) = (current.children[asked.player], current.children[asked.opponent])
     _ = press(edit session, edit current, "t\r")

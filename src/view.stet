@@ -140,6 +140,7 @@ fn screen(edit state: App) {
 }
 
 pub fn show(edit state: App) {
+  before = state.situation()
   keys.ignore_ctrl_z()
   keyboard.watch(edit state.keyboard_notice)
   ui.with_size((columns, rows) => {
@@ -151,11 +152,7 @@ pub fn show(edit state: App) {
   })
 
   if is_typed("q") { ask_to_leave(edit state, :quit) }
-
-  // The key that turned away from the puzzle has done something.
-  is_away = state.is_choosing or state.is_reading_rules or state.exit_to_confirm is not none
-  if is_away and edit state.current is some(current) { current.says_no_hint = false }
-
+  state.dismiss_no_hint_if_changed(before)
   if state.exit_to_confirm is some(exit) { exit_dialog(edit state, exit) }
   keyboard.keep_if_unheard(edit state.keyboard_notice)
   keyboard.show(state.keyboard_notice)
