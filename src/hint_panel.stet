@@ -14,10 +14,9 @@ fn one_each(runs: [Run]) -> List<Paragraph> { runs.map(run => [run]) }
 
 fn nudge(current: Round, open: OpenHint) -> List<Run> {
   if open.words.sources.is_empty() { return [Run { text: "Look at your pencil marks." }] }
-  [
-    Run { text: "Look at {current.clue_names(open.words.sources)}." },
-    Run { text: "What can you tell about {current.game_name(open.subject)}?" },
-  ]
+  clues = wording.clue_names(current.problem.clues, open.words.sources, current.children)
+  game = wording.game_name(open.subject, current.children)
+  [Run { text: "Look at {clues}." }, Run { text: "What can you tell about {game}?" }]
 }
 
 // Enter works on any page, so whatever a pupil has to know first goes in the opening paragraph.
@@ -38,7 +37,8 @@ fn explanation(current: Round, open: OpenHint, is_long: Bool) -> List<Paragraph>
 
   mistakes = open.found.findings.filter(finding => hint.contradicts(current.paper, finding))
   if not mistakes.is_empty() {
-    games = wording.series(mistakes.map(finding => current.game_name(finding.game)))
+    games =
+      wording.series(mistakes.map(finding => wording.game_name(finding.game, current.children)))
     note = Run { text: "You wrote something else for {games}.", style: wrong }
     is_in_pencil = mistakes.any(finding => current.paper.at(finding.game) is :pencil(_))
     if is_long and is_in_pencil { opening.push(note) } else { rest.push(note) }

@@ -344,14 +344,6 @@ pub fn Round.is_set_aside(self, game: Game) -> Bool {
   @hint_panel is :open(open) and grounds.is_underlined(open.found.basis, @paper, game)
 }
 
-pub fn Round.clue_names(self, sources: [Size]) -> Text {
-  wording.series(sources.map(source => wording.clue_name(@problem.clues, source, @children)))
-}
-
-pub fn Round.game_name(self, game: Game) -> Text {
-  "{@children[game.player].title} against {@children[game.opponent].title}"
-}
-
 pub fn Round.is_under_way(self) -> Bool { not @history.is_empty() and @verdict() is not :solved(_) }
 
 // Whether the sheet has changed, or a hint has been opened, since the last call.

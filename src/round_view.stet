@@ -82,7 +82,8 @@ fn status(current: Round) {
     :unfinished =>
       side_panel(if current.uses_pencil { "Pencil" } else { "Pen" }, () => prompt(current))
     :breaks(broken) => side_panel("Not yet", () => {
-      ui.text("The sheet is full, but it doesn't fit {current.clue_names(broken)}.", style: wrong)
+      clues = wording.clue_names(current.problem.clues, broken, current.children)
+      ui.text("The sheet is full, but it doesn't fit {clues}.", style: wrong)
       ui.text("Look for the slip, or press h for a hint.")
       offer_hint(current)
     })

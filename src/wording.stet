@@ -2,7 +2,7 @@
 import random { Rng }
 import ./clue { Clue, Place }
 import ./outcome { Outcome, Outcomes }
-import ./tournament { PlayerCount }
+import ./tournament { Game, PlayerCount }
 
 // No two names have the same initial, so they're easy to tell apart in the table's heading.
 pub table Child | title: Str | possessive: Str {
@@ -116,6 +116,14 @@ pub fn clue_name(clues: [Clue], source: Size, children: [Child]) -> Text {
   } else {
     "remark {source + 1}"
   }
+}
+
+pub fn clue_names(clues: [Clue], sources: [Size], children: [Child]) -> Text {
+  series(sources.map(source => clue_name(clues, source, children)))
+}
+
+pub fn game_name(game: Game, children: [Child]) -> Text {
+  "{children[game.player].title} against {children[game.opponent].title}"
 }
 
 pub fn hint_count(count: Size) -> Text {
