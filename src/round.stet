@@ -180,7 +180,7 @@ fn Round.write(edit self, entries: [(Game, Entry)]) {
     }
   }
 
-  if @hint_panel is :open(_) { @close_hint() }
+  if @hint_panel is :open(_) { @hint_panel = :closed }
   var changes = List<Change>()
   for index, (game, entry) in entries {
     invariant if every (written, each) in entries { @paper.accepts(written, each) } {
