@@ -2,14 +2,14 @@
 import ./clue { Clue }
 import ./comparing { Bound, Link }
 import ./counting { Finding, Quota, Side }
+import ./deduction { Reason }
 import ./grid { Grid }
-import ./grounds { is_underlined }
 import ./hint { Hint }
 import ./naming { Alibi, Naming }
-import ./outcome { Outcome, any_outcome }
+import ./outcome { Outcome }
 import ./pooling { Pool }
 import ./premise { Premise }
-import ./deduction { Reason }
+import ./recall
 import ./sheet { Sheet }
 import ./tournament { Game, Player, games_of }
 import ./wording { Child, points, series }
@@ -68,41 +68,22 @@ fn Narrator.results(self, findings: [Finding]) -> Text {
   by_player.map((player, own) => "{@name(player)} {@deeds(own)}").join("; ")
 }
 
-// Whether anything is known of the game that isn't a result in pen.
-fn Narrator.is_marked(self, game: Game) -> Bool {
-  if @known.is_settled(game) {
-    @paper.at(game) is :pencil(_)
-  } else {
-    @known.at(game) != any_outcome
-  }
-}
-
 fn Narrator.known_of(self, games: [Game]) -> Text {
   @results(games.map(game => Finding { game, left: @known.at(game) }))
-}
-
-// Keeps the first mention of each game, from either side.
-fn once_each(games: [Game]) -> List<Game> {
-  var found = List<Game>()
-  for game in games {
-    if not found.has(game.reversed()) { found.push_unique(game) }
-  }
-
-  found
 }
 
 // Recalls the pencil marks on these games, and says how to work out what's known of any that are
 // underlined. Each sentence has a space before it.
 fn Narrator.marks(edit self, games: [Game]) -> Text {
-  traced = once_each(games)
-    .filter(game => is_underlined(@known, @paper, game))
-    .map(game => (game, grounds.find(@known, @paper, @clues, game)))
-  shown = games.filter(game => not is_underlined(@known, @paper, game))
-  recalled = once_each(shown + traced.flat_map(((_, found)) => found.marks))
-  var said = if recalled.is_empty() { "" } else { " You know that {@known_of(recalled)}." }
-  for premises, alike in traced.group_by(((_, found)) => found.premises) {
+  reminder = recall.reminder(@known, @paper, @clues, games)
+  var said = ""
+  if not reminder.in_pencil.is_empty() {
+    said.add(" You know that {@known_of(reminder.in_pencil)}.")
+  }
+
+  for (premises, alike) in reminder.worked_out {
     names = series(premises.map(given => @cite(given)))
-    said.add(" From {names}, you can work out that {@known_of(alike.map(((game, _)) => game))}.")
+    said.add(" From {names}, you can work out that {@known_of(alike)}.")
     @grounds_cited.extend(premises)
   }
 
@@ -118,52 +99,6 @@ fn Narrator.with_marks(edit self, sentence: Str, games: [Game]) -> Text {
   } else {
     sentence + marks
   }
-}
-
-// Those of the games whose pencil marks an argument needs. `is_enough` says whether it still works
-// on a grid with fewer marks.
-fn Narrator.marks_needed(self, games: [Game], is_enough: fn(Grid) -> Bool) -> List<Game> {
-  var fewer = @known, needed = List<Game>()
-  for game in games.filter(game => @is_marked(game)) {
-    var without = fewer
-    without.set(game, any_outcome)
-    if is_enough(without) { fewer = without } else { needed.push(game) }
-  }
-
-  needed
-}
-
-fn Narrator.marks_for_quota(self, quota: Quota) -> List<Game> {
-  findings = quota.findings(@known)
-  @marks_needed(quota.games.filter(game => not @known.is_settled(game)), fewer => {
-    still_found = quota.findings(fewer)
-    findings.all(finding => still_found.has(finding))
-  })
-}
-
-// A limit needs marks only if it's read from the player's row.
-fn Narrator.marks_for_limit(self, link: Link, side: Side) -> List<Game> {
-  if link.given is not none { return [] }
-  row = games_of(link.player, @known.size)
-  @marks_needed(row, fewer => counting.limit(fewer, row, :points, side) == link.halves)
-}
-
-fn Narrator.marks_for_alibi(self, player: Player, alibi: Alibi) -> List<Game> {
-  match alibi {
-    :remark(_) => []
-    :misfit(given) => @marks_needed(
-      games_of(player, @known.size),
-      fewer => not naming.may_fit(fewer, given.fact, player),
-    )
-    :outscored(own, rival) =>
-      @marks_for_limit(own.last, own.side) + @marks_for_limit(rival.last, rival.side)
-  }
-}
-
-// The games whose pencil marks turn a remark such as "I didn't lose" into "I won".
-fn Narrator.marks_read_with(self, fact: Clue) -> List<Game> {
-  if counting.quota_in(fact, @known.size) is some(quota) { return @marks_for_quota(quota) }
-  if fact is :game(game, possible) and not @known.at(game).has_all(possible) { [game] } else { [] }
 }
 
 fn Narrator.open_in(self, quota: Quota) -> List<Game> {
@@ -182,8 +117,12 @@ fn Narrator.remainder(edit self, lead: Str, quota: Quota, open: Str) -> Text {
   }
 
   demand = if rest == 0 { "can't add any" } else { "must add {qualifier(quota.side)} {needed}" }
-  lone = quota.games.filter(game => @known.is_settled(game) and @is_marked(game))
-  @with_marks("{lead} {shown}, so {open} {demand}.", lone + @marks_for_quota(quota))
+  lone =
+    quota.games.filter(game => @known.is_settled(game) and recall.is_marked(@known, @paper, game))
+  @with_marks(
+    "{lead} {shown}, so {open} {demand}.",
+    lone + recall.games_for_quota(@known, @paper, quota),
+  )
 }
 
 fn Narrator.open_games(self, quota: Quota) -> Text {
@@ -213,7 +152,7 @@ fn Narrator.statement(self, given: Premise) -> Text {
 fn Narrator.link(edit self, link: Link, side: Side) -> Text {
   limit = "{@name(link.player)} scored {qualifier(side)} {points(link.halves)}"
   given = link.given else {
-    marks = @marks(@marks_for_limit(link, side))
+    marks = @marks(recall.games_for_limit(@known, @paper, link, side))
     return "{marks} By {@children[link.player].possessive} row, {limit}.".trim_start()
   }
 
@@ -239,7 +178,10 @@ fn Narrator.half_point(edit self, given: Premise) -> Text {
   }
 
   row = "{@children[player].possessive} row shows {counted(draws, :draw)}"
-  shown = @with_marks("{parity}, and {row}.", games.filter(game => @is_marked(game)))
+  shown = @with_marks(
+    "{parity}, and {row}.",
+    games.filter(game => recall.is_marked(@known, @paper, game)),
+  )
   "{shown} Only one more game could be a draw."
 }
 
@@ -261,7 +203,9 @@ fn Narrator.pool(edit self, pool: Pool) -> List<Text> {
 
 fn Narrator.reason(edit self, reason: Reason) -> List<Text> {
   match reason {
-    :stated(given) => [@statement(given) + @marks(@marks_read_with(given.fact))]
+    :stated(given) => [
+      @statement(given) + @marks(recall.games_for_remark(@known, @paper, given.fact)),
+    ]
     :counted(given, quota) if given.fact is :draws(_) => [
       @statement(given),
       @remainder("Counting each game once, the sheet shows", quota, @open_games(quota)),
@@ -303,7 +247,9 @@ fn Narrator.naming(edit self, found: Naming) -> Text {
     "Not {series(alike.map(((player, _)) => @name(player)), "or")}: {words}.\n"
   })
 
-  marked = found.alibis.flat_map(((player, alibi)) => @marks_for_alibi(player, alibi))
+  marked = found.alibis.flat_map(
+    ((player, alibi)) => recall.games_for_alibi(@known, @paper, player, alibi)
+  )
   "Who came {found.place.name}?{@marks(marked)}\n{lines.join("")}So it was {@name(found.player)}."
 }
 
