@@ -21,13 +21,17 @@ pub data Explanation {
   conclusion: Text,
 }
 
-type Narrator {
-  clues: [Clue],
-  children: [Child],
-  known: Grid,
-  paper: Sheet,
-  grounds_cited: List<Premise> = [],  // The clues named so far in place of underlined entries.
+// Some sentences, or none, and the clues that they rest on.
+data Passage { text: Text, premises: List<Premise> = [] }
+
+fn say(take text: Text, take premises: List<Premise> = []) -> Passage { Passage { text, premises } }
+
+fn joined(passages: [Passage], separator: Str = " ") -> Passage {
+  texts = passages.map(passage => passage.text).filter(text => not text.is_empty())
+  say(texts.join(separator), passages.flat_map(passage => passage.premises))
 }
+
+type Narrator { clues: [Clue], children: [Child], known: Grid, paper: Sheet }
 
 fn Narrator.name(self, player: Player) -> Text { @children[player].title }
 
@@ -73,31 +77,29 @@ fn Narrator.known_of(self, games: [Game]) -> Text {
 }
 
 // Recalls the pencil marks on these games, and says how to work out what's known of any that are
-// underlined. Each sentence has a space before it.
-fn Narrator.marks(edit self, games: [Game]) -> Text {
-  reminder = recall.reminder(@known, @paper, @clues, games)
-  var said = ""
-  if not reminder.in_pencil.is_empty() {
-    said.add(" You know that {@known_of(reminder.in_pencil)}.")
+// underlined.
+fn Narrator.reminder(self, games: [Game]) -> Passage {
+  found = recall.reminder(@known, @paper, @clues, games)
+  var said = List<Passage>()
+  if not found.in_pencil.is_empty() {
+    said.push(say("You know that {@known_of(found.in_pencil)}."))
   }
 
-  for (premises, alike) in reminder.worked_out {
+  for (premises, alike) in found.worked_out {
     names = series(premises.map(given => @cite(given)))
-    said.add(" From {names}, you can work out that {@known_of(alike)}.")
-    @grounds_cited.extend(premises)
+    said.push(say("From {names}, you can work out that {@known_of(alike)}.", premises))
   }
 
-  said
+  joined(said)
 }
 
-// Adds the marks to a sentence about what the sheet shows. That counts a lone mark as a result, and
-// would look false if it came first.
-fn Narrator.with_marks(edit self, sentence: Str, games: [Game]) -> Text {
-  marks = @marks(games)
+// Adds a reminder to a sentence about what the sheet shows. That counts a lone mark as a result,
+// and would look false if it came first.
+fn Narrator.with_reminder(self, sentence: Str, games: [Game]) -> Passage {
   if games.any(game => @known.is_settled(game)) {
-    "{marks.trim_start()} {sentence}"
+    joined([@reminder(games), say(sentence)])
   } else {
-    sentence + marks
+    joined([say(sentence), @reminder(games)])
   }
 }
 
@@ -107,7 +109,7 @@ fn Narrator.open_in(self, quota: Quota) -> List<Game> {
 
 // Takes the settled games away from a quota, and says what's left for the open ones. `lead` begins
 // the sentence, and `open` names those games.
-fn Narrator.remainder(edit self, lead: Str, quota: Quota, open: Str) -> Text {
+fn Narrator.remainder(self, lead: Str, quota: Quota, open: Str) -> Passage {
   settled = quota.games.filter_map(game => @known.at(game).single())
   so_far = settled.sum(ending => quota.measure.value(ending))
   rest = quota.amount - so_far
@@ -119,17 +121,15 @@ fn Narrator.remainder(edit self, lead: Str, quota: Quota, open: Str) -> Text {
   demand = if rest == 0 { "can't add any" } else { "must add {qualifier(quota.side)} {needed}" }
   lone =
     quota.games.filter(game => @known.is_settled(game) and recall.is_marked(@known, @paper, game))
-  @with_marks(
-    "{lead} {shown}, so {open} {demand}.",
-    lone + recall.games_for_quota(@known, @paper, quota),
-  )
+  narrowed = recall.games_for_quota(@known, @paper, quota)
+  @with_reminder("{lead} {shown}, so {open} {demand}.", lone + narrowed)
 }
 
 fn Narrator.open_games(self, quota: Quota) -> Text {
   "the {@open_in(quota).size.with_noun("open game", "open games")}"
 }
 
-fn Narrator.row_remainder(edit self, quota: Quota) -> Text {
+fn Narrator.row_remainder(self, quota: Quota) -> Passage {
   child = @children[quota.games[0].player]
   opponents = @open_in(quota).map(game => @name(game.opponent))
   noun = if opponents.size == 1 { "game" } else { "games" }
@@ -137,37 +137,38 @@ fn Narrator.row_remainder(edit self, quota: Quota) -> Text {
   @remainder("{child.title}'s row shows", quota, open)
 }
 
-fn Narrator.statement(self, given: Premise) -> Text {
+fn Narrator.statement(self, given: Premise) -> Passage {
   fact = match given.fact {
-    :total(player, halves) => return "{@name(player)}'s total is {wording.score(halves)}."
+    :total(player, halves) =>
+      return say("{@name(player)}'s total is {wording.score(halves)}.", [given])
     :game(game, left) => @results([Finding { game, left }])
     :tally(player, ending, count) => "{@name(player)} had {counted(count, ending)}"
     :draws(count) => "the tournament had {counted(count, :draw)}"
     else => panic("only a result or a sum can be read or counted")
   }
 
-  "By {@cite(given)}, {fact}."
+  say("By {@cite(given)}, {fact}.", [given])
 }
 
-fn Narrator.link(edit self, link: Link, side: Side) -> Text {
+fn Narrator.link(self, link: Link, side: Side) -> Passage {
   limit = "{@name(link.player)} scored {qualifier(side)} {points(link.halves)}"
   given = link.given else {
-    marks = @marks(recall.games_for_limit(@known, @paper, link, side))
-    return "{marks} By {@children[link.player].possessive} row, {limit}.".trim_start()
+    reminder = @reminder(recall.games_for_limit(@known, @paper, link, side))
+    return joined([reminder, say("By {@children[link.player].possessive} row, {limit}.")])
   }
 
   match given.fact {
     :total(_, _) => @statement(given)
-    :placed(player, place) => "Since {@name(player)} came {place.name}, {limit}."
-    else => "So by {@cite(given)}, {limit}."
+    :placed(player, place) => say("Since {@name(player)} came {place.name}, {limit}.", [given])
+    else => say("So by {@cite(given)}, {limit}.", [given])
   }
 }
 
-fn Narrator.bound(edit self, bound: Bound) -> Text {
-  bound.links().map(link => @link(link, bound.side)).join(" ")
+fn Narrator.bound(self, bound: Bound) -> Passage {
+  joined(bound.links().map(link => @link(link, bound.side)))
 }
 
-fn Narrator.half_point(edit self, given: Premise) -> Text {
+fn Narrator.half_point(self, given: Premise) -> Passage {
   :total(player, halves) = given.fact else panic("half points are read from a total")
   games = games_of(player, @known.size)
   draws = games.count(game => @known.at(game).single() == :draw)
@@ -178,34 +179,40 @@ fn Narrator.half_point(edit self, given: Premise) -> Text {
   }
 
   row = "{@children[player].possessive} row shows {counted(draws, :draw)}"
-  shown = @with_marks(
-    "{parity}, and {row}.",
-    games.filter(game => recall.is_marked(@known, @paper, game)),
-  )
-  "{shown} Only one more game could be a draw."
+  marked = games.filter(game => recall.is_marked(@known, @paper, game))
+  joined([
+    @with_reminder("{parity}, and {row}.", marked),
+    say("Only one more game could be a draw."),
+  ])
 }
 
-fn Narrator.pool(edit self, pool: Pool) -> List<Text> {
+fn premises_of(bounds: [Bound]) -> List<Premise> {
+  bounds.flat_map(bound => bound.links().filter_map(link => link.given))
+}
+
+fn Narrator.pool(self, pool: Pool) -> List<Passage> {
   names = series(pool.members.map(bound => @name(bound.last.player)))
   halves = pool.members.sum(bound => bound.last.halves)
   together = "Together, {names} scored {qualifier(pool.quota.side)} {points(halves)}."
-  among = points(halves - pool.quota.amount)
+  among = "Playing each other gave them {points(halves - pool.quota.amount)}, whatever the results."
 
   // One member's limit may have been argued on the way to another's.
   argued =
     pool.members.filter(bound => not pool.members.any(other => other.earlier.has(bound.last)))
   [
-    argued.map(bound => @bound(bound)).join(" "),
-    "{together} Playing each other gave them {among}, whatever the results.",
+    joined(argued.map(bound => @bound(bound))),
+    say("{together} {among}", premises_of(pool.members)),
     @remainder("Against the rest, their rows show", pool.quota, @open_games(pool.quota)),
   ]
 }
 
-fn Narrator.reason(edit self, reason: Reason) -> List<Text> {
+// Returns a passage for each paragraph.
+fn Narrator.reason(self, reason: Reason) -> List<Passage> {
   match reason {
-    :stated(given) => [
-      @statement(given) + @marks(recall.games_for_remark(@known, @paper, given.fact)),
-    ]
+    :stated(given) => {
+      reminder = @reminder(recall.games_for_remark(@known, @paper, given.fact))
+      [joined([@statement(given), reminder])]
+    }
     :counted(given, quota) if given.fact is :draws(_) => [
       @statement(given),
       @remainder("Counting each game once, the sheet shows", quota, @open_games(quota)),
@@ -222,7 +229,8 @@ fn Narrator.own_score(self, bound: Bound) -> Text {
   "{limit}{wording.score(bound.last.halves)}"
 }
 
-fn Narrator.alibi(self, player: Player, alibi: Alibi) -> Text {
+// Says in a few words why this child didn't take the place.
+fn Narrator.alibi(self, player: Player, alibi: Alibi) -> Passage {
   match alibi {
     :remark(lead) => {
       (rival, relation) = if lead.leader == player {
@@ -231,65 +239,58 @@ fn Narrator.alibi(self, player: Player, alibi: Alibi) -> Text {
         (lead.leader, "behind")
       }
 
-      "{if lead.halves == 0 { "level with" } else { relation }} {@name(rival)}"
+      say("{if lead.halves == 0 { "level with" } else { relation }} {@name(rival)}", [lead.given])
     }
     :misfit(given) if given.fact is :place_game(speaker, _, _) and speaker == player =>
-      "made {@cite(given)}"
-    :misfit(given) => "the results so far don't fit {@cite(given)}"
-    :outscored(own, rival) =>
-      "has {@own_score(own)}, and {@name(rival.last.player)} has {@own_score(rival)}"
+      say("made {@cite(given)}", [given])
+    :misfit(given) => say("the results so far don't fit {@cite(given)}", [given])
+    :outscored(own, rival) => say(
+      "has {@own_score(own)}, and {@name(rival.last.player)} has {@own_score(rival)}",
+      premises_of([own, rival]),
+    )
   }
 }
 
-fn Narrator.naming(edit self, found: Naming) -> Text {
-  by_words = found.alibis.group_by(((player, alibi)) => @alibi(player, alibi))
-  lines = by_words.map((words, alike) => {
-    "Not {series(alike.map(((player, _)) => @name(player)), "or")}: {words}.\n"
-  })
-
+fn Narrator.naming(self, found: Naming) -> Passage {
   marked = found.alibis.flat_map(
     ((player, alibi)) => recall.games_for_alibi(@known, @paper, player, alibi)
   )
-  "Who came {found.place.name}?{@marks(marked)}\n{lines.join("")}So it was {@name(found.player)}."
-}
-
-fn premises_of_bounds(bounds: [Bound]) -> List<Premise> {
-  bounds.flat_map(bound => bound.links().filter_map(link => link.given))
-}
-
-fn premises_of_reason(reason: Reason) -> List<Premise> {
-  match reason {
-    :stated(given) | :counted(given, _) | :half_point(given) => [given]
-    :compared(bound) => premises_of_bounds([bound])
-    :pooled(pool) => premises_of_bounds(pool.members)
-  }
-}
-
-fn premises_of_naming(found: Naming) -> List<Premise> {
-  found.alibis.flat_map(((_, alibi)) => match alibi {
-    :remark(lead) => [lead.given]
-    :misfit(given) => [given]
-    :outscored(own, rival) => premises_of_bounds([own, rival])
+  question = joined([say("Who came {found.place.name}?"), @reminder(marked)])
+  alibis = found.alibis.map(((player, alibi)) => (player, @alibi(player, alibi)))
+  lines = alibis.group_by(((_, why)) => why.text).map((words, alike) => {
+    names = series(alike.map(((player, _)) => @name(player)), "or")
+    say("Not {names}: {words}.", alike.flat_map(((_, why)) => why.premises))
   })
+
+  joined([question] + lines + [say("So it was {@name(found.player)}.")], "\n")
+}
+
+// A step that relies on who came first or last has that worked out before it.
+fn Narrator.step(self, reason: Reason) -> List<Passage> {
+  argued = @reason(reason)
+  used = argued.flat_map(passage => passage.premises)
+  namings = naming.namings(@known, premise.from_clues(@clues))
+    .filter(found => used.any(given => given.named == found.place))
+  namings.map(found => @naming(found)) + argued
+}
+
+fn Narrator.lone_mark(self, findings: [Finding]) -> Passage {
+  reminder = @reminder(findings.map(finding => finding.game))
+  joined([say("One of your games has only one pencil mark left."), reminder])
 }
 
 pub fn explain(found: Hint, paper: Sheet, clues: [Clue], children: [Child]) -> Explanation {
-  var narrator = Narrator { clues, children, known: found.basis, paper }
-  conclusion = "{narrator.results(found.findings)}."
-  :step(_, reason) = found.argument else {
-    mark = narrator.marks(found.findings.map(finding => finding.game))
-    return Explanation {
-      paragraphs: ["One of your games has only one pencil mark left.{mark}"],
-      conclusion,
-    }
+  narrator = Narrator { clues, children, known: found.basis, paper }
+  passages: List<Passage> = match found.argument {
+    :step(_, reason) => narrator.step(reason)
+    :one_mark_left => [narrator.lone_mark(found.findings)]
   }
 
-  used = premises_of_reason(reason)
-  names = naming.namings(found.basis, premise.from_clues(clues))
-    .filter(name => used.any(given => given.named == name.place))
-  paragraphs = names.map(name => narrator.naming(name)) + narrator.reason(reason)
-  cited = used + names.flat_map(premises_of_naming) + narrator.grounds_cited
-  var sources = cited.map(given => given.source).sorted()
+  var sources = passages.flat_map(passage => passage.premises).map(given => given.source).sorted()
   sources.dedup()
-  Explanation { sources, paragraphs, conclusion }
+  Explanation {
+    sources,
+    paragraphs: passages.map(passage => passage.text),
+    conclusion: "{narrator.results(found.findings)}.",
+  }
 }
