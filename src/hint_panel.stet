@@ -4,7 +4,7 @@ import extra/tui { Run }
 import ./hint
 import ./round { OpenHint, Round }
 import ./styles { faint, hinted, strong, wrong }
-import ./tournament { all_games }
+import ./tournament { Game, all_games }
 import ./wording
 
 type Line = List<Run>
@@ -19,31 +19,39 @@ fn nudge(current: Round, open: OpenHint) -> List<Run> {
   [Run { text: "Look at {clues}." }, Run { text: "What can you tell about {game}?" }]
 }
 
-// Enter works on any page, so whatever a pupil has to know first goes in the opening paragraph.
-fn explanation(current: Round, open: OpenHint, is_long: Bool) -> List<Paragraph> {
-  var opening = List<Run>(), rest = open.words.paragraphs.map(text => Run { text })
-  rest.push(Run { text: "→ {open.words.conclusion}", style: hinted })
+fn warnings(current: Round, open: OpenHint) -> List<Run> {
+  var found = List<Run>()
 
   // This comes first, since what a row "shows" would look false without it.
   if all_games(current.level.size).any(game => current.is_set_aside(game)) {
-    opening.push(Run {
-      text: "Don't count your underlined entries, which may or may not be right.",
-    })
+    found.push(Run { text: "Don't count your underlined entries, which may or may not be right." })
   }
 
   if open.found.findings.any(finding => hint.widens_marks(current.paper, finding)) {
-    opening.push(Run { text: "Writing this in replaces some of your pencil marks.", style: strong })
+    found.push(Run { text: "Writing this in replaces some of your pencil marks.", style: strong })
   }
 
-  mistakes = open.found.findings.filter(finding => hint.contradicts(current.paper, finding))
-  if not mistakes.is_empty() {
-    games =
-      wording.series(mistakes.map(finding => wording.game_name(finding.game, current.children)))
-    note = Run { text: "You wrote something else for {games}.", style: wrong }
-    is_in_pencil = mistakes.any(finding => current.paper.at(finding.game) is :pencil(_))
-    if is_long and is_in_pencil { opening.push(note) } else { rest.push(note) }
-  }
+  found
+}
 
+// The games for which the hint flatly contradicts the sheet.
+fn mistakes(current: Round, open: OpenHint) -> List<Game> {
+  open.found.findings
+    .filter(finding => hint.contradicts(current.paper, finding))
+    .map(finding => finding.game)
+}
+
+fn correction(current: Round, games: [Game]) -> List<Run> {
+  if games.is_empty() { return [] }
+  names = wording.series(games.map(game => wording.game_name(game, current.children)))
+  [Run { text: "You wrote something else for {names}.", style: wrong }]
+}
+
+// The opening is made one paragraph, which keeps it all on the first page.
+fn explanation(open: OpenHint, opening: [Run], ending: [Run]) -> List<Paragraph> {
+  var rest = open.words.paragraphs.map(text => Run { text })
+  rest.push(Run { text: "→ {open.words.conclusion}", style: hinted })
+  rest.extend(ending)
   if opening.is_empty() { return one_each(rest) }
   [one_each(opening).join([Run { text: "\n\n" }])] + one_each(rest)
 }
@@ -68,8 +76,16 @@ fn pages(paragraphs: [Paragraph], columns: Size, rows: Size) -> List<List<Line>>
 
 fn hint_pages(current: Round, open: OpenHint, columns: Size, rows: Size) -> List<List<Line>> {
   if open.page is none { return pages(one_each(nudge(current, open)), columns, rows) }
-  is_long = pages(explanation(current, open, is_long: false), columns, rows).size > 1
-  pages(explanation(current, open, is_long), columns, rows)
+  (opening, mistaken) = (warnings(current, open), mistakes(current, open))
+  note = correction(current, mistaken)
+  laid_out = pages(explanation(open, opening, ending: note), columns, rows)
+
+  // Enter works on any page, and mustn't replace pencil marks before the pupil has been told. So a
+  // correction of those moves to the opening if there's more than one page, which only laying the
+  // explanation out can show.
+  is_in_pencil = mistaken.any(game => current.paper.at(game) is :pencil(_))
+  if laid_out.size == 1 or not is_in_pencil { return laid_out }
+  pages(explanation(open, opening + note, ending: []), columns, rows)
 }
 
 fn draw(edit frame: tui.Frame, current: Round, open: OpenHint) {
