@@ -1,6 +1,6 @@
 // The state of the whole program: the menu's choices, and the puzzle in play.
 import ./grade { Grade }
-import ./keyboard
+import ./wrong_alphabet
 import ./question { Question }
 import ./round { PuzzleNumber, Round }
 import ./sheet { Sheet }
@@ -23,7 +23,7 @@ pub data App {
   is_choosing: Bool = false,
   is_reading_rules: Bool = false,
   exit_to_confirm: Exit? = none,
-  keyboard_notice: keyboard.Notice = :absent,
+  alphabet_notice: wrong_alphabet.Notice = :absent,
   name_question: Question? = none,
   skips_menu: Bool = false,
   book: Workbook? = none,  // Only a pupil in a class has one.

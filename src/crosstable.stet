@@ -55,7 +55,7 @@ fn cell(current: Round, game: Game) -> Run {
     run.style = hinted
   }
 
-  run.style.underline = current.is_set_aside(game)
+  run.style.underline = current.is_underlined(game)
   if game == current.cursor { run.style = Style { ..run.style, reverse: true, dim: false } }
   run
 }

@@ -418,16 +418,11 @@ fn advanced(known: Grid, premises: [Premise], technique: Technique, kept: Grid?)
 }
 
 // How far the steps got, and the hardest kind that they needed.
-pub data Progress { known: Grid, hardest: Technique }
+pub data Reached { known: Grid, hardest: Technique }
 
 // Takes steps until there are none left, and turns to a harder kind only when the easier ones are
 // stuck. With `kept`, it doesn't get ahead of that grid: it rules out only what that has ruled out.
-pub fn deduce(
-  start: Grid,
-  premises: [Premise],
-  allowed: Technique,
-  kept: Grid? = none,
-) -> Progress {
+pub fn deduce(start: Grid, premises: [Premise], allowed: Technique, kept: Grid? = none) -> Reached {
   claim result.known.size == start.size
   claim every played: Tournament {
     if start.allows(played) and all_hold(premises, played) { result.known.allows(played) }
@@ -499,5 +494,5 @@ pub fn deduce(
     }
   }
 
-  Progress { known, hardest }
+  Reached { known, hardest }
 }

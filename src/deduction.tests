@@ -1,11 +1,11 @@
 import ./clue { Clue }
 import ./samples { grid_of }
 
-fn deduced(rows: Str, clues: [Clue], allowed: Technique = :pooling) -> Progress {
+fn deduced(rows: Str, clues: [Clue], allowed: Technique = :pooling) -> Reached {
   deduce(grid_of(rows), premise.from_clues(clues), allowed)
 }
 
-fn reached(rows: Str, hardest: Technique) -> Progress { Progress { known: grid_of(rows), hardest } }
+fn reached(rows: Str, hardest: Technique) -> Reached { Reached { known: grid_of(rows), hardest } }
 
 test "reading" {
   expect deduced("? ? / ?", [:tally(0, :draw, 0)]) == reached("wl wl / ?", :reading)

@@ -23,7 +23,7 @@ fn warnings(current: Round, open: OpenHint) -> List<Run> {
   var found = List<Run>()
 
   // This comes first, since what a row "shows" would look false without it.
-  if all_games(current.level.size).any(game => current.is_set_aside(game)) {
+  if all_games(current.level.size).any(game => current.is_underlined(game)) {
     found.push(Run { text: "Don't count your underlined entries, which may or may not be right." })
   }
 

@@ -55,15 +55,15 @@ pub fn Puzzle.of(played: Tournament, legible: Grid, clues: [Clue], allowed: Tech
   require clues.all(said => said.is_among(legible.size))
   require all_games(max_players).all(game => is_all_or_nothing(legible, game))
 
-  progress = deduce(legible, premise.from_clues(clues), allowed)
-  if not progress.known.is_complete() { return none }
-  Puzzle { legible, clues, hardest: progress.hardest, answer: proof_only(played) }
+  reached = deduce(legible, premise.from_clues(clues), allowed)
+  if not reached.known.is_complete() { return none }
+  Puzzle { legible, clues, hardest: reached.hardest, answer: proof_only(played) }
 }
 
 // The steps finish a puzzle just if they may use its hardest kind of reasoning.
 pub proof fn grade_is_honest(problem: Puzzle, allowed: Technique) {
-  claim if deduce(problem.legible, premise.from_clues(problem.clues), allowed) returns progress {
-    progress.known.is_complete() == (Int(allowed) >= Int(problem.hardest))
+  claim if deduce(problem.legible, premise.from_clues(problem.clues), allowed) returns reached {
+    reached.known.is_complete() == (Int(allowed) >= Int(problem.hardest))
   }
 
   prove premise.all_hold(premise.from_clues(problem.clues), problem.answer)

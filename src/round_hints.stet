@@ -119,6 +119,6 @@ pub fn Round.follow_hint(edit self) {
 }
 
 // Whether the sheet says more about this game than the open hint takes as known.
-pub fn Round.is_set_aside(self, game: Game) -> Bool {
+pub fn Round.is_underlined(self, game: Game) -> Bool {
   @hint_panel is :open(open) and grounds.is_underlined(open.found.basis, @paper, game)
 }

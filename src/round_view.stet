@@ -3,7 +3,7 @@ import extra/term_ui as ui
 import extra/tui { Key, Run, Style }
 import ./crosstable
 import ./hint_panel
-import ./keys { is_typed }
+import ./key_presses { is_typed }
 import ./notices
 import ./round { Round }
 import ./styles { faint, plain, right, strong, wrong }

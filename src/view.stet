@@ -2,8 +2,8 @@
 import extra/term_ui as ui
 import ./app { App, Exit }
 import ./grade { Grade }
-import ./keyboard
-import ./keys { is_typed }
+import ./wrong_alphabet
+import ./key_presses { is_typed }
 import ./notices
 import ./question
 import ./round_view
@@ -121,7 +121,7 @@ fn exit_dialog(edit state: App, exit: Exit) {
       state.is_choosing = false
     }
 
-    keyboard.keep_if_unheard(edit state.keyboard_notice)
+    wrong_alphabet.keep_if_unheard(edit state.alphabet_notice)
   })
 }
 
@@ -141,8 +141,8 @@ fn screen(edit state: App) {
 
 pub fn show(edit state: App) {
   before = state.situation()
-  keys.ignore_ctrl_z()
-  keyboard.watch(edit state.keyboard_notice)
+  key_presses.ignore_ctrl_z()
+  wrong_alphabet.watch(edit state.alphabet_notice)
   ui.with_size((columns, rows) => {
     if columns >= min_columns and rows >= min_rows {
       screen(edit state)
@@ -154,6 +154,6 @@ pub fn show(edit state: App) {
   if is_typed("q") { ask_to_leave(edit state, :quit) }
   state.dismiss_no_hint_if_changed(before)
   if state.exit_to_confirm is some(exit) { exit_dialog(edit state, exit) }
-  keyboard.keep_if_unheard(edit state.keyboard_notice)
-  keyboard.show(state.keyboard_notice)
+  wrong_alphabet.keep_if_unheard(edit state.alphabet_notice)
+  wrong_alphabet.show(state.alphabet_notice)
 }

@@ -1,3 +1,4 @@
+// Reads the keys that are pressed.
 import extra/term_ui as ui
 
 // The library would suspend the game, which would keep hold of its pupil's name. Call this before
