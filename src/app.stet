@@ -11,8 +11,8 @@ import ./workbook { Workbook }
 // A number that's picked at random is short enough to read out to a class.
 const max_random_number = 9999
 
-// The ways to leave a puzzle for good.
-pub type Exit = quit | new_puzzle | carry_on(PuzzleId)
+// The ways to leave a puzzle that can lose work, and so may have to be confirmed.
+pub type Exit = quit | new_puzzle
 
 // The menu is shown whenever there's no puzzle, too. Opening it keeps the puzzle in play.
 pub data App {

@@ -53,7 +53,6 @@ fn leave(edit state: App, exit: Exit) {
   match exit {
     :quit => ui.quit()
     :new_puzzle => state.start()
-    :carry_on(puzzle) => state.open(puzzle)
   }
 }
 
@@ -95,7 +94,7 @@ fn menu(edit state: App) {
 
   if ui.is_pressed(:backspace) { state.delete_digit() }
   if ui.is_pressed(:enter) { ask_to_leave(edit state, :new_puzzle) }
-  if unfinished is some(puzzle) and is_typed("c") { ask_to_leave(edit state, :carry_on(puzzle)) }
+  if unfinished is some(puzzle) and is_typed("c") { state.open(puzzle) }
   if ui.is_pressed(:escape) { state.is_choosing = false }
 }
 
@@ -110,7 +109,7 @@ fn exit_dialog(edit state: App, exit: Exit) {
   (question, yes) = match exit {
     :quit if state.book is not none => ("Quit, and lose your unsaved work?", "quit")
     :quit => ("Quit, and lose your work on this puzzle?", "quit")
-    :new_puzzle | :carry_on(_) => ("Start a new puzzle, and lose your work?", "new puzzle")
+    :new_puzzle => ("Start a new puzzle, and lose your work?", "new puzzle")
   }
 
   ui.dialog("exit", question, () => {
