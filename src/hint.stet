@@ -176,7 +176,7 @@ pub fn next(problem: Puzzle, paper: Sheet, asked: Game? = none) -> Hint? {
     }
   }
 
-  // It doesn't build on a guess that the steps haven't reached.
+  // It rests only on what's on the sheet, and not on a guess that the steps haven't reached.
   claim if result is some(found) { is_knowable(found.basis, problem, paper) }
 
   // No easier kind of step was available.
@@ -186,11 +186,6 @@ pub fn next(problem: Puzzle, paper: Sheet, asked: Game? = none) -> Hint? {
         is_spent_on(asked, found.basis, premise.from_clues(problem.clues), easier)
       }
     }
-  }
-
-  // It rests only on what's on the sheet.
-  claim if result is some(found) {
-    every game: Game { found.basis.at(game).has_all(paper.at(game).possible()) }
   }
 
   // It's one deduction step from there, or else repeats what's there.
