@@ -8,15 +8,15 @@ import server/scenarios {
   start_command, write_file,
 }
 import extra/tui
+import ./key_codes { backspace_key, ctrl_c, ctrl_z, down_key, escape_key, right_key, up_key }
 import ./main
 import ./outcome { Outcome }
 import ./progress { KeptSolving }
 import ./samples { game, outcomes }
+import ./screen_parts { square }
+import ./tournament { all_games, games_of }
 import ./work { Slot, Work }
 
-const down_key = "\x1b[B"
-const right_key = "\x1b[C"
-const ctrl_z = "\x1a"
 const leaves_screen = "\x1b[?1049l"
 const question = "What's your name?"
 const not_saving = "Your work isn't being saved."
@@ -87,7 +87,7 @@ test "a sheet and its undo outlast a kill" with scenarios {
 test "the count of hints goes on, and a hint still counts once" with scenarios {
   in_class(() => {
     first = pawn_1("Ani")
-    first.type_text("hh\rh\x03")
+    first.type_text("hh\rh{ctrl_c}")
     expect first.wait_for_exit(1s) == 130
     expect report() == ["Ani: Pawn 1, 5 games to go, 2 hints"]
 
@@ -229,7 +229,7 @@ test "q asks about any unsaved work on any screen, and Ctrl-C doesn't" with scen
     window = pawn_1("Ani")
     set_disk_fault(:full)
     expect press(window, each("h", "wu") + each("", "n", "?") + "q").contains(asks_to_quit)
-    window.type_text(each("", "n") + "\x03")
+    window.type_text(each("", "n") + ctrl_c)
     expect window.wait_for_exit(1s) == 130
   })
 }
@@ -282,7 +282,7 @@ test "on any screen, Ctrl-Z does nothing, and no control key suspends the game" 
     before = screen(window)
 
     // Some terminals send the key's code, and a number for the keys that are held with it.
-    spellings = List.filled_by(4, held => "\x1b[122;{5 + held}u") + [ctrl_z, "\x1b{ctrl_z}"]
+    spellings = List.filled_by(4, held => "\x1b[122;{5 + held}u") + [ctrl_z, "{escape_key}{ctrl_z}"]
     for typed in spellings { expect press(window, typed) == before }
 
     for code in 0..32 {
@@ -525,7 +525,7 @@ test "a damaged file that's put back whole is no longer called damaged" with sce
 test "the hints of work that's replaced still count, each once" with scenarios {
   in_class(() => {
     window = pawn_1("Ani")
-    _ = press(window, "h\x1b")
+    _ = press(window, "h{escape_key}")
     write_file(anis_path, from_elsewhere("hh\rh"))
     _ = press(window, "w")
     expect report() == ["Ani: Pawn 1, 4 games to go, 2 hints"]
@@ -631,7 +631,7 @@ fn worked_on_pawn_1(typed: Str, before: Str, after: Str) -> Bool {
     return after.contains("╭ Hint") and not before.contains("╭ Hint")
   }
 
-  sheets = [before, after].map(drawn => drawn.lines()[3..10].map(row => copy row.char_list()[..25]))
+  sheets = [before, after].map(drawn => all_games(4).map(own => square(drawn, own)))
   typed is "w" | "l" | "u" and sheets[0] != sheets[1]
 }
 
@@ -808,7 +808,7 @@ test "the game asks for a name, in which q is a letter" with scenarios {
     asked = screen(window)
     expect asked.contains(question) and press(window, "\r") == asked
     expect press(window, "ք").contains("Switch the keyboard to English.")
-    expect press(window, "q\x7f") == asked
+    expect press(window, "q{backspace_key}") == asked
     drawn = press(window, "qnarik 2\r")
     expect drawn.contains("Sheet · qnarik 2") and drawn.contains("Puzzle number: any")
   })
@@ -819,8 +819,8 @@ test "a name that isn't allowed is explained, and Esc quits" with scenarios {
     window = open_window("")
     drawn = press(window, each("../Ani", "7", "Ani?", "Zoé", "abcdefghijklmnopqrstu") + "\r")
     expect drawn.contains(question) and drawn.contains("begins with an English letter")
-    expect not press(window, "\x7f").contains("English letter")
-    leave(window, "\x1b")
+    expect not press(window, backspace_key).contains("English letter")
+    leave(window, escape_key)
     expect files().is_empty()
   })
 }
@@ -847,7 +847,7 @@ test "the menu offers to carry on with a puzzle that was worked on" with scenari
     first = open_window("")
     expect not press(first, "qnarik 2\r").contains("carry on")
     expect press(first, "{down_key.repeat(3)}11\rh").contains("Rook puzzle 11")
-    expect press(first, "n{"\x1b[A".repeat(3)}2\r").contains("Pawn puzzle 2")
+    expect press(first, "n{up_key.repeat(3)}2\r").contains("Pawn puzzle 2")
     leave(first, "{right_key}q")
 
     second = open_window("")
@@ -875,8 +875,8 @@ test "it offers the last one that was never solved" with scenarios {
 
 // The squares of Davit's three games.
 fn first_row(drawn: Str) -> List<Text>? {
-  line = try drawn.lines().first_where(row => row.starts_with(" Davit  │"))
-  List.filled_by(3, at => line.char_list()[13 + 4 * at..16 + 4 * at].map(char => "{char}").join(""))
+  if not drawn.lines().any(row => row.starts_with(" Davit  │")) { return none }
+  games_of(0, 4).map(own => square(drawn, own))
 }
 
 // Replays a window's output, and returns the last row that it showed with no notice.

@@ -3,15 +3,13 @@ import random
 import ./english
 import ./grade { Grade }
 import ./grid { Grid }
+import ./key_codes { backspace_key, delete_key, down_key, escape_key, left_key, right_key, up_key }
 import ./outcome { Outcome, Outcomes }
 import ./reader
 import ./samples { outcomes }
+import ./screen_parts { panel_text, square }
 import ./sheet { Entry, Sheet }
 import ./tournament { Game, PlayerCount, all_games }
-
-const down_key = "\x1b[B"
-const right_key = "\x1b[C"
-const left_key = "\x1b[D"
 
 fn frame_after(edit session: ui.Session, edit current: Round, keys: Str) -> tui.Frame {
   session.send_keys(keys, uses_alt: false)
@@ -49,7 +47,8 @@ test "so do pencil marks" {
 }
 
 test "rubbing out and undoing clear both cells" {
-  expect screen_after(each("wx", "w\x7f", "w\x1b[3~", "wu", "pwwp")) == screen_after("")
+  expect screen_after(each("wx", "w{backspace_key}", "w{delete_key}", "wu", "pwwp"))
+    == screen_after("")
 }
 
 test "a legible result can't be typed over" {
@@ -70,7 +69,7 @@ test "a hint says where to look, then why, and then can be written in" {
   expect screen_after("h").contains("Look at remark 2.") and not screen_after("h").contains("→")
   expect screen_after("hh").contains("→ Davit didn't draw with Mariam")
   expect screen_after("hh\r").contains("Davit  │ × [w·l]w·l│w·l│")
-  expect screen_after("hh\x1b") == screen_after("")
+  expect screen_after("hh{escape_key}") == screen_after("")
 }
 
 test "a hint closes when the sheet changes" {
@@ -85,12 +84,6 @@ test "a hint points out an entry that it contradicts" {
 }
 
 const warning = "Writing this in replaces some of your pencil marks."
-
-// What the panel beside the table says, on one line.
-fn panel_text(screen: Str) -> Text {
-  rows = screen.lines().filter_map(line => line.trim_end().strip_suffix("│"))
-  rows.map(row => "{(row.split_text("│").last() else "").trim()}").join(" ")
-}
 
 // Returns the text on a screen of the usual size after these keys are typed.
 fn usual_screen_after(keys: Str) -> Text {
@@ -171,15 +164,13 @@ test "a hint that leaves out some of a row says so on its first page" {
 // The entry that a pupil would count in this square. They leave out one that's underlined only if
 // the screen says something about that.
 fn counted_entry(frame: tui.Frame, game: Game) -> Entry {
-  line = frame.runs()[3 + 2 * game.player]
-  cells = line.flat_map(run => run.text.char_list().map(char => (char, run.style.underline)))
-  square = cells[9 + 4 * game.opponent..12 + 4 * game.opponent]
-  if square[1].1 and frame.text().contains("underlined") { return :blank }
-  match square[1].0 {
-    '1' => :ink(:win)
-    '½' => :ink(:draw)
-    '0' => :ink(:loss)
-    else => Entry.marked(outcomes(square.map(((char, _)) => "{char}").join("")))
+  drawn = frame.text()
+  if screen_parts.is_underlined(frame, game) and drawn.contains("underlined") { return :blank }
+  match square(drawn, game) {
+    " 1 " => :ink(:win)
+    " ½ " => :ink(:draw)
+    " 0 " => :ink(:loss)
+    marks => Entry.marked(outcomes(marks))
   }
 }
 
@@ -214,20 +205,26 @@ test "a doubting reader accepts each hint of the sheet on the screen, from its f
 }
 
 test "a hint counts once, even after it's closed or undone" {
-  again = each("", "h\x1bh\x1b", "t\x1bh\x1bt\x1b", "hh\ru", "h\x1bwx")
+  again = each(
+    "",
+    "h{escape_key}h{escape_key}",
+    "t{escape_key}h{escape_key}t{escape_key}",
+    "hh\ru",
+    "h{escape_key}wx",
+  )
   screen = usual_screen_after(again + "hh\r".repeat(6))
   expect screen.contains("The sheet is restored, with 6 hints.")
 }
 
 test "a conclusion is the same from either player's side" {
-  inked = "hh\rh\x1bpl"
+  inked = "hh\rh{escape_key}pl"
   expect screen_after("hh\rhh").contains("→ Ruben beat Davit.")
   expect screen_after(inked + "hh").contains("→ Davit lost to Ruben.")
   expect screen_after(inked + "hh\r".repeat(5)).contains("restored, with 6 hints.")
 }
 
 test "a hint counts from its first press" {
-  expect screen_after("h\x1b" + all_but_one + "l").contains("restored, with 1 hint.")
+  expect screen_after("h{escape_key}" + all_but_one + "l").contains("restored, with 1 hint.")
   expect screen_after(all_but_one + "l").contains("restored, with no hints.")
 }
 
@@ -242,7 +239,20 @@ test "whatever is typed, the count is of the different conclusions that hints ha
   number = each(1..=6)
   var current = Round.new(each(Grade.all), number), session = ui.Session.new((80, 23))
   var rng = random.new(number), conclusions = List<Set<(Game, Outcomes)>>()
-  var choices: List<Str> = ["h", "h", "\r", "\r", "\x1b", "u", "w", "d", "l", "p", "x", right_key]
+  var choices: List<Str> = [
+    "h",
+    "h",
+    "\r",
+    "\r",
+    escape_key,
+    "u",
+    "w",
+    "d",
+    "l",
+    "p",
+    "x",
+    right_key,
+  ]
   if each(false, true) { choices.extend(["t", "t", "t", down_key]) }
   var typed = 0
   while current.verdict() is not :solved(_) {
@@ -286,7 +296,7 @@ test "t gives a hint about the cursor's game, which is explained and written in 
   expect usual_panel_after(asked + "t").contains("→ Mariam beat Davit.")
   expect usual_screen_after(asked + "h") == usual_screen_after(asked + "t")
   expect usual_screen_after(asked + "t\r").contains("Davit  │ × [ 0 ]w·l│w·l│")
-  expect usual_screen_after(asked + "t\x1b") == usual_screen_after(first_hint)
+  expect usual_screen_after(asked + "t{escape_key}") == usual_screen_after(first_hint)
 }
 
 const no_hint = "No hint for this game. Press h for another."
@@ -421,7 +431,7 @@ test "Space changes between pen and pencil, and left and up jump over the diagon
   screen = usual_screen_after(" w ")
   expect screen.contains("Davit  │ × [w··]") and screen.contains("╭ Pen ─")
   expect usual_panel_after(" w {left_key}").contains("How did Davit do against Ruben?")
-  expect usual_panel_after(" w {left_key}\x1b[A").contains("How did Narek do against Ruben?")
+  expect usual_panel_after(" w {left_key}{up_key}").contains("How did Narek do against Ruben?")
 }
 
 test "h goes round the pages of a long explanation" {

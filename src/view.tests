@@ -1,16 +1,15 @@
 import random
 import extra/tui
+import ./key_codes { backspace_key, down_key, escape_key, right_key }
 import ./name { Name }
 import ./outcome { Outcome }
 import ./round { Round }
+import ./screen_parts { square, table_row }
 import ./sheet { Entry, Sheet }
 import ./tournament { Player, all_games, players }
 import ./wording
 import ./work { Found, PuzzleId, Slot }
 import ./workbook { Workbook }
-
-const down_key = "\x1b[B"
-const escape_key = "\x1b"
 
 // The program, on the smallest screen that it accepts.
 data Desk { state: App = App {}, session: ui.Session = ui.Session.new((min_columns, min_rows)) }
@@ -30,7 +29,7 @@ fn screen_after(typed: Str) -> Text {
 }
 
 test "the menu starts the grade and the number that were chosen" {
-  expect screen_after("{down_key}{down_key}0429\x7f\r").contains("Bishop puzzle 42\n")
+  expect screen_after("{down_key}{down_key}0429{backspace_key}\r").contains("Bishop puzzle 42\n")
   expect screen_after("9".repeat(30) + "\r").contains("Pawn puzzle {"9".repeat(18)}\n")
 }
 
@@ -134,7 +133,7 @@ test "a key that does something takes away the words that there's no hint, and d
   var desk = usual_desk(), twin = usual_desk()
   before = "hh\rtt\r"
   expect desk.press(before + "t").contains(no_hint)
-  typed = each(down_key, "w", "x", "p", "u", "h", escape_key, "n\x1b", "??", "qn", "q")
+  typed = each(down_key, "w", "x", "p", "u", "h", escape_key, "n{escape_key}", "??", "qn", "q")
   expect desk.press(typed) == twin.press(before + typed)
 }
 
@@ -237,11 +236,6 @@ test "on any screen, every such letter is answered and does nothing else" {
   }
 }
 
-// Reads a cell of the table off the screen.
-fn drawn_cell(drawn: Str, player: Int, opponent: Int) -> List<Char> {
-  drawn.lines()[3 + 2 * player].char_list()[9 + 4 * opponent..12 + 4 * opponent]
-}
-
 table mirrored(char: Char) -> Char {
   '1'  => '0'
   '0'  => '1'
@@ -250,12 +244,7 @@ table mirrored(char: Char) -> Char {
   else => char
 }
 
-fn drawn_total(drawn: Str, player: Int, size: Int) -> Text {
-  chars = drawn.lines()[3 + 2 * player].char_list()[10 + 4 * size..13 + 4 * size]
-  chars.map(char => "{char}").join("").trim()
-}
-
-fn cell_for(entry: Entry) -> Text {
+fn square_for(entry: Entry) -> Text {
   match entry {
     :blank => "░░░"
     :ink(:win) => " 1 "
@@ -292,7 +281,7 @@ test "whatever is typed, the screen shows every clue, and opposite results for o
     "\r",
     escape_key,
     down_key,
-    "\x1b[C",
+    right_key,
   ]
   for _ in 0..150 {
     drawn = desk.press(choices[rng.below(choices.size)])
@@ -303,14 +292,14 @@ test "whatever is typed, the screen shows every clue, and opposite results for o
     }
 
     for player in players(current.level.size) {
-      expect drawn.lines()[3 + 2 * player].starts_with(" {current.children[player].title}")
-      expect drawn_total(drawn, player, current.level.size) == total_for(current, player)
+      expect table_row(drawn, player).starts_with(" {current.children[player].title}")
+      expect screen_parts.total(drawn, player, current.level.size) == total_for(current, player)
     }
 
     for game in all_games(current.level.size) {
-      own = drawn_cell(drawn, game.player, game.opponent)
-      expect own == cell_for(current.paper.at(game)).char_list()
-      expect drawn_cell(drawn, game.opponent, game.player) == own.reversed().map(mirrored)
+      own = square(drawn, game)
+      expect own == square_for(current.paper.at(game))
+      expect square(drawn, game.reversed()).char_list() == own.char_list().reversed().map(mirrored)
     }
   }
 }
