@@ -1,5 +1,6 @@
 import random
 import extra/tui
+import ./desk { Desk, smallest_size, usual_size }
 import ./key_codes { backspace_key, down_key, escape_key, right_key }
 import ./name { Name }
 import ./outcome { Outcome }
@@ -11,61 +12,50 @@ import ./wording
 import ./work { Found, PuzzleId, Slot }
 import ./workbook { Workbook }
 
-// The program, on the smallest screen that it accepts.
-data Desk { state: App = App {}, session: ui.Session = ui.Session.new((min_columns, min_rows)) }
-
-fn Desk.frame(edit self) -> tui.Frame {
-  @session.render((edit provider) => with ui.View = edit provider { show(edit @state) })
-}
-
-fn Desk.press(edit self, typed: Str) -> Text {
-  @session.send_keys(typed, uses_alt: false)
-  @frame().text()
-}
-
-fn screen_after(typed: Str) -> Text {
-  var desk = Desk {}
+// The screen after these keys are typed, beginning at the menu.
+fn from_menu(typed: Str) -> Text {
+  var desk = Desk.at_menu()
   desk.press(typed)
 }
 
 test "the menu starts the grade and the number that were chosen" {
-  expect screen_after("{down_key}{down_key}0429{backspace_key}\r").contains("Bishop puzzle 42\n")
-  expect screen_after("9".repeat(30) + "\r").contains("Pawn puzzle {"9".repeat(18)}\n")
+  expect from_menu("{down_key}{down_key}0429{backspace_key}\r").contains("Bishop puzzle 42\n")
+  expect from_menu("9".repeat(30) + "\r").contains("Pawn puzzle {"9".repeat(18)}\n")
 }
 
-test "with no number, it picks one" { expect screen_after("\r").contains("Pawn puzzle") }
+test "with no number, it picks one" { expect from_menu("\r").contains("Pawn puzzle") }
 
 test "a visit to the menu or the rules keeps the pupil's work" {
-  expect screen_after("1\rw" + each("n", "?") + escape_key) == screen_after("1\rw")
+  expect from_menu("1\rw" + each("n", "?") + escape_key) == from_menu("1\rw")
 }
 
-test "the rules fit on the screen" { expect screen_after("?").contains("gets the opposite.") }
+test "the rules fit on the screen" { expect from_menu("?").contains("gets the opposite.") }
 
 test "the puzzle and the rules mention t" {
-  drawn = screen_after(each("1\r", "{down_key.repeat(4)}10\r") + each("", "p"))
+  drawn = from_menu(each("1\r", "{down_key.repeat(4)}10\r") + each("", "p"))
   expect drawn.contains("t  hint for this game") and drawn.contains("games to go")
-  expect screen_after("?").contains("t                hint for this game")
+  expect from_menu("?").contains("t                hint for this game")
 }
 
 test "q asks first if there's work to lose" {
   (typed, quits) =
     each(("q", true), ("1\rq", true), ("1\rwq", false), ("1\rwqy", true), ("1\rwqny", false))
-  var desk = Desk {}
+  var desk = Desk.at_menu()
   _ = desk.press(typed)
   expect desk.session.has_quit() == quits
-  expect screen_after("1\rwqln") == screen_after("1\rw")
+  expect from_menu("1\rwqln") == from_menu("1\rw")
 }
 
 test "so does starting another puzzle" {
-  expect screen_after("1\rwn\r").contains("lose your work")
-  expect screen_after("1\rwn\r" + each("n", escape_key, "\rn")) == screen_after("1\rw")
-  expect screen_after("1\rwn2\ry") == screen_after("2\r")
-  expect screen_after("1\rn2\r") == screen_after("2\r")
+  expect from_menu("1\rwn\r").contains("lose your work")
+  expect from_menu("1\rwn\r" + each("n", escape_key, "\rn")) == from_menu("1\rw")
+  expect from_menu("1\rwn2\ry") == from_menu("2\r")
+  expect from_menu("1\rn2\r") == from_menu("2\r")
 }
 
 test "starting a puzzle, even the same one, begins with no hints counted" {
   solve = "hh\r".repeat(6)
-  expect screen_after("1\rdhh\r{solve}{solve}n1\r{solve}").contains("restored, with 6 hints.")
+  expect from_menu("1\rdhh\r{solve}{solve}n1\r{solve}").contains("restored, with 6 hints.")
 }
 
 fn has_work(current: Round) -> Bool {
@@ -83,10 +73,10 @@ fn can_get_back(desk: Desk, earlier: Round) -> Bool {
 
 // The keys are drawn from those that the screen listens for, so a new one is tried too.
 test "no key loses a pupil's work, unless they've been asked and have said yes" {
-  var desk = Desk {}, rng = random.new(each(0..20))
+  var desk = Desk.at_menu(), rng = random.new(each(0..20))
   var drawn = desk.press("1\rw")
   for _ in 0..150 {
-    earlier = desk.state.current else panic("a puzzle was started")
+    earlier = desk.current()
     event = rng.choice(desk.session.active_events()) else panic("some key does something")
     has_agreed = drawn.contains("lose your work") and event is :key(:char('y' | 'Y'), _)
     is_undo = drawn.contains("u undo") and event is :key(:char('u' | 'U'), _)
@@ -96,29 +86,22 @@ test "no key loses a pupil's work, unless they've been asked and have said yes" 
 
     // The next pupil sits down.
     if desk.session.has_quit() {
-      desk = Desk {}
+      desk = Desk.at_menu()
       drawn = desk.press("1\rw")
     }
   }
 }
 
 test "a small window says so, and loses nothing" {
-  var desk = Desk {}
+  var desk = Desk.at_menu()
   before = desk.press("1\rwhh")
   desk.session.resize(each((79, 23), (80, 22), (20, 3)))
   expect desk.press("").contains("Please make the")
-  desk.session.resize((80, 23))
+  desk.session.resize(smallest_size)
   expect desk.press("") == before
 }
 
 const notice = "Switch the keyboard to English."
-
-// Pawn puzzle 1 on a screen of the usual size.
-fn usual_desk() -> Desk {
-  var desk = Desk { session: ui.Session.new((80, 24)) }
-  _ = desk.press("1\r")
-  desk
-}
 
 // Whether `drawn` is `before` with the notice as its bottom line.
 fn adds_notice(before: Str, drawn: Str) -> Bool {
@@ -130,7 +113,7 @@ fn adds_notice(before: Str, drawn: Str) -> Bool {
 const no_hint = "No hint for this game. Press h for another."
 
 test "a key that does something takes away the words that there's no hint, and does its work" {
-  var desk = usual_desk(), twin = usual_desk()
+  var desk = Desk.at_puzzle(:pawn, 1, usual_size), twin = Desk.at_puzzle(:pawn, 1, usual_size)
   before = "hh\rtt\r"
   expect desk.press(before + "t").contains(no_hint)
   typed = each(down_key, "w", "x", "p", "u", "h", escape_key, "n{escape_key}", "??", "qn", "q")
@@ -138,7 +121,7 @@ test "a key that does something takes away the words that there's no hint, and d
 }
 
 test "a key that does nothing leaves them" {
-  var desk = usual_desk()
+  var desk = Desk.at_puzzle(:pawn, 1, usual_size)
   drawn = desk.press(down_key + "t")
   expect drawn.contains(no_hint)
   expect desk.press(each("t", "w", "x", "u", "\r", "z", "\t")) == drawn
@@ -146,7 +129,7 @@ test "a key that does nothing leaves them" {
 }
 
 test "an Armenian or Russian letter asks for English, until the next key" {
-  var desk = usual_desk()
+  var desk = Desk.at_puzzle(:pawn, 1, usual_size)
   before = desk.press("")
   expect adds_notice(before, desk.press(each("ո", "Ք", "և", "ц")))
   drawn = desk.press("w")
@@ -155,7 +138,7 @@ test "an Armenian or Russian letter asks for English, until the next key" {
 }
 
 test "it leaves a question open" {
-  var desk = usual_desk()
+  var desk = Desk.at_puzzle(:pawn, 1, usual_size)
   puzzle = desk.press("w")
   question = desk.press("q")
   expect question.contains("lose your work") and adds_notice(question, desk.press("յ"))
@@ -163,13 +146,13 @@ test "it leaves a question open" {
 }
 
 test "it leaves the menu, the rules and a hint as they were" {
-  var desk = usual_desk()
+  var desk = Desk.at_puzzle(:pawn, 1, usual_size)
   before = desk.press(each("n", "?", "h", "hh"))
   expect adds_notice(before, desk.press("յ"))
 }
 
 test "a key that the screen doesn't listen for neither brings the notice nor takes it away" {
-  var desk = usual_desk()
+  var desk = Desk.at_puzzle(:pawn, 1, usual_size)
   before = desk.press(each("", "n", "?", "hh", "wq"))
   other = each("z", "é", "λ", "։", "№", "\t", "\x1bOP")
   expect desk.press(other) == before
@@ -177,7 +160,7 @@ test "a key that the screen doesn't listen for neither brings the notice nor tak
 }
 
 test "under a question, only an answer takes the notice away" {
-  var desk = usual_desk()
+  var desk = Desk.at_puzzle(:pawn, 1, usual_size)
   question = desk.press("wq")
   expect adds_notice(
     question,
@@ -205,7 +188,7 @@ fn Desk.keys_listened_for(self) -> List<tui.Event> {
 // tried too. Before each key, one of them types a letter of the wrong alphabet.
 test "on any screen, every such letter is answered and does nothing else" {
   seed = each(0..10)
-  var desk = Desk {}, twin = Desk {}, rng = random.new(seed)
+  var desk = Desk.at_menu(), twin = Desk.at_menu(), rng = random.new(seed)
   start = "{down_key.repeat(seed % 5)}1\rw"
   (_, _) = (desk.press(start), twin.press(start))
   var letters = armenian_and_russian.char_list().filter(char => not char.is_space())
@@ -213,7 +196,7 @@ test "on any screen, every such letter is answered and does nothing else" {
   for letter in letters {
     // A puzzle that's picked at random wouldn't be the same for both.
     if twin.state.number is none { (desk.state.number, twin.state.number) = (7, 7) }
-    size = if rng.below(10) == 0 { (60, 10) } else { (min_columns, min_rows) }
+    size = if rng.below(10) == 0 { (60, 10) } else { smallest_size }
     desk.session.resize(size)
     twin.session.resize(size)
     before = twin.frame()
@@ -230,7 +213,7 @@ test "on any screen, every such letter is answered and does nothing else" {
     expect desk.frame().runs() == twin.frame().runs()
     expect desk.session.has_quit() == twin.session.has_quit()
     if twin.session.has_quit() {
-      (desk, twin) = (Desk {}, Desk {})
+      (desk, twin) = (Desk.at_menu(), Desk.at_menu())
       (_, _) = (desk.press(start), twin.press(start))
     }
   }
@@ -267,7 +250,7 @@ fn total_for(current: Round, player: Player) -> Text {
 }
 
 test "whatever is typed, the screen shows every clue, and opposite results for opponents" {
-  var desk = Desk {}, rng = random.new(each(0..4))
+  var desk = Desk.at_menu(), rng = random.new(each(0..4))
   _ = desk.press("{down_key.repeat(each(0..5))}{1 + rng.below(999)}\r")
   choices: List<Str> = [
     "w",
@@ -285,7 +268,7 @@ test "whatever is typed, the screen shows every clue, and opposite results for o
   ]
   for _ in 0..150 {
     drawn = desk.press(choices[rng.below(choices.size)])
-    current = desk.state.current else panic("a puzzle was started")
+    current = desk.current()
     for source, said in current.problem.clues {
       heard = wording.remark(said, current.children) else continue
       expect drawn.contains("{source + 1}. {heard.speaker}:".pad_end(12) + heard.words)
@@ -314,7 +297,7 @@ fn Desk.open_in_class(edit self, puzzle: PuzzleId) {
 test "the longest name and both notices fit with the largest puzzle, the menu and the rules" {
   pupil = Name.of("W".repeat(20)) else panic("that's a name")
   puzzle = PuzzleId { level: :queen, number: each(10, Int.max_value()) }  // 10 has six remarks.
-  var alone = Desk {}, desk = Desk {}
+  var alone = Desk.at_menu(), desk = Desk.at_menu()
   desk.state.begin(Workbook.new(pupil, Found { damaged: [Slot { key: pupil.key(), puzzle }] }))
   alone.state.open(puzzle)
   desk.open_in_class(PuzzleId { level: :pawn, number: 1 })
@@ -339,7 +322,7 @@ test "the longest name and both notices fit with the largest puzzle, the menu an
 }
 
 test "Enter explains a hint, then writes it in, and also closes the rules" {
-  var desk = usual_desk()
+  var desk = Desk.at_puzzle(:pawn, 1, usual_size)
   explained = desk.press("h\r")
   expect explained.contains("→ Davit didn't draw")
     and explained.contains("Davit  │ × [░░░]░░░│░░░│")
@@ -350,11 +333,11 @@ test "Enter explains a hint, then writes it in, and also closes the rules" {
 }
 
 test "a small window takes no writing, and q still asks there" {
-  var desk = usual_desk()
+  var desk = Desk.at_puzzle(:pawn, 1, usual_size)
   _ = desk.press("w")
   desk.session.resize((60, 10))
   expect desk.press("lq").contains("Quit, and lose your work on this puzzle?")
   _ = desk.press("n")
-  desk.session.resize((80, 24))
+  desk.session.resize(usual_size)
   expect desk.press("").contains("Davit  │ × [ 1 ]░░░│░░░│")
 }
