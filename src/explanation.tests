@@ -1,8 +1,6 @@
-import random { Rng }
 import ./deduction { Technique }
 import ./grade { Grade }
-import ./inventor
-import ./pupils { jot, scribble, tidy_sheet, without_underlined }
+import ./pupils { Pupil, tidy_sheet, without_underlined }
 import ./puzzle { Puzzle }
 import ./reader
 import ./sheet { Entry }
@@ -164,17 +162,15 @@ fn alternatives(problem: Puzzle, found: Hint) -> List<Hint> {
 }
 
 // The hints that are met on some random ways through the puzzle, each with its sheet.
-fn hints_met(problem: Puzzle, edit rng: Rng) -> List<(Hint, Sheet)> {
+fn hints_met(edit pupil: Pupil) -> List<(Hint, Sheet)> {
   var met = List<(Hint, Sheet)>()
   for attempt in 0..4 {
-    var paper = Sheet.new(problem.legible)
-    if attempt > 1 { scribble(edit paper, edit rng) }
-    while hint.next(problem, paper) is some(found) {
-      choices = alternatives(problem, found)
-      for choice in choices { met.push_unique((choice, paper)) }
-      for finding in choices[rng.below(choices.size)].findings {
-        paper.write(finding.game, hint.entry_for(finding))
-      }
+    pupil.begin(is_scribbled: attempt > 1)
+    while pupil.next_hint() is some(found) {
+      choices = alternatives(pupil.problem, found)
+      for choice in choices { met.push_unique((choice, pupil.paper)) }
+      chosen = choices[pupil.rng.below(choices.size)]
+      pupil.write_in(chosen.findings)
     }
   }
 
@@ -183,36 +179,28 @@ fn hints_met(problem: Puzzle, edit rng: Rng) -> List<(Hint, Sheet)> {
 
 test "a doubting reader accepts every explanation of an invented puzzle" {
   set_time_limit(120s)
-  var rng = random.new(each(0..30))
-  level = each(Grade.all)
-  problem = inventor.invent(level, edit rng)
-  children = wording.choose_children(level.size, edit rng)
-  for (found, paper) in hints_met(problem, edit rng) {
-    expect objection(found, paper, problem, children) == none
+  var pupil = Pupil.new(each(Grade.all), each(0..30))
+  children = pupil.choose_children()
+  for (found, paper) in hints_met(edit pupil) {
+    expect objection(found, paper, pupil.problem, children) == none
   }
 }
 
 // Such a hint may be of a harder kind while easier steps are still waiting elsewhere.
 test "and every explanation of a hint about one game" {
   set_time_limit(120s)
-  var rng = random.new(each(0..6))
-  level = each(Grade.all)
-  problem = inventor.invent(level, edit rng)
-  children = wording.choose_children(level.size, edit rng)
-  var paper = Sheet.new(problem.legible)
-  if each(false, true) { scribble(edit paper, edit rng) }
+  var pupil = Pupil.new(each(Grade.all), each(0..6))
+  children = pupil.choose_children()
+  pupil.begin(is_scribbled: each(false, true))
   is_tidy = each(true, false)
   loop {
-    met = tournament.all_games(level.size).filter_map(asked => hint.next(problem, paper, asked))
-    for found in met { expect objection(found, paper, problem, children) == none }
-    followed = rng.choice(met) else break
-    for finding in followed.findings {
-      if is_tidy {
-        paper.write(finding.game, hint.entry_for(finding))
-      } else {
-        jot(edit paper, finding, edit rng)
-      }
+    met = pupil.games().filter_map(asked => pupil.next_hint(asked))
+    for found in met {
+      expect objection(found, pupil.paper, pupil.problem, children) == none
     }
+
+    followed = pupil.rng.choice(met) else break
+    if is_tidy { pupil.write_in(followed.findings) } else { pupil.jot(followed.findings) }
   }
 }
 

@@ -1,13 +1,10 @@
 import codec
-import random
 import sha256
 import ./explanation
 import ./grade { Grade }
-import ./inventor
 import ./outcome { Outcome }
-import ./pupils { scribble, tidy_sheet }
+import ./pupils { Pupil, tidy_sheet }
 import ./samples { game, grid_of, outcomes, tournament_of }
-import ./wording
 
 // The first player's total gives two results, and only then does the second's give the third.
 fn chain() -> Puzzle {
@@ -44,22 +41,19 @@ fn within_reach(problem: Puzzle, known: Grid) -> List<Game> {
 }
 
 test "at any stage of an invented puzzle, guessing all that's out of reach doesn't change the hint" {
-  var rng = random.new(each(0..12))
-  problem = inventor.invent(each(Grade.all), edit rng)
+  var pupil = Pupil.new(each(Grade.all), each(0..12))
+  problem = pupil.problem
   answer = deduce(problem.legible, premise.from_clues(problem.clues), problem.hardest).known
-  var paper = Sheet.new(problem.legible)
-  while next(problem, paper) is some(found) {
+  while pupil.next_hint() is some(found) {
     // An honest pupil is given credit for everything.
-    expect all_games(answer.size).all(done => found.basis.at(done) == paper.at(done).possible())
+    expect pupil.games().all(done => found.basis.at(done) == pupil.paper.at(done).possible())
 
     reachable = within_reach(problem, found.basis)
-    var guessed = copy paper
-    for guess in all_games(answer.size).filter(other => not reachable.has(other)) {
-      guessed.write(guess, entry_for(Finding { game: guess, left: answer.at(guess) }))
-    }
-
-    expect next(problem, guessed) == found
-    for finding in found.findings { paper.write(finding.game, entry_for(finding)) }
+    guesses = pupil.games().filter(other => not reachable.has(other))
+    var guesser = copy pupil
+    guesser.write_in(guesses.map(guess => Finding { game: guess, left: answer.at(guess) }))
+    expect guesser.next_hint() == found
+    pupil.write_in(found.findings)
   }
 }
 
@@ -74,23 +68,21 @@ test "a lone pencil mark is inked once it's proved" {
 }
 
 test "following the hints finishes any puzzle, from a clean sheet or a scribbled one" {
-  var rng = random.new(each(0..12))
-  problem = inventor.invent(each(Grade.all), edit rng)
-  games = all_games(problem.legible.size)
+  var pupil = Pupil.new(each(Grade.all), each(0..12))
   for attempt in 0..10 {
-    var paper = Sheet.new(problem.legible), count = 0
-    if attempt > 0 { scribble(edit paper, edit rng) }
-    while next(problem, paper) is some(found) {
-      for finding in found.findings { paper.write(finding.game, entry_for(finding)) }
+    pupil.begin(is_scribbled: attempt > 0)
+    var count = 0
+    while pupil.next_hint() is some(found) {
+      pupil.write_in(found.findings)
 
       // Each hint rules out at least one of some game's two wrong outcomes.
       count += 1
-      expect count <= 2 * games.size
+      expect count <= 2 * pupil.games().size
     }
 
-    expect games.all(written => paper.at(written) is :ink(_))
-    expect paper.possible().to_tournament() is some(played)
-      and problem.clues.all(said => said.is_true_of(played))
+    expect pupil.games().all(written => pupil.paper.at(written) is :ink(_))
+    expect pupil.paper.possible().to_tournament() is some(played)
+      and pupil.problem.clues.all(said => said.is_true_of(played))
   }
 }
 
@@ -134,48 +126,45 @@ fn hints_in_order(problem: Puzzle, paper: Sheet) -> List<Hint> {
 
 test "a hint about a game is the first that h would choose of those about it, from either side" {
   set_time_limit(120s)
-  var rng = random.new(each(0..4))
-  problem = inventor.invent(each(Grade.all), edit rng)
-  var paper = Sheet.new(problem.legible)
-  if each(false, true) { scribble(edit paper, edit rng) }
+  var pupil = Pupil.new(each(Grade.all), each(0..4))
+  pupil.begin(is_scribbled: each(false, true))
   loop {
-    listed = hints_in_order(problem, paper)
-    expect next(problem, paper) == listed.first()
+    listed = hints_in_order(pupil.problem, pupil.paper)
+    expect pupil.next_hint() == listed.first()
     var given = List<Hint>()
-    for asked in all_games(problem.legible.size) {
+    for asked in pupil.games() {
       expected = listed.first_where(found => found.conclusion().at(asked) != outcomes("?"))
-      expect next(problem, paper, asked) == expected
-      expect next(problem, paper, asked.reversed()) == expected
+      expect pupil.next_hint(asked) == expected
+      expect pupil.next_hint(asked.reversed()) == expected
       if expected is some(found) { given.push(found) }
     }
 
-    followed = rng.choice(given) else break
-    for finding in followed.findings { paper.write(finding.game, entry_for(finding)) }
+    followed = pupil.rng.choice(given) else break
+    pupil.write_in(followed.findings)
   }
 
-  expect all_games(problem.legible.size).all(written => paper.at(written) is :ink(_))
+  expect pupil.games().all(written => pupil.paper.at(written) is :ink(_))
 }
 
 // Every hint on the way through some puzzles, from clean and scribbled sheets, with its reason.
 fn fingerprint(level: Grade) -> Text {
   var told = ""
   for seed in 0..6 {
-    var rng = random.new(seed)
-    problem = inventor.invent(level, edit rng)
-    children = wording.choose_children(level.size, edit rng)
+    var pupil = Pupil.new(level, seed)
+    children = pupil.choose_children()
     for attempt in 0..4 {
-      var paper = Sheet.new(problem.legible)
-      if attempt > 0 { scribble(edit paper, edit rng) }
-      while next(problem, paper) is some(found) {
+      pupil.begin(is_scribbled: attempt > 0)
+      while pupil.next_hint() is some(found) {
         // What's recalled depends on how the sheet was written, which these pins leave out.
-        var words = explanation.explain(found, tidy_sheet(found.basis), problem.clues, children)
+        var words =
+          explanation.explain(found, tidy_sheet(found.basis), pupil.problem.clues, children)
         if found.argument is :one_mark_left {
           words.paragraphs =
             words.paragraphs.map(text => text.replace(" You know that {words.conclusion}", ""))
         }
 
         told.add("{words}\n")
-        for finding in found.findings { paper.write(finding.game, entry_for(finding)) }
+        pupil.write_in(found.findings)
       }
     }
   }
