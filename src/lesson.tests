@@ -1,74 +1,32 @@
-// These tests run copies of the real main on a simulated machine, each with a terminal of 80 by 24.
-import file_details
+// These tests run the real main on a simulated machine.
 import io
 import random
 import sim
+import extra/tui
 import server/scenarios {
   CommandResult, HostProcess, main_host, read_file_bytes, run_command, set_disk_fault,
   start_command, write_file,
 }
-import extra/tui
 import ./key_codes { backspace_key, ctrl_c, ctrl_z, down_key, escape_key, right_key, up_key }
-import ./main
 import ./outcome { Outcome }
 import ./progress { KeptSolving }
 import ./samples { game, outcomes }
 import ./screen_parts { square }
 import ./tournament { all_games, games_of }
-import ./work { Slot, Work }
+import ./end_to_end/class_folder {
+  anis_path, anis_work, break_a_rule, forged, fresh_row, from_elsewhere, join_class, not_read,
+  not_saving, pawn_1, report, set_anis_mode, set_aside, solved_file, solved_line,
+}
+import ./end_to_end/machine {
+  files, is_folder, kill, leave, on_machine, open_window, press, screen,
+}
 
 const leaves_screen = "\x1b[?1049l"
 const question = "What's your name?"
-const not_saving = "Your work isn't being saved."
 const asks_to_quit = "Quit, and lose your unsaved work?"
-const not_read = "Some of your saved work couldn't be read."
-const fresh_row = "Davit  │ × [░░░]░░░│░░░│"
-
-fn in_class(story: fn()) { scenarios.run(main.main, autostart: false, story) }
-
-fn screen(window: HostProcess) -> Text {
-  var pane = tui.Pane.new(80, 24, 0)
-  _ = pane.push(window.terminal_output().bytes)
-  pane.frame(0).text()
-}
-
-// Types the keys, and returns the screen once the program has dealt with them.
-fn press(window: HostProcess, keys: Str) -> Text {
-  window.type_text(keys)
-  scenarios.wait(1s)
-  screen(window)
-}
-
-fn open_window(options: Str) -> HostProcess {
-  window = start_command("--class class {options}", has_terminal: true)
-  scenarios.wait(1s)
-  window
-}
-
-fn pawn_1(pupil: Str) -> HostProcess { open_window("--pupil '{pupil}' --grade pawn --number 1") }
-
-// Types the keys, the last of which has to end the program with no question.
-fn leave(window: HostProcess, keys: Str) {
-  window.type_text(keys)
-  expect window.wait_for_exit(1s) == 0
-}
-
-fn kill(window: HostProcess) {
-  window.signal(:kill)
-  expect window.wait_for_exit(1s) is not none
-}
-
-// Returns the lines of a report that succeeds.
-fn report(options: Str = "") -> List<Text> {
-  printed = run_command("--class class --report {options}")
-  expect printed.exit_code == 0 and printed.stderr == ""
-  printed.stdout.lines().map(line => "{line}")
-}
-
-fn files() -> List<Text> { main_host().edit_disk(disk => disk.files.keys()) }
 
 test "a sheet and its undo outlast a kill" with scenarios {
-  in_class(() => {
+  on_machine(() => {
     first = pawn_1("Ani")
     expect press(first, "w{right_key}pwd").contains("wd·")
     kill(first)
@@ -85,7 +43,7 @@ test "a sheet and its undo outlast a kill" with scenarios {
 }
 
 test "the count of hints goes on, and a hint still counts once" with scenarios {
-  in_class(() => {
+  on_machine(() => {
     first = pawn_1("Ani")
     first.type_text("hh\rh{ctrl_c}")
     expect first.wait_for_exit(1s) == 130
@@ -96,12 +54,12 @@ test "the count of hints goes on, and a hint still counts once" with scenarios {
     expect press(second, "hh\r".repeat(5)).contains("The sheet is restored, with 6 hints.")
     leave(second, "uq")
     expect report() == ["Ani: Pawn 1, solved, 6 hints"]
-    expect not screen(open_window("--pupil Ani")).contains("carry on")
+    expect not screen(join_class("--pupil Ani")).contains("carry on")
   })
 }
 
 test "a hint that t opens is kept, and doesn't count again for h" with scenarios {
-  in_class(() => {
+  on_machine(() => {
     first = pawn_1("Ani")
     drawn = press(first, "{right_key}{right_key}{down_key}{down_key}T")
     expect drawn.contains("Look at remark 2.")
@@ -115,7 +73,7 @@ test "a hint that t opens is kept, and doesn't count again for h" with scenarios
 }
 
 test "t explains an open hint about its game, and asks afresh on another" with scenarios {
-  in_class(() => {
+  on_machine(() => {
     window = pawn_1("Ani")
     expect press(window, "hh\rh").contains("What can you tell about Ruben against Davit?")
     expect press(window, "t").contains("→ Ruben beat Davit.")
@@ -126,8 +84,8 @@ test "t explains an open hint about its game, and asks afresh on another" with s
 }
 
 test "the menu opens a puzzle as it was left, and doesn't ask" with scenarios {
-  in_class(() => {
-    window = open_window("--pupil Ani")
+  on_machine(() => {
+    window = join_class("--pupil Ani")
     expect screen(window).contains("Sheet · Ani")
     before = press(window, "1\rw")
     expect press(window, "{right_key}pn2\r").contains("Pawn puzzle 2")
@@ -137,7 +95,7 @@ test "the menu opens a puzzle as it was left, and doesn't ask" with scenarios {
 }
 
 test "play goes on while the disk is full, and a later change saves everything" with scenarios {
-  in_class(() => {
+  on_machine(() => {
     first = pawn_1("Ani")
     expect not press(first, "w").contains(not_saving)
     set_disk_fault(:full)
@@ -153,7 +111,7 @@ test "play goes on while the disk is full, and a later change saves everything" 
 }
 
 test "unsaved work is saved by a change to another puzzle, or by quitting" with scenarios {
-  in_class(() => {
+  on_machine(() => {
     first = pawn_1("Ani")
     set_disk_fault(:full)
     expect press(first, "w?").contains(not_saving) and press(first, "?n").contains(not_saving)
@@ -173,7 +131,7 @@ test "unsaved work is saved by a change to another puzzle, or by quitting" with 
 }
 
 test "starting a puzzle while saving fails doesn't ask, and loses nothing" with scenarios {
-  in_class(() => {
+  on_machine(() => {
     window = pawn_1("Ani")
     _ = press(window, "w")
     set_disk_fault(:full)
@@ -192,7 +150,7 @@ fn words_of(drawn: Str) -> List<Text> {
 }
 
 test "until she quits, a full disk changes nothing for a pupil but the notice" with scenarios {
-  in_class(() => {
+  on_machine(() => {
     var rng = random.new(each(0..6))
     choices: List<Str> = ["w", "l", "u", "hh\r", right_key, "n1\r", "n2\r", "nc"]
     typed = List.filled_by(15, _ => choices[rng.below(choices.size)])
@@ -208,7 +166,7 @@ test "until she quits, a full disk changes nothing for a pupil but the notice" w
 }
 
 test "q asks about an unsaved solving, even from another puzzle" with scenarios {
-  in_class(() => {
+  on_machine(() => {
     window = pawn_1("Ani")
     _ = press(window, "hh\r".repeat(5))
     set_disk_fault(:full)
@@ -225,7 +183,7 @@ test "q asks about an unsaved solving, even from another puzzle" with scenarios 
 }
 
 test "q asks about any unsaved work on any screen, and Ctrl-C doesn't" with scenarios {
-  in_class(() => {
+  on_machine(() => {
     window = pawn_1("Ani")
     set_disk_fault(:full)
     expect press(window, each("h", "wu") + each("", "n", "?") + "q").contains(asks_to_quit)
@@ -235,7 +193,7 @@ test "q asks about any unsaved work on any screen, and Ctrl-C doesn't" with scen
 }
 
 test "q doesn't ask on a full disk if all the work was saved" with scenarios {
-  in_class(() => {
+  on_machine(() => {
     window = pawn_1("Ani")
     _ = press(window, "wh")
     set_disk_fault(:full, optional: true)  // There's nothing left to write.
@@ -244,7 +202,7 @@ test "q doesn't ask on a full disk if all the work was saved" with scenarios {
 }
 
 test "Ctrl-Z leaves the game running, and its screen as it was" with scenarios {
-  in_class(() => {
+  on_machine(() => {
     window = pawn_1("Ani")
     before = press(window, "w")
     expect press(window, ctrl_z) == before
@@ -267,8 +225,7 @@ fn on_each_screen() -> HostProcess {
     ("", "1\rwq"),
     ("", "1\rwn\r"),
   )
-  window = start_command(options, has_terminal: true)
-  scenarios.wait(1s)
+  window = open_window(options)
   _ = press(window, keys)
   (columns, rows) = each((80, 24), (40, 10), (1, 1))
   window.resize(columns, rows)
@@ -277,7 +234,7 @@ fn on_each_screen() -> HostProcess {
 }
 
 test "on any screen, Ctrl-Z does nothing, and no control key suspends the game" with scenarios {
-  in_class(() => {
+  on_machine(() => {
     window = on_each_screen()
     before = screen(window)
 
@@ -296,7 +253,7 @@ test "on any screen, Ctrl-Z does nothing, and no control key suspends the game" 
 }
 
 test "a bad name is refused, and so is a name with no class" with scenarios {
-  in_class(() => {
+  on_machine(() => {
     for pupil in ["../Ani", "Անի", "7", "a".repeat(21)] {
       refused = run_command("--class class --pupil {pupil}", has_terminal: true)
       expect refused.exit_code == 2
@@ -304,12 +261,12 @@ test "a bad name is refused, and so is a name with no class" with scenarios {
     }
 
     expect run_command("--pupil Ani").exit_code == 2
-    expect files().is_empty() and not main_host().edit_disk(disk => disk.is_folder("class"))
+    expect files().is_empty() and not is_folder("class")
   })
 }
 
 test "a folder that can't be written is refused" with scenarios {
-  in_class(() => {
+  on_machine(() => {
     leave(pawn_1("Ani"), "wq")
     set_disk_fault(:full)
     refused = run_command("--class class --pupil Ani")
@@ -318,9 +275,8 @@ test "a folder that can't be written is refused" with scenarios {
 }
 
 test "with no class, quitting asks and nothing is written" with scenarios {
-  in_class(() => {
-    window = start_command("--grade pawn --number 1", has_terminal: true)
-    scenarios.wait(1s)
+  on_machine(() => {
+    window = open_window("--grade pawn --number 1")
     expect press(window, "wq").contains("Quit, and lose your work")
     leave(window, "y")
     expect files().is_empty()
@@ -328,7 +284,7 @@ test "with no class, quitting asks and nothing is written" with scenarios {
 }
 
 test "two pupils play at once, but a name is open in only one window" with scenarios {
-  in_class(() => {
+  on_machine(() => {
     (ani, hayk) = (pawn_1("Ani"), pawn_1("Hayk"))
     ani.type_text("w")
     expect press(hayk, "l").contains("Davit  │ × [ 0 ]")
@@ -337,7 +293,7 @@ test "two pupils play at once, but a name is open in only one window" with scena
     expect run_command("--class class --pupil ani")
       == CommandResult { exit_code: 1, stderr: "smudged: Ani is already playing.\n" }
 
-    third = open_window("")
+    third = join_class("")
     drawn = press(third, "ani\r")
     expect drawn.contains("Ani is already playing.") and drawn.contains(question)
     leave(ani, "q")
@@ -349,7 +305,7 @@ test "two pupils play at once, but a name is open in only one window" with scena
 }
 
 test "of three windows that ask for a name at once, one gets it" with scenarios {
-  in_class(() => {
+  on_machine(() => {
     windows = simulate(only: [], () => {
       started = ["Ani", "ani", "ANI"].map(
         pupil => start_command("--class class --pupil {pupil}", has_terminal: true)
@@ -363,37 +319,22 @@ test "of three windows that ask for a name at once, one gets it" with scenarios 
   })
 }
 
-const anis_file = "ani.pawn.1.work"
-
-fn anis_work() -> Work {
-  slot = Slot.of(anis_file) else panic("that's a file of work")
-  contents = read_file_bytes("class/{anis_file}") else panic("she has worked")
-  slot.decode(contents) else panic("it's whole")
-}
-
-// Ani's file as someone might alter it who knew about the checksum.
-fn forged(alter: fn(edit Work)) -> List<u8> {
-  var kept = anis_work()
-  alter(edit kept)
-  kept.encode()
-}
-
 // Puts nonsense in Ani's file, or nothing, or has it say that Mariam beat Narek.
 fn damage_anis_work() -> List<u8> {
   contents = match each(0..3) {
     0 => copy "nonsense".bytes
     1 => List<u8>()
-    else => forged(kept => kept.progress.moves.push([(game(1, 2), :ink(:win))]))
+    else => forged(break_a_rule)
   }
 
-  write_file("class/{anis_file}", contents)
+  write_file(anis_path, contents)
   contents
 }
 
 test "damaged work is never shown and never destroyed" with scenarios {
-  in_class(() => {
+  on_machine(() => {
     leave(pawn_1("Ani"), "wq")
-    write_file("class/{anis_file}.damaged-1", "older nonsense")
+    write_file("{anis_path}.damaged-1", "older nonsense")
     damage = damage_anis_work()
     hayk = pawn_1("Hayk")
     expect not screen(hayk).contains(not_read)
@@ -401,7 +342,7 @@ test "damaged work is never shown and never destroyed" with scenarios {
     expect run_command("--class class --report") == CommandResult {
       exit_code: 1,
       stdout: "Hayk: Pawn 1, 4 games to go, no hints\n",
-      stderr: "smudged: class/{anis_file} is damaged, or can't be read\n",
+      stderr: "smudged: {anis_path} is damaged, or can't be read\n",
     }
 
     expect report("--pupil Hayk").size == 1
@@ -413,17 +354,17 @@ test "damaged work is never shown and never destroyed" with scenarios {
 
     drawn = screen(pawn_1("Ani"))
     expect drawn.contains("Davit  │ × [ 0 ]") and not drawn.contains(not_read)
-    expect read_file_bytes("class/{anis_file}.damaged-1") == "older nonsense".bytes
-    expect read_file_bytes("class/{anis_file}.damaged-2") == damage
+    expect read_file_bytes("{anis_path}.damaged-1") == "older nonsense".bytes
+    expect read_file_bytes("{anis_path}.damaged-2") == damage
     expect report().size == 2
   })
 }
 
 test "damage is told on arriving and on opening its puzzle, and spares the others" with scenarios {
-  in_class(() => {
+  on_machine(() => {
     leave(pawn_1("Ani"), "wn2\rwq")
-    write_file("class/{anis_file}", "nonsense")
-    window = open_window("--pupil Ani")
+    write_file(anis_path, "nonsense")
+    window = join_class("--pupil Ani")
     expect screen(window).contains(not_read) and press(window, "2\r").contains("4 games to go")
     expect not press(window, "l").contains(not_read)
     expect press(window, "n1\r").contains(not_read)
@@ -431,21 +372,21 @@ test "damage is told on arriving and on opening its puzzle, and spares the other
 }
 
 test "a file that's damaged during play isn't destroyed either" with scenarios {
-  in_class(() => {
+  on_machine(() => {
     window = pawn_1("Ani")
     _ = press(window, "w")
-    write_file("class/{anis_file}", "nonsense")
+    write_file(anis_path, "nonsense")
     leave(window, "{right_key}lq")
     expect screen(pawn_1("Ani")).contains("Davit  │ × [ 1 ] 0 │")
-    expect read_file_bytes("class/{anis_file}.damaged-1") == "nonsense".bytes
+    expect read_file_bytes("{anis_path}.damaged-1") == "nonsense".bytes
   })
 }
 
 test "nor is a whole file that couldn't be read when the pupil arrived" with scenarios {
-  in_class(() => {
+  on_machine(() => {
     leave(pawn_1("Ani"), "wq")
-    whole = read_file_bytes("class/{anis_file}")
-    main_host().edit_disk(disk => disk.denied = ["class/{anis_file}"])
+    whole = read_file_bytes(anis_path)
+    main_host().edit_disk(disk => disk.denied = [anis_path])
     window = pawn_1("Ani")
     expect screen(window).contains(not_read)
     main_host().edit_disk(disk => disk.denied = [])
@@ -454,30 +395,9 @@ test "nor is a whole file that couldn't be read when the pupil arrived" with sce
   })
 }
 
-const anis_path = "class/ani.pawn.1.work"
-const solved_line = "Ani: Pawn 1, solved, 6 hints"
-
-// Ani's file from another folder, where she pressed these keys.
-fn from_elsewhere(keys: Str) -> List<u8> {
-  window = start_command("--class other --pupil Ani -g pawn -n 1", has_terminal: true)
-  leave(window, "{keys}q")
-  contents = read_file_bytes("other/{anis_file}") else panic("she has worked")
-  scenarios.remove_file("other/{anis_file}")
-  contents
-}
-
-fn solved_file() -> List<u8> { from_elsewhere("hh\r".repeat(6)) }
-
-// What has been added to the name of each file that was set aside, with its contents.
-fn set_aside() -> List<(Text, List<u8>)> {
-  files().sorted().filter_map(path => {
-    ("{try path.strip_prefix("{anis_path}.")}", try read_file_bytes(path))
-  })
-}
-
 test "a puzzle opens with work that was put in the folder during the lesson" with scenarios {
-  in_class(() => {
-    window = open_window("--pupil Ani")
+  on_machine(() => {
+    window = join_class("--pupil Ani")
     opening = each("1\r", "c")
     if opening == "c" { _ = press(window, "1\rwn") }
     write_file(anis_path, solved_file())
@@ -488,7 +408,7 @@ test "a puzzle opens with work that was put in the folder during the lesson" wit
 }
 
 test "work that arrives during play is kept whole, and her own sheet stays" with scenarios {
-  in_class(() => {
+  on_machine(() => {
     (solved, first) = (solved_file(), pawn_1("Ani"))
     _ = press(first, "w")
     write_file(anis_path, solved)
@@ -511,7 +431,7 @@ test "work that arrives during play is kept whole, and her own sheet stays" with
 }
 
 test "a damaged file that's put back whole is no longer called damaged" with scenarios {
-  in_class(() => {
+  on_machine(() => {
     solved = solved_file()
     write_file(anis_path, solved[..solved.size / 2])
     window = pawn_1("Ani")
@@ -523,7 +443,7 @@ test "a damaged file that's put back whole is no longer called damaged" with sce
 }
 
 test "the hints of work that's replaced still count, each once" with scenarios {
-  in_class(() => {
+  on_machine(() => {
     window = pawn_1("Ani")
     _ = press(window, "h{escape_key}")
     write_file(anis_path, from_elsewhere("hh\rh"))
@@ -533,7 +453,7 @@ test "the hints of work that's replaced still count, each once" with scenarios {
 }
 
 test "unsaved work stays when its puzzle is opened again, or is left" with scenarios {
-  in_class(() => {
+  on_machine(() => {
     (solved, window) = (solved_file(), pawn_1("Ani"))
     set_disk_fault(:full)
     _ = press(window, "wn")
@@ -548,7 +468,7 @@ test "unsaved work stays when its puzzle is opened again, or is left" with scena
 }
 
 test "her own solving stands, while the screen counts the hints of both" with scenarios {
-  in_class(() => {
+  on_machine(() => {
     window = pawn_1("Ani")
     _ = press(window, "l{right_key}w{right_key}l{down_key}l{down_key}")
     write_file(anis_path, solved_file())
@@ -558,7 +478,7 @@ test "her own solving stands, while the screen counts the hints of both" with sc
 }
 
 test "a puzzle whose file has gone or been damaged opens as this window left it" with scenarios {
-  in_class(() => {
+  on_machine(() => {
     window = pawn_1("Ani")
     before = press(window, "w")
     if each(true, false) { scenarios.remove_file(anis_path) } else { _ = damage_anis_work() }
@@ -567,9 +487,9 @@ test "a puzzle whose file has gone or been damaged opens as this window left it"
 }
 
 test "the notice of damage goes when the mended puzzle is opened" with scenarios {
-  in_class(() => {
+  on_machine(() => {
     write_file(anis_path, "nonsense")
-    window = open_window("--pupil Ani")
+    window = join_class("--pupil Ani")
     expect screen(window).contains(not_read)
     write_file(anis_path, solved_file())
     drawn = press(window, "1\r")
@@ -577,14 +497,8 @@ test "the notice of damage goes when the mended puzzle is opened" with scenarios
   })
 }
 
-fn set_anis_mode(mode: Int) {
-  main_host().run_function(() => {
-    file_details.chmod("class/ani.pawn.1.work", mode) catch e { panic("{e}") }
-  })
-}
-
 test "a file is set aside unread only if it couldn't be read on opening either" with scenarios {
-  in_class(() => {
+  on_machine(() => {
     (solved, was_unreadable) = (solved_file(), each(true, false))
     write_file(anis_path, if was_unreadable { solved[..] } else { solved[1..] })
     if was_unreadable { set_anis_mode(0) }
@@ -612,7 +526,7 @@ fn put_in_folder(contents: [u8], turn: Int, edit rng: random.Rng) -> (Text, List
       kept.progress.moves.push([(game(2, 3), :pencil(outcomes(["d", "wd"][index % 2])))])
     }
 
-    if harm == 0 { kept.progress.moves.push([(game(1, 2), :ink(:win))]) }
+    if harm == 0 { break_a_rule(edit kept) }
   })
 
   if harm == 1 { changed.truncate(changed.size - 1) }
@@ -637,7 +551,7 @@ fn worked_on_pawn_1(typed: Str, before: Str, after: Str) -> Bool {
 
 test "whatever arrives, and whenever, saving loses no file, solving or hint" with scenarios {
   set_time_limit(120s)
-  in_class(() => {
+  on_machine(() => {
     var rng = random.new(each(0..12))
     others = [solved_file(), from_elsewhere("hh\rh"), from_elsewhere("dh")]
     choices: List<Str> = ["w", "l", "u", "h", right_key, "n1\r", "n1\r", "n2\r"]
@@ -690,7 +604,7 @@ fn change_interrupted(window: HostProcess, operation: Int, interrupt: concurrent
 
 test "a solving stays in the report wherever the save that replaces it stops" with scenarios {
   set_time_limit(120s)
-  in_class(() => {
+  on_machine(() => {
     (solved, window) = (solved_file(), pawn_1("Ani"))
     write_file(anis_path, solved)
     is_killed = each(true, false)
@@ -711,7 +625,7 @@ test "a solving stays in the report wherever the save that replaces it stops" wi
 
 test "work that arrives in the middle of a save is kept, up to its last look" with scenarios {
   set_time_limit(120s)
-  in_class(() => {
+  on_machine(() => {
     solved = solved_file()
     var lost_at = List<Int>()
     for operation in 1..=most_operations {
@@ -732,10 +646,10 @@ test "work that arrives in the middle of a save is kept, up to its last look" wi
 }
 
 test "the report is in order, can be narrowed, and changes nothing" with scenarios {
-  in_class(() => {
+  on_machine(() => {
     leave(pawn_1("Hayk"), "l{right_key}w{right_key}l{down_key}l{down_key}lq")
     for puzzle in ["-g knight -n 2", "-g pawn -n 10", "-g pawn -n 2"] {
-      leave(open_window("--pupil davit {puzzle}"), "wq")
+      leave(join_class("--pupil davit {puzzle}"), "wq")
     }
 
     before = main_host().edit_disk(disk => disk.changes_tried)
@@ -756,14 +670,14 @@ test "the report is in order, can be narrowed, and changes nothing" with scenari
 }
 
 test "keys that change nothing aren't work" with scenarios {
-  in_class(() => {
+  on_machine(() => {
     leave(pawn_1("Ani"), "xu\rp{down_key}wq")
     expect report() == ["No work yet."]
   })
 }
 
 test "nor is asking about a game that has no hint" with scenarios {
-  in_class(() => {
+  on_machine(() => {
     window = pawn_1("Ani")
     before = press(window, right_key + down_key)
     expect before.contains("How did Mariam do against Narek?")
@@ -774,7 +688,7 @@ test "nor is asking about a game that has no hint" with scenarios {
 }
 
 test "the report keeps the hints of the first solving" with scenarios {
-  in_class(() => {
+  on_machine(() => {
     leave(pawn_1("Ani"), "l{right_key}w{right_key}l{down_key}l{down_key}q")
     expect report() == ["Ani: Pawn 1, 1 game to go, no hints"]
     leave(pawn_1("Ani"), "{right_key}{right_key}{down_key}{down_key}wq")
@@ -784,27 +698,27 @@ test "the report keeps the hints of the first solving" with scenarios {
 }
 
 test "a solving that isn't the answer is damage" with scenarios {
-  in_class(() => {
+  on_machine(() => {
     leave(pawn_1("Ani"), "wq")
     false_solving = KeptSolving { results: List.filled(6, Outcome.loss), hints: 0 }
-    write_file("class/{anis_file}", forged(kept => kept.progress.solving = false_solving))
+    write_file(anis_path, forged(kept => kept.progress.solving = false_solving))
     printed = run_command("--class class --report")
     expect printed.exit_code == 1 and printed.stdout == "No work yet.\n"
   })
 }
 
 test "a report needs a folder that's there" with scenarios {
-  in_class(() => {
+  on_machine(() => {
     expect run_command("--report").exit_code == 2
     refused = run_command("--class class --report")
     expect refused.exit_code == 1 and refused.stdout == "" and refused.stderr.contains("no such")
-    expect not main_host().edit_disk(disk => disk.is_folder("class"))
+    expect not is_folder("class")
   })
 }
 
 test "the game asks for a name, in which q is a letter" with scenarios {
-  in_class(() => {
-    window = open_window("")
+  on_machine(() => {
+    window = join_class("")
     asked = screen(window)
     expect asked.contains(question) and press(window, "\r") == asked
     expect press(window, "ք").contains("Switch the keyboard to English.")
@@ -815,8 +729,8 @@ test "the game asks for a name, in which q is a letter" with scenarios {
 }
 
 test "a name that isn't allowed is explained, and Esc quits" with scenarios {
-  in_class(() => {
-    window = open_window("")
+  on_machine(() => {
+    window = join_class("")
     drawn = press(window, each("../Ani", "7", "Ani?", "Zoé", "abcdefghijklmnopqrstu") + "\r")
     expect drawn.contains(question) and drawn.contains("begins with an English letter")
     expect not press(window, backspace_key).contains("English letter")
@@ -826,15 +740,15 @@ test "a name that isn't allowed is explained, and Esc quits" with scenarios {
 }
 
 test "a puzzle that the options chose opens after the name, and no key is lost" with scenarios {
-  in_class(() => {
+  on_machine(() => {
     leave(pawn_1("Ani"), "wq")
-    drawn = press(open_window("--grade pawn --number 1"), "ANI\r{right_key}l")
+    drawn = press(join_class("--grade pawn --number 1"), "ANI\r{right_key}l")
     expect drawn.contains("Ani  Pawn puzzle 1") and drawn.contains("Davit  │ × │ 1 [ 0 ]")
   })
 }
 
 test "a spelling is only fixed once work is kept" with scenarios {
-  in_class(() => {
+  on_machine(() => {
     leave(pawn_1("ANI"), "q")
     leave(pawn_1("Ani"), "wq")
     leave(pawn_1("ani"), "n2\rwq")
@@ -843,14 +757,14 @@ test "a spelling is only fixed once work is kept" with scenarios {
 }
 
 test "the menu offers to carry on with a puzzle that was worked on" with scenarios {
-  in_class(() => {
-    first = open_window("")
+  on_machine(() => {
+    first = join_class("")
     expect not press(first, "qnarik 2\r").contains("carry on")
     expect press(first, "{down_key.repeat(3)}11\rh").contains("Rook puzzle 11")
     expect press(first, "n{up_key.repeat(3)}2\r").contains("Pawn puzzle 2")
     leave(first, "{right_key}q")
 
-    second = open_window("")
+    second = join_class("")
     expect press(second, "Qnarik  2\r").contains("c carry on with Rook 11")
     expect press(second, "c").contains("qnarik 2  Rook puzzle 11")
     expect report() == ["qnarik 2: Rook 11, 8 games to go, 1 hint"]
@@ -858,7 +772,7 @@ test "the menu offers to carry on with a puzzle that was worked on" with scenari
 }
 
 test "it offers the last one that was never solved" with scenarios {
-  in_class(() => {
+  on_machine(() => {
     (keys, offered) = each(
       ("", 3),
       ("n2\rh", 2),  // A hint that has counted is work all the same.
@@ -869,7 +783,7 @@ test "it offers the last one that was never solved" with scenarios {
     window = pawn_1("Ani")
     expect press(window, "wn2\rhn3\rw{keys}n").contains("c carry on with Pawn {offered}")
     leave(window, "q")
-    expect screen(open_window("--pupil Ani")).contains("c carry on with Pawn {offered}")
+    expect screen(join_class("--pupil Ani")).contains("c carry on with Pawn {offered}")
   })
 }
 
@@ -893,7 +807,7 @@ fn last_promised(window: HostProcess) -> List<Text>? {
 
 test "whatever fails, two pupils each come back to all that they were shown" with scenarios {
   set_time_limit(120s)
-  in_class(() => {
+  on_machine(() => {
     pupils: List<(Text, Text, Text)> = [("Ani", "w", " 1 "), ("Hayk", "l", " 0 ")]
     windows = simulate(() => {
       opened = pupils.map(((pupil, _, _)) => pawn_1(pupil))
@@ -926,14 +840,14 @@ const first_file = """
   """
 
 test "a file of work is a line of JSON and its checksum" with scenarios {
-  in_class(() => {
+  on_machine(() => {
     leave(pawn_1("Ani"), "wq")
     expect read_file_bytes(anis_path) == first_file.bytes
   })
 }
 
 test "those bytes are her work in any class folder" with scenarios {
-  in_class(() => {
+  on_machine(() => {
     write_file(anis_path, first_file)
     expect report() == ["Ani: Pawn 1, 4 games to go, no hints"]
     window = pawn_1("Ani")
@@ -943,8 +857,8 @@ test "those bytes are her work in any class folder" with scenarios {
 }
 
 test "the question of the name stays while the folder can't be used" with scenarios {
-  in_class(() => {
-    window = open_window("")
+  on_machine(() => {
+    window = join_class("")
     main_host().run_function(() => io.remove("class") catch e { panic("{e}") })
     write_file("class", "a plain file")
     drawn = press(window, "Ani\r")
@@ -957,7 +871,7 @@ test "the question of the name stays while the folder can't be used" with scenar
 
 test "a file that's removed is made again, and quitting leaves one that has arrived"
     with scenarios {
-  in_class(() => {
+  on_machine(() => {
     (solved, window) = (solved_file(), pawn_1("Ani"))
     _ = press(window, "w")
     scenarios.remove_file(anis_path)
