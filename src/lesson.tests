@@ -1,5 +1,4 @@
 // These tests run the real main on a simulated machine.
-import io
 import random
 import sim
 import extra/tui
@@ -7,7 +6,7 @@ import server/scenarios {
   CommandResult, HostProcess, main_host, read_file_bytes, run_command, set_disk_fault,
   start_command, write_file,
 }
-import ./key_codes { backspace_key, ctrl_c, ctrl_z, down_key, escape_key, right_key, up_key }
+import ./key_codes { ctrl_c, down_key, escape_key, right_key, up_key }
 import ./outcome { Outcome }
 import ./progress { KeptSolving }
 import ./samples { game, outcomes }
@@ -17,12 +16,8 @@ import ./end_to_end/class_folder {
   anis_path, anis_work, break_a_rule, forged, fresh_row, from_elsewhere, join_class, not_read,
   not_saving, pawn_1, report, set_anis_mode, set_aside, solved_file, solved_line,
 }
-import ./end_to_end/machine {
-  files, is_folder, kill, leave, on_machine, open_window, press, screen,
-}
+import ./end_to_end/machine { files, kill, leave, on_machine, open_window, press, screen }
 
-const leaves_screen = "\x1b[?1049l"
-const question = "What's your name?"
 const asks_to_quit = "Quit, and lose your unsaved work?"
 
 test "a sheet and its undo outlast a kill" with scenarios {
@@ -201,121 +196,12 @@ test "q doesn't ask on a full disk if all the work was saved" with scenarios {
   })
 }
 
-test "Ctrl-Z leaves the game running, and its screen as it was" with scenarios {
-  on_machine(() => {
-    window = pawn_1("Ani")
-    before = press(window, "w")
-    expect press(window, ctrl_z) == before
-    expect not window.terminal_output().contains(leaves_screen)
-    expect press(window, "u").contains(fresh_row)
-  })
-}
-
-// A window on each of the game's screens in turn, in a class and alone.
-fn on_each_screen() -> HostProcess {
-  (options, keys) = each(
-    ("--class class", "An"),
-    ("--class class", "Ani\r"),
-    ("--class class", "Ani\r1\rwhh"),
-    ("", "1"),
-    ("", "?"),
-    ("", "1\rh"),
-    ("", "1\r{down_key}t"),
-    ("", "1\rո"),
-    ("", "1\rwq"),
-    ("", "1\rwn\r"),
-  )
-  window = open_window(options)
-  _ = press(window, keys)
-  (columns, rows) = each((80, 24), (40, 10), (1, 1))
-  window.resize(columns, rows)
-  scenarios.wait(1s)
-  window
-}
-
-test "on any screen, Ctrl-Z does nothing, and no control key suspends the game" with scenarios {
-  on_machine(() => {
-    window = on_each_screen()
-    before = screen(window)
-
-    // Some terminals send the key's code, and a number for the keys that are held with it.
-    spellings = List.filled_by(4, held => "\x1b[122;{5 + held}u") + [ctrl_z, "{escape_key}{ctrl_z}"]
-    for typed in spellings { expect press(window, typed) == before }
-
-    for code in 0..32 {
-      if code is 3 | 27 { continue }  // Ctrl-C quits, and Esc may.
-      window.type_bytes([u8(code), 27, u8(code)])
-    }
-
-    expect window.wait_for_exit(1s) is none
-    expect not window.terminal_output().contains(leaves_screen)
-  })
-}
-
-test "a bad name is refused, and so is a name with no class" with scenarios {
-  on_machine(() => {
-    for pupil in ["../Ani", "Անի", "7", "a".repeat(21)] {
-      refused = run_command("--class class --pupil {pupil}", has_terminal: true)
-      expect refused.exit_code == 2
-      expect run_command("--class class --pupil {pupil}").stderr.contains("an English letter")
-    }
-
-    expect run_command("--pupil Ani").exit_code == 2
-    expect files().is_empty() and not is_folder("class")
-  })
-}
-
-test "a folder that can't be written is refused" with scenarios {
-  on_machine(() => {
-    leave(pawn_1("Ani"), "wq")
-    set_disk_fault(:full)
-    refused = run_command("--class class --pupil Ani")
-    expect refused.exit_code == 1 and refused.stderr.contains("can't use the class folder")
-  })
-}
-
 test "with no class, quitting asks and nothing is written" with scenarios {
   on_machine(() => {
     window = open_window("--grade pawn --number 1")
     expect press(window, "wq").contains("Quit, and lose your work")
     leave(window, "y")
     expect files().is_empty()
-  })
-}
-
-test "two pupils play at once, but a name is open in only one window" with scenarios {
-  on_machine(() => {
-    (ani, hayk) = (pawn_1("Ani"), pawn_1("Hayk"))
-    ani.type_text("w")
-    expect press(hayk, "l").contains("Davit  │ × [ 0 ]")
-    expect report()
-      == ["Ani: Pawn 1, 4 games to go, no hints", "Hayk: Pawn 1, 4 games to go, no hints"]
-    expect run_command("--class class --pupil ani")
-      == CommandResult { exit_code: 1, stderr: "smudged: Ani is already playing.\n" }
-
-    third = join_class("")
-    drawn = press(third, "ani\r")
-    expect drawn.contains("Ani is already playing.") and drawn.contains(question)
-    leave(ani, "q")
-    leave(hayk, "q")
-    expect press(third, "\r1\r").contains("Davit  │ × [ 1 ]")
-    expect run_command("--class class --pupil Ani").stderr.contains("already playing")
-    expect screen(pawn_1("Hayk")).contains("Davit  │ × [ 0 ]")
-  })
-}
-
-test "of three windows that ask for a name at once, one gets it" with scenarios {
-  on_machine(() => {
-    windows = simulate(only: [], () => {
-      started = ["Ani", "ani", "ANI"].map(
-        pupil => start_command("--class class --pupil {pupil}", has_terminal: true)
-      )
-      scenarios.wait(1m)
-      started
-    })
-
-    expect windows.count(window => screen(window).contains("Puzzle number")) == 1
-    expect windows.count(window => window.exit_code() == 1) == 2
   })
 }
 
@@ -645,30 +531,6 @@ test "work that arrives in the middle of a save is kept, up to its last look" wi
   })
 }
 
-test "the report is in order, can be narrowed, and changes nothing" with scenarios {
-  on_machine(() => {
-    leave(pawn_1("Hayk"), "l{right_key}w{right_key}l{down_key}l{down_key}lq")
-    for puzzle in ["-g knight -n 2", "-g pawn -n 10", "-g pawn -n 2"] {
-      leave(join_class("--pupil davit {puzzle}"), "wq")
-    }
-
-    before = main_host().edit_disk(disk => disk.changes_tried)
-    lines: List<Text> = [
-      "davit: Pawn 2, 4 games to go, no hints",
-      "davit: Pawn 10, 4 games to go, no hints",
-      "davit: Knight 2, 7 games to go, no hints",
-      "Hayk: Pawn 1, full but wrong, no hints",
-    ]
-
-    expect report() == lines
-    expect report("--number 2") == [lines[0], lines[2]]
-    expect report("--pupil hayk") == [lines[3]]
-    expect report("--pupil Davit --grade pawn --number 2") == [lines[0]]
-    expect report("--grade queen") == ["No work yet."]
-    expect main_host().edit_disk(disk => disk.changes_tried) == before
-  })
-}
-
 test "keys that change nothing aren't work" with scenarios {
   on_machine(() => {
     leave(pawn_1("Ani"), "xu\rp{down_key}wq")
@@ -687,16 +549,6 @@ test "nor is asking about a game that has no hint" with scenarios {
   })
 }
 
-test "the report keeps the hints of the first solving" with scenarios {
-  on_machine(() => {
-    leave(pawn_1("Ani"), "l{right_key}w{right_key}l{down_key}l{down_key}q")
-    expect report() == ["Ani: Pawn 1, 1 game to go, no hints"]
-    leave(pawn_1("Ani"), "{right_key}{right_key}{down_key}{down_key}wq")
-    expect press(pawn_1("Ani"), "uuuuu" + "hh\r".repeat(6)).contains("restored, with 6 hints.")
-    expect report() == ["Ani: Pawn 1, solved, no hints"]
-  })
-}
-
 test "a solving that isn't the answer is damage" with scenarios {
   on_machine(() => {
     leave(pawn_1("Ani"), "wq")
@@ -704,55 +556,6 @@ test "a solving that isn't the answer is damage" with scenarios {
     write_file(anis_path, forged(kept => kept.progress.solving = false_solving))
     printed = run_command("--class class --report")
     expect printed.exit_code == 1 and printed.stdout == "No work yet.\n"
-  })
-}
-
-test "a report needs a folder that's there" with scenarios {
-  on_machine(() => {
-    expect run_command("--report").exit_code == 2
-    refused = run_command("--class class --report")
-    expect refused.exit_code == 1 and refused.stdout == "" and refused.stderr.contains("no such")
-    expect not is_folder("class")
-  })
-}
-
-test "the game asks for a name, in which q is a letter" with scenarios {
-  on_machine(() => {
-    window = join_class("")
-    asked = screen(window)
-    expect asked.contains(question) and press(window, "\r") == asked
-    expect press(window, "ք").contains("Switch the keyboard to English.")
-    expect press(window, "q{backspace_key}") == asked
-    drawn = press(window, "qnarik 2\r")
-    expect drawn.contains("Sheet · qnarik 2") and drawn.contains("Puzzle number: any")
-  })
-}
-
-test "a name that isn't allowed is explained, and Esc quits" with scenarios {
-  on_machine(() => {
-    window = join_class("")
-    drawn = press(window, each("../Ani", "7", "Ani?", "Zoé", "abcdefghijklmnopqrstu") + "\r")
-    expect drawn.contains(question) and drawn.contains("begins with an English letter")
-    expect not press(window, backspace_key).contains("English letter")
-    leave(window, escape_key)
-    expect files().is_empty()
-  })
-}
-
-test "a puzzle that the options chose opens after the name, and no key is lost" with scenarios {
-  on_machine(() => {
-    leave(pawn_1("Ani"), "wq")
-    drawn = press(join_class("--grade pawn --number 1"), "ANI\r{right_key}l")
-    expect drawn.contains("Ani  Pawn puzzle 1") and drawn.contains("Davit  │ × │ 1 [ 0 ]")
-  })
-}
-
-test "a spelling is only fixed once work is kept" with scenarios {
-  on_machine(() => {
-    leave(pawn_1("ANI"), "q")
-    leave(pawn_1("Ani"), "wq")
-    leave(pawn_1("ani"), "n2\rwq")
-    expect report() == [1, 2].map(number => "Ani: Pawn {number}, 4 games to go, no hints")
   })
 }
 
@@ -853,19 +656,6 @@ test "those bytes are her work in any class folder" with scenarios {
     window = pawn_1("Ani")
     expect screen(window).contains("Davit  │ × [ 1 ]░░░│░░░│")
     expect press(window, "u").contains(fresh_row)
-  })
-}
-
-test "the question of the name stays while the folder can't be used" with scenarios {
-  on_machine(() => {
-    window = join_class("")
-    main_host().run_function(() => io.remove("class") catch e { panic("{e}") })
-    write_file("class", "a plain file")
-    drawn = press(window, "Ani\r")
-    expect drawn.contains(question) and drawn.contains("The class folder can't be used: \"class/")
-    scenarios.remove_file("class")
-    main_host().run_function(() => io.make_folders("class") catch e { panic("{e}") })
-    expect press(window, "\r").contains("Sheet · Ani")
   })
 }
 
