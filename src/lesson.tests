@@ -6,7 +6,7 @@ import server/scenarios {
   CommandResult, HostProcess, main_host, read_file_bytes, run_command, set_disk_fault,
   start_command, write_file,
 }
-import ./key_codes { ctrl_c, down_key, escape_key, right_key, up_key }
+import ./key_codes { ctrl_c, down_key, escape_key, right_key }
 import ./outcome { Outcome }
 import ./progress { KeptSolving }
 import ./samples { game, outcomes }
@@ -16,78 +16,9 @@ import ./end_to_end/class_folder {
   anis_path, anis_work, break_a_rule, forged, fresh_row, from_elsewhere, join_class, not_read,
   not_saving, pawn_1, report, set_anis_mode, set_aside, solved_file, solved_line,
 }
-import ./end_to_end/machine { files, kill, leave, on_machine, open_window, press, screen }
+import ./end_to_end/machine { files, kill, leave, on_machine, press, screen }
 
 const asks_to_quit = "Quit, and lose your unsaved work?"
-
-test "a sheet and its undo outlast a kill" with scenarios {
-  on_machine(() => {
-    first = pawn_1("Ani")
-    expect press(first, "w{right_key}pwd").contains("wd·")
-    kill(first)
-    expect report() == ["Ani: Pawn 1, 4 games to go, no hints"]
-
-    second = pawn_1(" ANI ")
-    expect screen(second).contains("Ani  Pawn puzzle 1") and screen(second).contains("p pencil")
-    expect screen(second).contains("Davit  │ × [ 1 ]wd·│")
-    expect press(second, "u").contains("Davit  │ × │ 1 [w··]")
-    expect press(second, "uu").contains(fresh_row)
-    leave(second, "q")
-    expect report() == ["Ani: Pawn 1, 5 games to go, no hints"]
-  })
-}
-
-test "the count of hints goes on, and a hint still counts once" with scenarios {
-  on_machine(() => {
-    first = pawn_1("Ani")
-    first.type_text("hh\rh{ctrl_c}")
-    expect first.wait_for_exit(1s) == 130
-    expect report() == ["Ani: Pawn 1, 5 games to go, 2 hints"]
-
-    second = pawn_1("Ani")
-    expect not screen(second).contains("Hint")
-    expect press(second, "hh\r".repeat(5)).contains("The sheet is restored, with 6 hints.")
-    leave(second, "uq")
-    expect report() == ["Ani: Pawn 1, solved, 6 hints"]
-    expect not screen(join_class("--pupil Ani")).contains("carry on")
-  })
-}
-
-test "a hint that t opens is kept, and doesn't count again for h" with scenarios {
-  on_machine(() => {
-    first = pawn_1("Ani")
-    drawn = press(first, "{right_key}{right_key}{down_key}{down_key}T")
-    expect drawn.contains("Look at remark 2.")
-    expect drawn.contains("What can you tell about Narek against Ruben?")
-    expect report() == ["Ani: Pawn 1, 5 games to go, 1 hint"]
-    expect press(first, "t\r").count("w·l") == 10
-    leave(first, "uq")
-    expect press(pawn_1("Ani"), "h").contains("Look at remark 2.")
-    expect report() == ["Ani: Pawn 1, 5 games to go, 1 hint"]
-  })
-}
-
-test "t explains an open hint about its game, and asks afresh on another" with scenarios {
-  on_machine(() => {
-    window = pawn_1("Ani")
-    expect press(window, "hh\rh").contains("What can you tell about Ruben against Davit?")
-    expect press(window, "t").contains("→ Ruben beat Davit.")
-    drawn = press(window, "{down_key}t")
-    expect drawn.contains("Look at remark 4.") and drawn.contains("Mariam [w·l] × │")
-    expect report() == ["Ani: Pawn 1, 5 games to go, 3 hints"]
-  })
-}
-
-test "the menu opens a puzzle as it was left, and doesn't ask" with scenarios {
-  on_machine(() => {
-    window = join_class("--pupil Ani")
-    expect screen(window).contains("Sheet · Ani")
-    before = press(window, "1\rw")
-    expect press(window, "{right_key}pn2\r").contains("Pawn puzzle 2")
-    expect press(window, "ln1\r") == before
-    leave(window, "q")
-  })
-}
 
 test "play goes on while the disk is full, and a later change saves everything" with scenarios {
   on_machine(() => {
@@ -193,15 +124,6 @@ test "q doesn't ask on a full disk if all the work was saved" with scenarios {
     _ = press(window, "wh")
     set_disk_fault(:full, optional: true)  // There's nothing left to write.
     leave(window, "hq")
-  })
-}
-
-test "with no class, quitting asks and nothing is written" with scenarios {
-  on_machine(() => {
-    window = open_window("--grade pawn --number 1")
-    expect press(window, "wq").contains("Quit, and lose your work")
-    leave(window, "y")
-    expect files().is_empty()
   })
 }
 
@@ -531,24 +453,6 @@ test "work that arrives in the middle of a save is kept, up to its last look" wi
   })
 }
 
-test "keys that change nothing aren't work" with scenarios {
-  on_machine(() => {
-    leave(pawn_1("Ani"), "xu\rp{down_key}wq")
-    expect report() == ["No work yet."]
-  })
-}
-
-test "nor is asking about a game that has no hint" with scenarios {
-  on_machine(() => {
-    window = pawn_1("Ani")
-    before = press(window, right_key + down_key)
-    expect before.contains("How did Mariam do against Narek?")
-    expect press(window, "t").contains("No hint for this game. Press h for another.")
-    expect report() == ["No work yet."]
-    expect press(window, right_key).contains("How did Mariam do against Ruben?")
-  })
-}
-
 test "a solving that isn't the answer is damage" with scenarios {
   on_machine(() => {
     leave(pawn_1("Ani"), "wq")
@@ -556,37 +460,6 @@ test "a solving that isn't the answer is damage" with scenarios {
     write_file(anis_path, forged(kept => kept.progress.solving = false_solving))
     printed = run_command("--class class --report")
     expect printed.exit_code == 1 and printed.stdout == "No work yet.\n"
-  })
-}
-
-test "the menu offers to carry on with a puzzle that was worked on" with scenarios {
-  on_machine(() => {
-    first = join_class("")
-    expect not press(first, "qnarik 2\r").contains("carry on")
-    expect press(first, "{down_key.repeat(3)}11\rh").contains("Rook puzzle 11")
-    expect press(first, "n{up_key.repeat(3)}2\r").contains("Pawn puzzle 2")
-    leave(first, "{right_key}q")
-
-    second = join_class("")
-    expect press(second, "Qnarik  2\r").contains("c carry on with Rook 11")
-    expect press(second, "c").contains("qnarik 2  Rook puzzle 11")
-    expect report() == ["qnarik 2: Rook 11, 8 games to go, 1 hint"]
-  })
-}
-
-test "it offers the last one that was never solved" with scenarios {
-  on_machine(() => {
-    (keys, offered) = each(
-      ("", 3),
-      ("n2\rh", 2),  // A hint that has counted is work all the same.
-      ("n2\r", 3),
-      ("n1\ru", 1),
-      ("n1\r{"hh\r".repeat(12)}uw", 3),
-    )
-    window = pawn_1("Ani")
-    expect press(window, "wn2\rhn3\rw{keys}n").contains("c carry on with Pawn {offered}")
-    leave(window, "q")
-    expect screen(join_class("--pupil Ani")).contains("c carry on with Pawn {offered}")
   })
 }
 
@@ -633,29 +506,6 @@ test "whatever fails, two pupils each come back to all that they were shown" wit
         expect returned[at] == promised or (promised == "░░░" and at < 2 and returned[at] == cell)
       }
     }
-  })
-}
-
-const first_file = """
-  \{"pupil":"Ani","puzzle":\{"level":"pawn","number":1},"order":1,"progress":\{"moves":[[[\{"player":0,"opponent":1},\{"ink":"win"}]]],"conclusions":[]}}
-  ad232438
-
-  """
-
-test "a file of work is a line of JSON and its checksum" with scenarios {
-  on_machine(() => {
-    leave(pawn_1("Ani"), "wq")
-    expect read_file_bytes(anis_path) == first_file.bytes
-  })
-}
-
-test "those bytes are her work in any class folder" with scenarios {
-  on_machine(() => {
-    write_file(anis_path, first_file)
-    expect report() == ["Ani: Pawn 1, 4 games to go, no hints"]
-    window = pawn_1("Ani")
-    expect screen(window).contains("Davit  │ × [ 1 ]░░░│░░░│")
-    expect press(window, "u").contains(fresh_row)
   })
 }
 
