@@ -1,6 +1,6 @@
 // Random lessons, in which files of every kind arrive while the disk comes and goes.
 import random
-import server/scenarios { read_file_bytes, run_command, set_disk_fault, write_file }
+import server/scenarios { HostProcess, read_file_bytes, run_command, set_disk_fault, write_file }
 import ../key_codes { right_key }
 import ../samples { game, outcomes }
 import ../screen_parts { square }
@@ -11,9 +11,49 @@ import ./class_folder {
 }
 import ./machine { files, on_machine, press, screen }
 
+test "whatever arrives, and whenever, saving loses no file, solving or hint" with scenarios {
+  set_time_limit(120s)
+  on_machine(() => {
+    var rng = random.new(each(0..12)), ledger = Ledger {}
+    others = [solved_file(), from_elsewhere("hh\rh"), from_elsewhere("dh")]
+    choices: List<Str> = ["w", "l", "u", "h", right_key, open_pawn_1, open_pawn_1, "n2\r"]
+    window = pawn_1("Ani")
+    _ = press(window, "w")
+    for turn in 0..30 {
+      if rng.below(3) == 0 {
+        ledger.unseen = put_in_folder(others[rng.below(3)], turn, edit rng)
+      }
+
+      set_disk_fault(if rng.below(4) == 0 { :full } else { :ok }, optional: true)
+      was_solved = is_reported_solved()
+      hints = if ledger.has_good_file() { anis_work().progress.conclusions } else { [] }
+
+      ledger.follow(window, choices[rng.below(choices.size)])
+
+      // Each file that a save displaced has been set aside once, and no other has.
+      kept = set_aside().map(((ending, contents)) => Arrival { word: ending.cut('-').0, contents })
+      expect kept.sorted() == ledger.displaced.sorted()
+
+      // The folder still has any solving and every hint that it had.
+      if was_solved { expect is_reported_solved() }
+      for given in hints { expect anis_work().progress.conclusions.has(given) }
+    }
+  })
+}
+
+const open_pawn_1 = "n1\r"
+
+fn is_reported_solved() -> Bool {
+  run_command("--class class --report --number 1").stdout.contains("solved")
+}
+
+// A file that was put in Ani's place, and the word that it should be set aside with.
+data Arrival { word: Text, contents: List<u8> }
+
+Arrival is Ordered
+
 // Puts one of the files in Ani's place, perhaps damaged, and made unlike any other by `turn`.
-// Returns the word that it should be set aside with, and its contents.
-fn put_in_folder(contents: [u8], turn: Int, edit rng: random.Rng) -> (Text, List<u8>) {
+fn put_in_folder(contents: [u8], turn: Int, edit rng: random.Rng) -> Arrival {
   write_file(anis_path, contents)
   harm = rng.below(5)
   var changed = forged(kept => {
@@ -26,11 +66,31 @@ fn put_in_folder(contents: [u8], turn: Int, edit rng: random.Rng) -> (Text, List
 
   if harm == 1 { changed.truncate(changed.size - 1) }
   write_file(anis_path, changed)
-  (if harm < 2 { "damaged" } else { "replaced" }, changed)
+  Arrival { word: if harm < 2 { "damaged" } else { "replaced" }, contents: changed }
 }
 
-fn is_reported_solved() -> Bool {
-  run_command("--class class --report --number 1").stdout.contains("solved")
+// The test's bookkeeping, which works out from the screen and the folder what has become of each
+// arrival. It checks nothing itself.
+data Ledger {
+  unseen: Arrival? = none,        // It's in Ani's place, and her game hasn't taken it up.
+  displaced: List<Arrival> = [],  // These left her place while they were unseen.
+  is_unsaved: Bool = false,       // She has work on Pawn 1 that couldn't be saved.
+}
+
+fn Ledger.has_good_file(self) -> Bool { @unseen?.word != "damaged" and files().has(anis_path) }
+
+// Types the keys, and notes what they did.
+fn Ledger.follow(edit self, window: HostProcess, typed: Str) {
+  // Opening the puzzle makes a good file her own, unless she has unsaved work on it.
+  if typed == open_pawn_1 and @has_good_file() and not @is_unsaved { @unseen = none }
+
+  (before, after) = (screen(window), press(window, typed))
+  @is_unsaved =
+    after.contains(not_saving) and (@is_unsaved or worked_on_pawn_1(typed, before, after))
+  if @unseen is some(arrived) and read_file_bytes(anis_path) != arrived.contents {
+    @displaced.push(arrived)
+    @unseen = none
+  }
 }
 
 // Whether the key opened a hint in Pawn 1, or changed its sheet.
@@ -42,39 +102,4 @@ fn worked_on_pawn_1(typed: Str, before: Str, after: Str) -> Bool {
 
   sheets = [before, after].map(drawn => all_games(4).map(own => square(drawn, own)))
   typed is "w" | "l" | "u" and sheets[0] != sheets[1]
-}
-
-test "whatever arrives, and whenever, saving loses no file, solving or hint" with scenarios {
-  set_time_limit(120s)
-  on_machine(() => {
-    var rng = random.new(each(0..12))
-    others = [solved_file(), from_elsewhere("hh\rh"), from_elsewhere("dh")]
-    choices: List<Str> = ["w", "l", "u", "h", right_key, "n1\r", "n1\r", "n2\r"]
-    window = pawn_1("Ani")
-    _ = press(window, "w")
-    var unseen: (Text, List<u8>)? = none, expected = List<(Text, List<u8>)>()
-    var is_unsaved = false
-    for turn in 0..30 {
-      if rng.below(3) == 0 { unseen = put_in_folder(others[rng.below(3)], turn, edit rng) }
-      set_disk_fault(if rng.below(4) == 0 { :full } else { :ok }, optional: true)
-      was_solved = is_reported_solved()
-      was_good = unseen?.0 != "damaged" and files().has(anis_path)
-      hints = if was_good { anis_work().progress.conclusions } else { [] }
-
-      typed = choices[rng.below(choices.size)]
-      if typed == "n1\r" and was_good and not is_unsaved { unseen = none }
-      (before, after) = (screen(window), press(window, typed))
-      is_unsaved =
-        after.contains(not_saving) and (is_unsaved or worked_on_pawn_1(typed, before, after))
-      if unseen is some(arrived) and read_file_bytes(anis_path) != arrived.1 {
-        expected.push(arrived)
-        unseen = none
-      }
-
-      kept = set_aside().map(((ending, contents)) => ("{ending.cut('-').0}", contents))
-      expect kept.sorted() == expected.sorted()
-      if was_solved { expect is_reported_solved() }
-      for given in hints { expect anis_work().progress.conclusions.has(given) }
-    }
-  })
 }
