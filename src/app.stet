@@ -72,7 +72,7 @@ pub fn App.has_work_to_lose(self, exit: Exit) -> Bool {
   @current is some(current) and current.is_under_way()
 }
 
-// What a pupil has in front of her at a puzzle, apart from the hint panel.
+// What a pupil has in front of her at a puzzle, apart from the hint panel. It's only compared.
 pub data Situation { paper: Sheet, cursor: Game, uses_pencil: Bool }
 
 // Returns none while she's away from the puzzle, or is being asked a question.

@@ -147,7 +147,7 @@ fn make_way(folder: Path, slot: Slot, take seen: Snapshot, occupant: Occupant) -
   }
 }
 
-// Call this once way has been made, so that a save which is tried again sets nothing aside twice.
+// Notes the work that was found, so that a save which is tried again won't set it aside twice.
 fn take_in(occupant: Occupant, edit book: Workbook, edit in_play: Round?) {
   if occupant is :known(held) | :arrived(held, _) { book.mark_seen(held) }
   :arrived(held, other) = occupant else return

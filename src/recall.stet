@@ -79,12 +79,9 @@ fn once_each(games: [Game]) -> List<Game> {
   found
 }
 
-// How a pupil can know what's known of some games.
-pub data Reminder {
-  in_pencil: List<Game>,  // She can read these from her marks.
-  // These are underlined, and follow from the clues.
-  worked_out: List<(List<Premise>, List<Game>)>,
-}
+// How a pupil can know what's known of some games. She can read some from her pencil marks. The
+// others are underlined, and are grouped by the clues that they can be worked out from.
+pub data Reminder { in_pencil: List<Game>, worked_out: List<(List<Premise>, List<Game>)> }
 
 // Any marks that are needed to work out an underlined game are recalled too.
 pub fn reminder(known: Grid, paper: Sheet, clues: [Clue], games: [Game]) -> Reminder {

@@ -1,5 +1,4 @@
-// Reads the parts of a puzzle's screen. It doesn't ask crosstable where they are, as it checks
-// that.
+// Reads the parts of a puzzle's screen. It checks crosstable, so it takes no positions from there.
 import extra/tui
 import ./tournament { Game, Player, PlayerCount }
 
