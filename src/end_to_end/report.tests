@@ -46,3 +46,11 @@ test "a report needs a folder that's there" with scenarios {
     expect not is_folder("class")
   })
 }
+
+test "the example in README.md prints what it shows" with scenarios {
+  on_machine(() => {
+    leave(pawn_1("Ani"), "hh\r".repeat(6) + "q")
+    leave(join_class("--pupil Hayk --grade rook --number 11"), "hq")
+    expect report() == ["Ani: Pawn 1, solved, 6 hints", "Hayk: Rook 11, 8 games to go, 1 hint"]
+  })
+}
